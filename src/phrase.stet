@@ -1,0 +1,37 @@
+// Noun phrases, such as "el gato", "una mesa roja" and "los peces azules".
+import ./words { Color, Gender, Noun }
+
+// How many of the things that fit a description are meant.
+pub type Article =
+  | the_only  // el gato
+  | one_of    // un gato
+  | all_of    // los gatos
+
+pub data Phrase { article: Article, noun: Noun, color: Color? = none }
+
+table article_text(article: Article, gender: Gender, is_before_stressed_a: Bool) -> Str {
+  :the_only | :feminine  | false => "la"
+  :the_only | _          | _     => "el"
+  :one_of   | :feminine  | false => "una"
+  :one_of   | _          | _     => "un"
+  :all_of   | :feminine  | _     => "las"
+  :all_of   | :masculine | _     => "los"
+}
+
+pub fn Phrase.is_plural(self) -> Bool { @article is :all_of }
+
+pub fn Phrase.spanish(self) -> Text {
+  article = article_text(@article, @noun.gender, @noun.starts_with_stressed_a())
+  "{article} {@without_article()}"
+}
+
+pub fn Phrase.without_article(self) -> Text {
+  noun = if @is_plural() { @noun.plural } else { @noun.singular }
+  color = @color else return noun
+  adjective = match @noun.gender {
+    :masculine => if @is_plural() { color.masculine_plural } else { color.masculine }
+    :feminine => if @is_plural() { color.feminine_plural } else { color.feminine }
+  }
+
+  "{noun} {adjective}"
+}
