@@ -5,28 +5,41 @@ pub table Gender | abbreviation: Str {
   feminine       | "f."
 }
 
-pub table Noun | singular: Str | plural: Str | gender: Gender | english: Str {
-  mesa         | "mesa"        | "mesas"     | :feminine      | "table"
-  silla        | "silla"       | "sillas"    | :feminine      | "chair"
-  cama         | "cama"        | "camas"     | :feminine      | "bed"
-  taburete     | "taburete"    | "taburetes" | :masculine     | "stool"
-  sofa         | "sofá"        | "sofás"     | :masculine     | "sofa"
-  sillon       | "sillón"      | "sillones"  | :masculine     | "armchair"
-  comoda       | "cómoda"      | "cómodas"   | :feminine      | "dresser"
-  gato         | "gato"        | "gatos"     | :masculine     | "cat"
-  perro        | "perro"       | "perros"    | :masculine     | "dog"
-  raton        | "ratón"       | "ratones"   | :masculine     | "mouse"
-  conejo       | "conejo"      | "conejos"   | :masculine     | "rabbit"
-  tortuga      | "tortuga"     | "tortugas"  | :feminine      | "turtle"
-  pez          | "pez"         | "peces"     | :masculine     | "fish"
-  pato         | "pato"        | "patos"     | :masculine     | "duck"
-  aguila       | "águila"      | "águilas"   | :feminine      | "eagle"
-  lampara      | "lámpara"     | "lámparas"  | :feminine      | "lamp"
-  flor         | "flor"        | "flores"    | :feminine      | "flower"
-  reloj        | "reloj"       | "relojes"   | :masculine     | "clock"
-  pelota       | "pelota"      | "pelotas"   | :feminine      | "ball"
-  caja         | "caja"        | "cajas"     | :feminine      | "box"
-  libro        | "libro"       | "libros"    | :masculine     | "book"
+// How a thing takes up room. Furniture stands on the floor, and anything else can go on a top or
+// under furniture that has legs.
+pub table Shape | width: Width | is_furniture: Bool | has_top: Bool | has_legs: Bool {
+  wide_on_legs  | 2            | true               | true          | true
+  on_legs       | 1            | true               | true          | true
+  wide_solid    | 2            | true               | true          | false
+  solid         | 1            | true               | true          | false
+  stackable     | 1            | false              | true          | false
+  small         | 1            | false              | false         | false
+}
+
+pub type Width = Int where 1 <= it <= 2
+
+pub table Noun | singular: Str | plural: Str | gender: Gender | english: Str | shape: Shape {
+  mesa         | "mesa"        | "mesas"     | :feminine      | "table"      | :wide_on_legs
+  silla        | "silla"       | "sillas"    | :feminine      | "chair"      | :on_legs
+  cama         | "cama"        | "camas"     | :feminine      | "bed"        | :wide_on_legs
+  taburete     | "taburete"    | "taburetes" | :masculine     | "stool"      | :on_legs
+  sofa         | "sofá"        | "sofás"     | :masculine     | "sofa"       | :wide_solid
+  sillon       | "sillón"      | "sillones"  | :masculine     | "armchair"   | :solid
+  comoda       | "cómoda"      | "cómodas"   | :feminine      | "dresser"    | :solid
+  gato         | "gato"        | "gatos"     | :masculine     | "cat"        | :small
+  perro        | "perro"       | "perros"    | :masculine     | "dog"        | :small
+  raton        | "ratón"       | "ratones"   | :masculine     | "mouse"      | :small
+  conejo       | "conejo"      | "conejos"   | :masculine     | "rabbit"     | :small
+  tortuga      | "tortuga"     | "tortugas"  | :feminine      | "turtle"     | :small
+  pez          | "pez"         | "peces"     | :masculine     | "fish"       | :small
+  pato         | "pato"        | "patos"     | :masculine     | "duck"       | :small
+  aguila       | "águila"      | "águilas"   | :feminine      | "eagle"      | :small
+  lampara      | "lámpara"     | "lámparas"  | :feminine      | "lamp"       | :small
+  flor         | "flor"        | "flores"    | :feminine      | "flower"     | :small
+  reloj        | "reloj"       | "relojes"   | :masculine     | "clock"      | :small
+  pelota       | "pelota"      | "pelotas"   | :feminine      | "ball"       | :small
+  caja         | "caja"        | "cajas"     | :feminine      | "box"        | :stackable
+  libro        | "libro"       | "libros"    | :masculine     | "book"       | :stackable
 }
 
 // Such a feminine noun takes "el" and "un" in the singular, but its adjectives stay feminine.

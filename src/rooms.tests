@@ -1,0 +1,38 @@
+// Pictures for other tests to use.
+import ./scene { Column, Level, Scene, Thing }
+import ./words { Color, Noun }
+
+pub fn a(noun: Noun, column: Column, level: Level = 0, color: Color = :marron) -> Thing {
+  Thing { noun, color, column, level }
+}
+
+pub fn room(things: [Thing]) -> Scene {
+  Scene.of(copy things) catch refusal { panic("{refusal.message}") }
+}
+
+// The spec's example: a table with a black cat on it and a white one under it, and a lamp.
+pub fn two_cats() -> Scene {
+  room([a(:mesa, 2), a(:gato, 2, 1, :negro), a(:gato, 3, -1, :blanco), a(:lampara, 6, 0, :rojo)])
+}
+
+pub data Stamp { noun: u8, is_black: Bool, column: Column, level: u8 }
+
+// There are few nouns and colors here, so that two things often fit one description.
+const common_nouns: List<Noun> = [:gato, :mesa, :caja, :silla, :aguila, :sofa]
+
+// Each stamp goes on one of the levels where it fits, if there are any.
+pub fn stamped(stamps: [Stamp]) -> Scene {
+  var built = Scene.empty()
+  for stamp in stamps {
+    noun = common_nouns[stamp.noun % common_nouns.size]
+    color: Color = if stamp.is_black { :negro } else { :blanco }
+    var choices = List<Scene>()
+    for level in scene.under_furniture..=scene.top_level {
+      choices.push(built.adding(a(noun, stamp.column, level, color)) catch _ { continue })
+    }
+
+    if not choices.is_empty() { built = choices[stamp.level % choices.size] }
+  }
+
+  built
+}

@@ -1,0 +1,123 @@
+// A room seen from the side, and the things in it.
+import ./words { Color, Noun }
+
+pub const columns = 8
+
+// What's under a table stands on the floor too, but has a level of its own, so that it doesn't
+// share a spot with the table. Each thing in a pile is one level above the last.
+pub const under_furniture = -1
+pub const floor = 0
+pub const top_level = 2
+
+pub type Column = Int where 0 <= it < columns
+pub type Level = Int where under_furniture <= it <= top_level
+pub data Spot { column: Column, level: Level }
+
+// `column` is the leftmost one that it takes up.
+pub data Thing { noun: Noun, color: Color, column: Column, level: Level }
+
+pub fn Thing.spot(self) -> Spot { Spot { column: @column, level: @level } }
+
+// The first column to its right.
+pub fn Thing.end(self) -> Int { @column + @noun.shape.width }
+
+pub fn Thing.covers(self, column: Int) -> Bool { @column <= column < @end() }
+
+pub fn Thing.shares_column(self, other: Thing) -> Bool {
+  @column < other.end() and other.column < @end()
+}
+
+// This is true of a whole pile, so a cat on a box on a table is on the table too.
+pub fn Thing.is_on(self, other: Thing) -> Bool {
+  @shares_column(other) and floor <= other.level < @level
+}
+
+fn Thing.collides(self, other: Thing) -> Bool { @level == other.level and @shares_column(other) }
+
+fn Thing.is_supported(self, things: [Thing]) -> Bool {
+  if @level == floor { return true }
+  if @level == under_furniture {
+    return things.any(roof => roof.noun.shape.has_legs and @shares_column(roof))
+  }
+
+  things.any(base => base.noun.shape.has_top and base.level == @level - 1 and @shares_column(base))
+}
+
+pub table Refusal  | message: Str {
+  sticks_out       | "That would stick out of the picture."
+  furniture_lifted | "Furniture has to stand on the floor."
+  taken            | "Something is in the way."
+  unsupported      | "There's nothing to hold that up."
+  too_high         | "That pile would be too high."
+}
+
+pub type Scene { pub readonly things: List<Thing> = [] }
+  // Everything is inside the picture, and furniture is on the floor.
+  claim every thing in @things { thing.end() <= columns }
+  claim every thing in @things { not thing.noun.shape.is_furniture or thing.level == floor }
+  // No two things are in one place.
+  claim every thing in @things { @things.count(other => thing.collides(other)) == 1 }
+  // Nothing floats.
+  claim every thing in @things { thing.is_supported(@things) }
+
+pub fn Scene.empty() -> Scene { Scene {} }
+
+pub fn Scene.of(take things: List<Thing>) -> Scene {
+  claim if succeeds { result.things == things }
+
+  if things.any(thing => thing.end() > columns) { fail Refusal.sticks_out }
+  if things.any(thing => thing.noun.shape.is_furniture and thing.level != floor) {
+    fail Refusal.furniture_lifted
+  }
+
+  if things.any(thing => things.count(other => thing.collides(other)) != 1) { fail Refusal.taken }
+  if things.any(thing => not thing.is_supported(things)) { fail Refusal.unsupported }
+  Scene { things }
+}
+
+pub fn Scene.thing_at(self, spot: Spot) -> Thing? {
+  @things.first_where(thing => thing.level == spot.level and thing.covers(spot.column))
+}
+
+// Returns the scene with one more thing.
+pub fn Scene.adding(self, added: Thing) -> Scene { @adding_pile(added, []) }
+
+// Returns the scene without this thing, or anything that's on it.
+pub fn Scene.removing(self, removed: Thing) -> Scene {
+  kept = @things.filter(thing => thing != removed and not thing.is_on(removed))
+  Scene.of(kept.map(thing => if thing.is_supported(kept) {
+    thing
+  } else {
+    thing.at_level(floor)
+  })) catch _ {
+    panic("only what was under it can have lost its support")
+  }
+}
+
+// Returns the scene with this thing at another spot. Whatever is on it goes along.
+pub fn Scene.moving(self, moved: Thing, to: Spot) -> Scene {
+  load = @things.filter(thing => thing.is_on(moved)).map(thing => Thing {
+    ..thing,
+    column: Column.of(thing.column - moved.column + to.column) else fail Refusal.sticks_out,
+    level: Level.of(thing.level - moved.level + to.level) else fail Refusal.too_high,
+  })
+
+  @removing(moved).adding_pile(Thing { ..moved, column: to.column, level: to.level }, load)
+}
+
+// Furniture with legs can be put over a small thing on the floor, but not through a pile.
+fn Scene.adding_pile(self, base: Thing, load: [Thing]) -> Scene {
+  var things = @things.map(thing => {
+    ducks = base.noun.shape.has_legs
+      and base.collides(thing)
+      and not thing.noun.shape.is_furniture
+      and not @things.any(other => other.is_on(thing))
+    if ducks { thing.at_level(under_furniture) } else { thing }
+  })
+
+  things.push(base)
+  things.extend(load)
+  Scene.of(things)
+}
+
+fn Thing.at_level(self, level: Level) -> Thing { Thing { ..self, level } }
