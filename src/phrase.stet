@@ -1,4 +1,5 @@
 // Noun phrases, such as "el gato", "una mesa roja" and "los peces azules".
+import ./scene { Thing }
 import ./words { Color, Gender, Noun }
 
 // How many of the things that fit a description are meant.
@@ -8,6 +9,20 @@ pub type Article =
   | all_of    // los gatos
 
 pub data Phrase { article: Article, noun: Noun, color: Color? = none }
+
+pub fn Phrase.fits(self, thing: Thing) -> Bool {
+  thing.noun == @noun and (@color is none or @color == thing.color)
+}
+
+// Returns whether the right number of things fit for its article.
+pub fn Phrase.refers_in(self, things: [Thing]) -> Bool {
+  fitting = things.count(thing => @fits(thing))
+  match @article {
+    :the_only => fitting == 1
+    :one_of => fitting >= 1
+    :all_of => fitting >= 2
+  }
+}
 
 table article_text(article: Article, gender: Gender, is_before_stressed_a: Bool) -> Str {
   :the_only | :feminine  | false => "la"

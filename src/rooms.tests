@@ -1,5 +1,7 @@
-// Pictures for other tests to use.
+// Pictures and sentences for other tests to use.
+import ./phrase { Phrase }
 import ./scene { Column, Level, Scene, Thing }
+import ./sentence { Relation, Sentence }
 import ./words { Color, Noun }
 
 pub fn a(noun: Noun, column: Column, level: Level = 0, color: Color = :marron) -> Thing {
@@ -35,4 +37,19 @@ pub fn stamped(stamps: [Stamp]) -> Scene {
   }
 
   built
+}
+
+pub fn the(noun: Noun, color: Color? = none) -> Phrase {
+  Phrase { article: :the_only, noun, color }
+}
+
+pub fn one(noun: Noun, color: Color? = none) -> Phrase { Phrase { article: :one_of, noun, color } }
+pub fn all(noun: Noun, color: Color? = none) -> Phrase { Phrase { article: :all_of, noun, color } }
+
+pub fn is_at(subject: Phrase, relation: Relation, landmark: Phrase) -> Sentence {
+  Sentence { subject, place: :at(relation, landmark) }
+}
+
+pub fn is_between(subject: Phrase, first: Phrase, second: Phrase) -> Sentence {
+  Sentence { subject, place: :between(first, second) }
 }

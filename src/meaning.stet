@@ -1,0 +1,89 @@
+// What a sentence means, for claims to refer to. It's written apart from the code that marks
+// sentences, and calls none of it, so that a slip there can't change both.
+import ./phrase { Phrase }
+import ./scene { Thing }
+import ./sentence { Place, Relation, Sentence }
+
+pub spec fn is_true(said: Sentence, things: [Thing]) -> Bool {
+  each_phrase_refers(said, things)
+    and if said.subject.article is :all_of {
+      every thing in things {
+        if describes(said.subject, thing) { is_at(thing, said.place, things) }
+      }
+    } else {
+      any thing in things {
+        describes(said.subject, thing) and is_at(thing, said.place, things)
+      }
+    }
+}
+
+// No "el gato" in the sentence could mean two things.
+pub spec fn is_unambiguous(said: Sentence, things: [Thing]) -> Bool {
+  names_at_most_one(said.subject, things) and match said.place {
+    :at(_, landmark) => names_at_most_one(landmark, things)
+    :between(first, second) =>
+      names_at_most_one(first, things) and names_at_most_one(second, things)
+  }
+}
+
+spec fn names_at_most_one(named: Phrase, things: [Thing]) -> Bool {
+  named.article is not :the_only or how_many(named, things) <= 1
+}
+
+spec fn describes(named: Phrase, thing: Thing) -> Bool {
+  named.noun == thing.noun and if named.color is some(color) { color == thing.color } else { true }
+}
+
+spec fn how_many(named: Phrase, things: [Thing]) -> Int {
+  things.count(thing => describes(named, thing))
+}
+
+spec fn refers(named: Phrase, things: [Thing]) -> Bool {
+  how_many(named, things) > (if named.article is :all_of { 1 } else { 0 })
+    and names_at_most_one(named, things)
+}
+
+spec fn each_phrase_refers(said: Sentence, things: [Thing]) -> Bool {
+  refers(said.subject, things) and match said.place {
+    :at(_, landmark) => refers(landmark, things)
+    :between(first, second) => refers(first, things) and refers(second, things)
+  }
+}
+
+spec fn is_at(thing: Thing, place: Place, things: [Thing]) -> Bool {
+  match place {
+    :at(relation, landmark) => if landmark.article is :all_of {
+      every other in things {
+        if describes(landmark, other) { relates(thing, relation, other) }
+      }
+    } else {
+      has_landmark(thing, relation, landmark, things)
+    }
+    :between(first, second) => (has_landmark(thing, :right_of, first, things)
+        and has_landmark(thing, :left_of, second, things))
+      or (has_landmark(thing, :left_of, first, things)
+        and has_landmark(thing, :right_of, second, things))
+  }
+}
+
+spec fn has_landmark(thing: Thing, relation: Relation, landmark: Phrase, things: [Thing]) -> Bool {
+  any other in things {
+    describes(landmark, other) and relates(thing, relation, other)
+  }
+}
+
+spec fn relates(thing: Thing, relation: Relation, other: Thing) -> Bool {
+  is_left = last_column(thing) < other.column
+  is_right = thing.column > last_column(other)
+  match relation {
+    :left_of => is_left
+    :right_of => is_right
+    // Nothing is on a thing that's under furniture.
+    :on => not is_left and not is_right and thing.level > other.level and other.level != -1
+    :under => not is_left and not is_right and thing.level < other.level
+    :beside => (other.column - last_column(thing) == 1 or thing.column - last_column(other) == 1)
+      and (thing.level == other.level or (thing.level <= 0 and other.level <= 0))
+  }
+}
+
+spec fn last_column(thing: Thing) -> Int { thing.column + thing.noun.shape.width - 1 }

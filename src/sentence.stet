@@ -1,0 +1,84 @@
+// Sentences about where things are, and when they're true. A sentence has only words, and doesn't
+// know which picture it was written for.
+import ./meaning
+import ./phrase { Phrase }
+import ./scene { Thing }
+
+pub table Relation | preposition: Str {
+  on               | "encima"
+  under            | "debajo"
+  beside           | "al lado"
+  left_of          | "a la izquierda"
+  right_of         | "a la derecha"
+}
+
+// To put something between two things of one kind, give the same phrase twice.
+pub type Place = at(Relation, Phrase) | between(Phrase, Phrase)
+pub data Sentence { subject: Phrase, place: Place }
+
+pub fn Sentence.phrases(self) -> List<Phrase> {
+  match @place {
+    :at(_, landmark) => [@subject, landmark]
+    :between(first, second) => [@subject, first, second]
+  }
+}
+
+// Returns whether the picture has the things that the sentence speaks of, wherever they are.
+pub fn Sentence.refers_in(self, things: [Thing]) -> Bool {
+  @subject.refers_in(things) and match @place {
+    :at(_, landmark) => landmark.refers_in(things)
+    :between(first, second) => first.refers_in(things) and second.refers_in(things)
+  }
+}
+
+pub fn Sentence.is_true_of(self, things: [Thing]) -> Bool {
+  claim result == meaning.is_true(self, things)
+  claim if result { meaning.is_unambiguous(self, things) }
+
+  if not @refers_in(things) { return false }
+  if @subject.is_plural() {
+    things.all(thing => not @subject.fits(thing) or @place.contains(thing, things))
+  } else {
+    things.any(thing => @subject.fits(thing) and @place.contains(thing, things))
+  }
+}
+
+fn Place.contains(self, thing: Thing, things: [Thing]) -> Bool {
+  match self {
+    :at(relation, landmark) if landmark.is_plural() =>
+      things.all(other => not landmark.fits(other) or relation.holds(thing, other))
+    :at(relation, landmark) =>
+      things.any(other => landmark.fits(other) and relation.holds(thing, other))
+    :between(first, second) =>
+      is_flanked(thing, first, second, things) or is_flanked(thing, second, first, things)
+  }
+}
+
+fn is_flanked(thing: Thing, left: Phrase, right: Phrase, things: [Thing]) -> Bool {
+  things.any(other => left.fits(other) and Relation.left_of.holds(other, thing))
+    and things.any(other => right.fits(other) and Relation.right_of.holds(other, thing))
+}
+
+fn Relation.holds(self, thing: Thing, landmark: Thing) -> Bool {
+  match self {
+    :on => thing.is_on(landmark)
+    :under => thing.shares_column(landmark) and thing.level < landmark.level
+    :beside => (thing.end() == landmark.column or landmark.end() == thing.column)
+      and max(thing.level, scene.floor) == max(landmark.level, scene.floor)
+    :left_of => thing.end() <= landmark.column
+    :right_of => landmark.end() <= thing.column
+  }
+}
+
+// Some plurals can be read in two ways, so a student who's right might be marked wrong. "Los gatos
+// están encima de las sillas" may give each cat a chair, and two cats in a row are "al lado de la
+// mesa" though only one touches it.
+pub fn Sentence.has_one_reading(self) -> Bool {
+  if @subject.is_plural() and @phrases().any(named => named.article is :one_of) { return false }
+  match @place {
+    :at(:left_of | :right_of, _) => true
+    :at(:on | :under, landmark) => not landmark.is_plural()
+    :at(:beside, landmark) => not landmark.is_plural() and not @subject.is_plural()
+    :between(first, second) => first == second or not (first.is_plural() or second.is_plural())
+  }
+}

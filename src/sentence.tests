@@ -1,0 +1,67 @@
+import ./rooms { a, all, is_at, is_between, one, the, two_cats }
+
+// Returns the relations that the cat has to the table.
+fn cat_to_table(cat: Thing) -> List<Relation> {
+  Relation.all.filter(relation => {
+    is_at(the(:gato), relation, the(:mesa)).is_true_of([a(:mesa, 2), cat])
+  })
+}
+
+test "a cat's relations to a table" {
+  expect cat_to_table(a(:gato, 0)) == [:left_of]
+  expect cat_to_table(a(:gato, 1)) == [:beside, :left_of]
+  expect cat_to_table(a(:gato, each(2, 3), 1)) == [:on]
+  expect cat_to_table(a(:gato, each(2, 3), -1)) == [:under]
+  expect cat_to_table(a(:gato, 4)) == [:beside, :right_of]
+  expect cat_to_table(a(:gato, 7)) == [:right_of]
+}
+
+test "on goes through a pile, but not through a table" {
+  things = [a(:mesa, 0), a(:libro, 0, 1), a(:gato, 0, 2), a(:caja, 0, -1)]
+  expect is_at(the(:gato), :on, the(:libro)).is_true_of(things)
+  expect is_at(the(:gato), :on, the(:mesa)).is_true_of(things)
+  expect not is_at(the(:gato), :on, the(:caja)).is_true_of(things)
+  expect not is_at(the(:mesa), :on, the(:caja)).is_true_of(things)
+}
+
+test "beside needs one level" {
+  things = [a(:mesa, 0), a(:gato, 0, 1), a(:perro, 1, -1), a(:silla, 2)]
+  expect not is_at(the(:gato), :beside, the(:perro)).is_true_of(things)
+  expect is_at(the(:perro), :beside, the(:silla)).is_true_of(things)
+}
+
+test "between takes its two sides in either order" {
+  said = is_between(the(:gato), the(:silla), the(:flor))
+  expect said.is_true_of([a(:silla, 0), a(:gato, 3), a(:flor, 4)])
+  expect said.is_true_of([a(:flor, 0), a(:gato, 3), a(:silla, 4)])
+  expect not said.is_true_of([a(:flor, 0), a(:silla, 3), a(:gato, 4)])
+  expect not said.is_true_of([a(:flor, 0), a(:silla, 3), a(:gato, 3, 1)])
+}
+
+test "the cat is never true where two cats fit" {
+  things = two_cats().things
+  expect not is_at(the(:gato), :on, the(:mesa)).is_true_of(things)
+  expect not is_at(the(:lampara), :right_of, the(:gato)).is_true_of(things)
+  expect is_at(the(:gato, :negro), :on, the(:mesa)).is_true_of(things)
+  expect is_at(one(:gato), :on, the(:mesa)).is_true_of(things)
+}
+
+test "a plural is about all of them, and needs two" {
+  expect is_at(all(:gato), :left_of, the(:lampara)).is_true_of(two_cats().things)
+  expect not is_at(all(:gato), :on, the(:mesa)).is_true_of(two_cats().things)
+  expect not is_at(all(:gato), :on, the(:mesa)).is_true_of([a(:mesa, 0), a(:gato, 0, 1)])
+  expect not is_at(all(:gato), :on, the(:mesa)).is_true_of([a(:mesa, 0)])
+}
+
+test "a thing has no relation to itself" {
+  expect not is_at(one(:mesa), each(Relation.all), one(:mesa)).is_true_of([a(:mesa, 0)])
+}
+
+test "plurals that can be read in two ways are known" {
+  expect is_at(all(:gato), :on, the(:mesa)).has_one_reading()
+  expect is_between(the(:flor), all(:gato), all(:gato)).has_one_reading()
+  expect not is_at(all(:gato), :on, all(:silla)).has_one_reading()
+  expect not is_at(all(:gato), :on, one(:silla)).has_one_reading()
+  expect not is_at(all(:gato), :beside, the(:mesa)).has_one_reading()
+  expect not is_between(the(:flor), all(:gato), the(:mesa)).has_one_reading()
+}
