@@ -82,3 +82,42 @@ pub fn Sentence.has_one_reading(self) -> Bool {
     :between(first, second) => first == second or not (first.is_plural() or second.is_plural())
   }
 }
+
+pub fn Sentence.spanish(self) -> Text {
+  place = match @place {
+    :at(relation, landmark) => "{relation.preposition} {after_de(@landmark_text(landmark))}"
+    :between(first, second) if first == second => "entre {@pair_text(first)}"
+    :between(first, second) => "entre {@landmark_text(first)} y {@landmark_text(second)}"
+  }
+
+  subject = @subject.spanish()
+  match @subject.article {
+    :the_only => "{capitalized(subject)} está {place}."
+    :all_of => "{capitalized(subject)} están {place}."
+    :one_of => "Hay {subject} {place}."
+  }
+}
+
+// A second "un gato" is "otro gato".
+fn Sentence.landmark_text(self, landmark: Phrase) -> Text {
+  if landmark.article is not :one_of or landmark != @subject { return landmark.spanish() }
+  "{another(landmark)} {landmark.without_article()}"
+}
+
+fn Sentence.pair_text(self, each_one: Phrase) -> Text {
+  both = Phrase { ..each_one, article: :all_of }
+  if each_one.article is not :one_of { return both.spanish() }
+  if each_one == @subject { return "{another(both)}s dos {both.without_article()}" }
+  "dos {both.without_article()}"
+}
+
+fn another(named: Phrase) -> Str {
+  if named.noun.gender is :feminine { "otra" } else { "otro" }
+}
+
+fn after_de(words: Str) -> Text {
+  if words.strip_prefix("el ") is some(rest) { "del {rest}" } else { "de {words}" }
+}
+
+// The text begins with an article, so its first letter is ASCII.
+fn capitalized(text: Str) -> Text { "{text[..1].upper_ascii()}{text[1..]}" }

@@ -65,3 +65,39 @@ test "plurals that can be read in two ways are known" {
   expect not is_at(all(:gato), :beside, the(:mesa)).has_one_reading()
   expect not is_between(the(:flor), all(:gato), the(:mesa)).has_one_reading()
 }
+
+test "de and el become del, and no other article contracts" {
+  expect is_at(the(:gato), :on, the(:sofa)).spanish() == "El gato está encima del sofá."
+  expect is_at(the(:gato), :under, the(:mesa)).spanish() == "El gato está debajo de la mesa."
+  expect is_at(the(:flor), :beside, the(:aguila, :blanco)).spanish()
+    == "La flor está al lado del águila blanca."
+  expect is_at(the(:pez), :left_of, all(:raton)).spanish()
+    == "El pez está a la izquierda de los ratones."
+  expect is_at(the(:pez), :right_of, one(:raton)).spanish()
+    == "El pez está a la derecha de un ratón."
+  expect is_between(the(:cama), the(:reloj), the(:caja)).spanish()
+    == "La cama está entre el reloj y la caja."
+}
+
+test "the verb goes with the subject" {
+  expect is_at(all(:tortuga, :verde), :under, the(:cama)).spanish()
+    == "Las tortugas verdes están debajo de la cama."
+  expect is_at(one(:gato), :on, the(:mesa)).spanish() == "Hay un gato encima de la mesa."
+}
+
+test "two of a kind" {
+  expect is_at(one(:gato), :beside, one(:gato)).spanish() == "Hay un gato al lado de otro gato."
+  expect is_at(one(:aguila), :left_of, one(:aguila)).spanish()
+    == "Hay un águila a la izquierda de otra águila."
+  expect is_between(the(:flor), all(:gato), all(:gato)).spanish() == "La flor está entre los gatos."
+  expect is_between(the(:flor), one(:pez, :gris), one(:pez, :gris)).spanish()
+    == "La flor está entre dos peces grises."
+  expect is_between(one(:silla), one(:silla), one(:silla)).spanish()
+    == "Hay una silla entre otras dos sillas."
+  expect is_between(one(:gato), the(:mesa), one(:gato)).spanish()
+    == "Hay un gato entre la mesa y otro gato."
+}
+
+test "no sentence says de el or a el" (said: Sentence) {
+  expect not said.spanish().contains(" de el ") and not said.spanish().contains(" a el ")
+}
