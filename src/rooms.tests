@@ -53,3 +53,15 @@ pub fn is_at(subject: Phrase, relation: Relation, landmark: Phrase) -> Sentence 
 pub fn is_between(subject: Phrase, first: Phrase, second: Phrase) -> Sentence {
   Sentence { subject, place: :between(first, second) }
 }
+
+// As many things as the room can hold, and no two alike.
+pub fn full_room() -> Scene {
+  var things = List<Thing>()
+  for column, color in Color.all {
+    for (noun, level) in [(Noun.taburete, 0), (:tortuga, -1), (:caja, 1), (:lampara, 2)] {
+      things.push(a(noun, column, level, color))
+    }
+  }
+
+  room(things)
+}
