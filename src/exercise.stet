@@ -1,0 +1,54 @@
+// An exercise is the teacher's picture and the sentences that she picked. This module also reads
+// and writes it as JSON.
+import json { Json }
+import ./meaning
+import ./scene { Scene, Thing }
+import ./sentence { Sentence }
+
+pub type Exercise { pub readonly picture: Scene, pub readonly sentences: List<Sentence> }
+  // It can be solved, since the teacher's picture solves it.
+  claim every said in @sentences { meaning.is_true(said, @picture.things) }
+  // None of its sentences says "el gato" where two cats fit.
+  claim every said in @sentences { meaning.is_unambiguous(said, @picture.things) }
+
+pub fn Exercise.empty() -> Exercise { Exercise { picture: Scene.empty(), sentences: [] } }
+
+fn is_usable(said: Sentence, picture: Scene) -> Bool {
+  said.has_one_reading() and said.is_true_of(picture.things)
+}
+
+// Picks a sentence that describes the picture, or drops one that's already picked.
+pub fn Exercise.toggle(edit self, said: Sentence) {
+  require is_usable(said, @picture)
+
+  if @sentences.has(said) { @sentences.retain(kept => kept != said) } else { @sentences.push(said) }
+}
+
+// Returns the exercise with another picture, and only the sentences that are true of that one.
+pub fn Exercise.with_picture(self, picture: Scene) -> Exercise {
+  Exercise { picture, sentences: @sentences.filter(said => said.is_true_of(picture.things)) }
+}
+
+data SavedExercise { things: List<Thing>, sentences: List<Sentence> }
+
+SavedExercise is Json { is_saved = true }
+
+pub data Unreadable { reason: LogLine }
+
+pub fn Exercise.to_json(self) -> Text {
+  saved = SavedExercise { things: @picture.things, sentences: @sentences }
+  "{json.pretty(json.encode(saved))}\n"
+}
+
+pub fn Exercise.from_json(bytes: [u8]) -> Exercise {
+  saved = json.decode_saved<SavedExercise>(bytes) catch e { fail Unreadable { reason: "{e}" } }
+  picture = Scene.of(saved.things) catch _ {
+    fail Unreadable { reason: "its things can't stand where it puts them" }
+  }
+
+  if saved.sentences.find_where(said => not is_usable(said, picture)) is some(at) {
+    fail Unreadable { reason: "sentence {at + 1} doesn't describe its picture" }
+  }
+
+  Exercise { picture, sentences: saved.sentences }
+}
