@@ -1,0 +1,291 @@
+// A drawing of each noun, and the paint for each color. A terminal's cell holds two pixels, one
+// above the other, so pixels are about square.
+import extra/tui
+import ./words { Color, Noun }
+
+// In `pixels`, # is the thing's color. + is a tint of it, for a part that other things stand in
+// front of, such as a sofa's back. `top` is the height at which things rest on it.
+pub data Drawing { pixels: Str, top: Size = 0 }
+
+pub fn Drawing.rows(self) -> List<Str> { @pixels.lines() }
+
+pub table ink(color: Color) -> tui.Color {
+  :marron   => :numbered(94)
+  :negro    => :numbered(16)
+  :blanco   => :numbered(231)
+  :gris     => :numbered(241)
+  :rojo     => :numbered(160)
+  :amarillo => :numbered(220)
+  :verde    => :numbered(28)
+  :azul     => :numbered(20)
+}
+
+pub table tint(color: Color) -> tui.Color {
+  :marron   => :numbered(137)
+  :negro    => :numbered(238)
+  :blanco   => :numbered(252)
+  :gris     => :numbered(246)
+  :rojo     => :numbered(174)
+  :amarillo => :numbered(186)
+  :verde    => :numbered(71)
+  :azul     => :numbered(68)
+}
+
+pub fn drawing(noun: Noun) -> Drawing {
+  match noun {
+    :mesa => Drawing { pixels: mesa, top: 9 }
+    :silla => Drawing { pixels: silla, top: 9 }
+    :cama => Drawing { pixels: cama, top: 9 }
+    :taburete => Drawing { pixels: taburete, top: 9 }
+    :sofa => Drawing { pixels: sofa, top: 6 }
+    :sillon => Drawing { pixels: sillon, top: 6 }
+    :comoda => Drawing { pixels: comoda, top: 9 }
+    :gato => Drawing { pixels: gato }
+    :perro => Drawing { pixels: perro }
+    :raton => Drawing { pixels: raton }
+    :conejo => Drawing { pixels: conejo }
+    :tortuga => Drawing { pixels: tortuga }
+    :pez => Drawing { pixels: pez }
+    :pato => Drawing { pixels: pato }
+    :aguila => Drawing { pixels: aguila }
+    :lampara => Drawing { pixels: lampara }
+    :flor => Drawing { pixels: flor }
+    :reloj => Drawing { pixels: reloj }
+    :pelota => Drawing { pixels: pelota }
+    :caja => Drawing { pixels: caja, top: 6 }
+    :libro => Drawing { pixels: libro, top: 4 }
+  }
+}
+
+const mesa = """
+  ####################
+  ####################
+  ##................##
+  #..................#
+  #..................#
+  #..................#
+  #..................#
+  #..................#
+  #..................#
+  """
+
+const silla = """
+  #.........
+  #.........
+  #.........
+  #.........
+  #.........
+  #.........
+  #.........
+  ##########
+  ##########
+  #........#
+  #........#
+  #........#
+  #........#
+  #........#
+  #........#
+  #........#
+  """
+
+const cama = """
+  #...................
+  #...................
+  #...................
+  #+++++.............#
+  #+++++.............#
+  #++++++++++++++++++#
+  #++++++++++++++++++#
+  ####################
+  ####################
+  #..................#
+  #..................#
+  #..................#
+  #..................#
+  #..................#
+  #..................#
+  #..................#
+  """
+
+const taburete = """
+  .########.
+  ##########
+  #........#
+  #........#
+  #........#
+  #++++++++#
+  #++++++++#
+  #........#
+  #........#
+  """
+
+const sofa = """
+  ..+++++++..+++++++..
+  ..+++++++..+++++++..
+  .++++++++++++++++++.
+  .++++++++++++++++++.
+  #++++++++++++++++++#
+  #++++++++++++++++++#
+  ####################
+  ####################
+  #........##........#
+  ####################
+  ####################
+  .##..............##.
+  """
+
+const sillon = """
+  ..++++++..
+  ..++++++..
+  .++++++++.
+  .++++++++.
+  #++++++++#
+  #++++++++#
+  ##########
+  ##########
+  #........#
+  ##########
+  ##########
+  .#......#.
+  """
+
+const comoda = """
+  ##########
+  #........#
+  #...##...#
+  #........#
+  ##########
+  #...##...#
+  #........#
+  ##########
+  .#......#.
+  """
+
+const gato = """
+  #...#...
+  #####...
+  #.#.#..#
+  #####..#
+  .###...#
+  .#####.#
+  .######.
+  """
+
+const perro = """
+  ....##..
+  #...#.##
+  #...####
+  ######..
+  ######..
+  #....#..
+  #....#..
+  """
+
+const raton = """
+  ....##..
+  #...##..
+  #.###.#.
+  .#######
+  """
+
+const conejo = """
+  ....#.#.
+  ....#.#.
+  ....###.
+  ..###.##
+  .#######
+  #######.
+  .###.##.
+  """
+
+const tortuga = """
+  .###....
+  ##.##.##
+  #.#.#.##
+  #######.
+  .#..#...
+  """
+
+const pez = """
+  ....##..
+  #..####.
+  ######.#
+  ########
+  #..####.
+  ....##..
+  """
+
+const pato = """
+  ....###.
+  ....#.##
+  #...###.
+  ######..
+  #######.
+  .#####..
+  ..#.#...
+  """
+
+const aguila = """
+  #..###.#
+  ##.##.##
+  ########
+  .######.
+  ...##...
+  ..####..
+  ..#..#..
+  """
+
+const lampara = """
+  ..####..
+  .######.
+  ########
+  ...##...
+  ...##...
+  ...##...
+  ..####..
+  """
+
+const flor = """
+  ..#.#.#.
+  ..#####.
+  ...###..
+  .#..#..#
+  ..#.#.#.
+  ...###..
+  ...###..
+  """
+
+const reloj = """
+  .#####..
+  #..#..#.
+  #..#..#.
+  #..##.#.
+  #.....#.
+  .#####..
+  .#...#..
+  """
+
+const pelota = """
+  ..####..
+  .#.####.
+  .######.
+  .######.
+  .######.
+  ..####..
+  """
+
+const caja = """
+  ########
+  ###..###
+  ########
+  ########
+  ########
+  ########
+  """
+
+const libro = """
+  ########
+  ##......
+  ##.####.
+  ########
+  """
