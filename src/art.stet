@@ -113,8 +113,8 @@ const taburete = """
   #........#
   #........#
   #........#
-  #++++++++#
-  #++++++++#
+  #........#
+  #........#
   #........#
   #........#
   """

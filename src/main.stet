@@ -6,20 +6,21 @@ import io
 import screen_io { ScreenIo }
 import terminal
 import extra/term_ui as ui
-import ./app { App }
-import ./view
+import ./exercise { Exercise }
+import ./teacher { Teacher }
+import ./teacher_view
 
-// Shows the word list.
+// Builds a picture.
 data Options is cli.Cli {}
 
 // How long the program has to finish after a signal such as SIGTERM.
 const time_to_stop = 5s
 
 // Takes over the terminal, runs the view until it ends, and then puts the terminal back.
-fn run_on_screen(edit app: App) -> ui.Ending {
+fn run_on_screen(edit app: Teacher) -> ui.Ending {
   (ending, received) = terminal.full_screen(time_to_stop, screen => with ScreenIo = screen.io() {
     ui.run(edit app, (edit draft, edit provider) => with ui.View = edit provider {
-      view.show(edit draft)
+      teacher_view.show(edit draft)
     })
   })
 
@@ -30,7 +31,7 @@ fn run_on_screen(edit app: App) -> ui.Ending {
 
 fn main() -> u8 {
   _ = cli.read<Options>("escena") catch e { return cli.report(e) }
-  var app = App {}
+  var app = Teacher.new(Exercise.empty())
   ending = run_on_screen(edit app) catch e {
     return io.report(1, "escena: can't use the terminal: {e}")
   }

@@ -1,3 +1,0 @@
-// The state of the interface.
-
-pub data App { selected: Size = 0 }

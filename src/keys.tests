@@ -1,0 +1,7 @@
+// The bytes that a terminal sends for keys that aren't letters.
+
+pub const up = "\x1b[A"
+pub const down = "\x1b[B"
+pub const right = "\x1b[C"
+pub const left = "\x1b[D"
+pub const escape = "\x1b"

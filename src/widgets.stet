@@ -1,0 +1,105 @@
+// The parts of the screen that the teacher and the student both have.
+import unicode
+import extra/term_ui as ui
+import extra/tui { Run, Style }
+import ./hand { Change, Hand }
+import ./phrase { Phrase }
+import ./picture
+import ./scene { Scene, Thing }
+import ./words { Color, Noun }
+
+const min_rows = 22
+
+// Draws the children in the middle of the screen, if there's room for them.
+pub fn page(children: fn()) {
+  ui.with_size((columns, rows) => {
+    if columns < picture.width or rows < min_rows {
+      return ui.text("Please make this window at least {picture.width} columns by {min_rows} rows.")
+    }
+
+    ui.column(height: :fill, padding: ((columns - picture.width) / 2, 0), children: children)
+  })
+}
+
+// Draws the picture, and returns the change that a key asks for.
+pub fn room(shown: Scene, edit hand: Hand) -> Change? {
+  var change: Change? = none
+  ui.control("picture", _ => {
+    ui.canvas(
+      height: :fixed(picture.rows),
+      (edit frame) => frame.put_frame(0, 0, paint(shown, hand)),
+    )
+    if ui.is_pressed(:left) { hand.step(-1, 0, shown) }
+    if ui.is_pressed(:right) { hand.step(1, 0, shown) }
+    if ui.is_pressed(:up) { hand.step(0, 1, shown) }
+    if ui.is_pressed(:down) { hand.step(0, -1, shown) }
+
+    if hand.carried is some(thing) {
+      if ui.is_pressed(:enter, help: "put down") or ui.is_pressed(:char(' ')) {
+        change = :move(thing, hand.cursor)
+      }
+
+      if ui.is_pressed(:escape, help: "cancel") { hand.let_go(shown) }
+    } else {
+      if shown.thing_at(hand.cursor) is some(thing) {
+        if ui.is_pressed(:enter, help: "move") { hand.pick_up(thing) }
+        if ui.is_pressed(:char('x'), help: "remove") { change = :remove(thing) }
+      }
+
+      if ui.is_pressed(:char(' '), help: "place") { change = :place(hand.cursor) }
+    }
+  })
+
+  change
+}
+
+// While a thing is carried, this shows what putting it down would do, if that's possible.
+fn paint(shown: Scene, hand: Hand) -> tui.Frame {
+  thing = hand.carried else return picture.paint(shown, hand.cursor)
+  moved = shown.moving(thing, hand.cursor) catch _ {
+    hovering = Thing { ..thing, column: hand.cursor.column, level: hand.cursor.level }
+    return picture.paint(hand.left_behind(shown), hand.cursor, hovering)
+  }
+
+  picture.paint(moved, hand.cursor)
+}
+
+pub fn name(noun: Noun, color: Color) -> Text { Phrase { article: :one_of, noun, color }.spanish() }
+
+// The line below the picture, which says what Space would place and what's at the cursor.
+pub fn caption(shown: Scene, hand: Hand, next_to_place: Text?) {
+  ui.row(() => {
+    if hand.carried is some(thing) { return field("Moving", name(thing.noun, thing.color)) }
+    if next_to_place is some(next) { field("To place", next) }
+    ui.spacer()
+    if shown.thing_at(hand.cursor) is some(thing) { field("Here", name(thing.noun, thing.color)) }
+  })
+}
+
+fn field(title: Str, value: Str) {
+  ui.styled_text(
+    [
+      Run { text: "{title}: ", style: Style { dim: true } },
+      Run { text: value, style: Style { bold: true } },
+    ],
+    wraps: false,
+  )
+}
+
+// A line of the word list.
+pub fn word_entry(noun: Noun) -> Text {
+  singular = Phrase { article: :the_only, noun }.spanish()
+  plural = Phrase { article: :all_of, noun }.spanish()
+  "{unicode.pad_end(singular, 13)}{unicode.pad_end(plural, 15)}{noun.gender.abbreviation}  {noun.english}"
+}
+
+// The last rows, which have the keys, or a notice until the next key is pressed.
+pub fn footer(edit notice: Text) {
+  ui.intercept_keys(_ => {
+    notice.clear()
+    false
+  })
+
+  if notice.is_empty() { return ui.key_help() }
+  ui.text(notice, style: Style { color: :yellow, bold: true })
+}
