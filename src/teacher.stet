@@ -1,14 +1,26 @@
 // What the teacher is working on, and what she can do to it.
+import ./describe { ColorWords }
 import ./exercise { Exercise }
 import ./hand { Change, Hand }
+import ./meaning
 import ./scene { Thing }
+import ./sentence { Relation, Sentence }
 import ./words { Color, Noun }
 
 pub type Dialog = words
 
+// Which sentences are listed.
+pub type Filter = all | only(Relation) | between | picked
+
 pub type Teacher {
   pub readonly exercise: Exercise,
   earlier: List<Frozen<Exercise>> = [],
+  color_words: ColorWords = :as_needed,
+  pub readonly filter: Filter = :all,
+  // The sentences that pass the filter. A full room has thousands, so they aren't worked out for
+  // each frame.
+  pub readonly listed: List<Sentence> = [],
+  pub selected: Size = 0,
   pub hand: Hand = Hand.new(),
   // What Space stamps.
   pub noun: Noun = :mesa,
@@ -16,8 +28,13 @@ pub type Teacher {
   pub dialog: Dialog? = none,
   pub notice: Text = "",
 }
+  // The list never lags behind the picture.
+  claim every said in @listed { meaning.is_true(said, @exercise.picture.things) }
+  claim every said in @listed { meaning.is_unambiguous(said, @exercise.picture.things) }
 
-pub fn Teacher.new(exercise: Exercise) -> Teacher { Teacher { exercise } }
+pub fn Teacher.new(exercise: Exercise) -> Teacher {
+  Teacher { exercise, listed: listing(exercise, :as_needed, :all) }
+}
 
 pub fn Teacher.step_noun(edit self, by: Int) {
   @noun = Noun.all[(Int(@noun) + by).floor_mod(Noun.all.size)]
@@ -40,8 +57,35 @@ pub fn Teacher.apply(edit self, change: Change) {
     return
   }
 
+  changed = @exercise.with_picture(picture)
+  dropped = @exercise.sentences.size - changed.sentences.size
+  if dropped > 0 {
+    @notice = "Unpicked {dropped.with_noun("sentence", "sentences")} that the picture no longer fits. Press u to undo."
+  }
+
   @earlier.push(Frozen.of(@exercise))
-  @show(@exercise.with_picture(picture))
+  @show(changed)
+}
+
+pub fn Teacher.toggle_selected(edit self) {
+  said = @listed.get(@selected) else return
+  @earlier.push(Frozen.of(@exercise))
+
+  // allow(slow-guard): It checks one sentence for each key press.
+  @exercise.toggle(said)
+  if @filter is :picked { @relist() }
+}
+
+pub fn Teacher.set_filter(edit self, filter: Filter) {
+  if filter == @filter { return }
+  @filter = filter
+  @selected = 0
+  @relist()
+}
+
+pub fn Teacher.toggle_color_words(edit self) {
+  @color_words = if @color_words is :always { :as_needed } else { :always }
+  @relist()
 }
 
 pub fn Teacher.undo(edit self) {
@@ -54,6 +98,17 @@ pub fn Teacher.undo(edit self) {
 }
 
 fn Teacher.show(edit self, take exercise: Exercise) {
+  @listed = listing(exercise, @color_words, @filter)
   @exercise = exercise
   @hand.let_go(@exercise.picture)
+}
+
+fn Teacher.relist(edit self) { @listed = listing(@exercise, @color_words, @filter) }
+
+fn listing(exercise: Exercise, color_words: ColorWords, filter: Filter) -> List<Sentence> {
+  if filter is :picked { return exercise.sentences }
+  describe.sentences(exercise.picture, color_words).filter(said => match said.place {
+    :at(relation, _) => filter is :all or filter == :only(relation)
+    :between(_, _) => filter is :all | :between
+  })
 }

@@ -1,33 +1,81 @@
 // The teacher's screen and its keys.
 import extra/term_ui as ui
 import extra/tui { Style }
-import ./teacher { Teacher }
+import ./teacher { Filter, Teacher }
 import ./widgets
 import ./words { Noun }
 
+const filters: List<(Filter, Str)> = [
+  (:all, "all"),
+  (:only(:on), "encima"),
+  (:only(:under), "debajo"),
+  (:only(:beside), "al lado"),
+  (:only(:left_of), "izquierda"),
+  (:only(:right_of), "derecha"),
+  (:between, "entre"),
+  (:picked, "picked"),
+]
+
 pub fn show(edit teacher: Teacher) {
   widgets.page(() => {
-    ui.label("Spanish Scene Builder", style: Style { bold: true })
+    widgets.title("{teacher.exercise.sentences.size} picked", "u undo  q quit")
     picture(edit teacher)
-    ui.spacer()
+    sentence_list(edit teacher)
     widgets.footer(edit teacher.notice)
   })
 
-  if ui.is_pressed(:char('w'), help: "words") { teacher.dialog = :words }
-  if ui.is_pressed(:char('n')) { teacher.step_noun(1) }
-  if ui.is_pressed(:char('p')) { teacher.step_noun(-1) }
-  if ui.is_pressed(:char('c'), help: "color") { teacher.next_color() }
   if ui.is_pressed(:char('u')) { teacher.undo() }
   if ui.is_pressed(:char('q')) { ui.quit() }
   if teacher.dialog is :words { word_list(edit teacher) }
 }
 
 fn picture(edit teacher: Teacher) {
-  if widgets.room(teacher.exercise.picture, edit teacher.hand) is some(change) {
-    teacher.apply(change)
-  }
+  ui.component("stamping", () => {
+    if widgets.room(teacher.exercise.picture, edit teacher.hand) is some(change) {
+      teacher.apply(change)
+    }
+
+    if ui.is_pressed(:char('w'), help: "words") { teacher.dialog = :words }
+    if ui.is_pressed(:char('n')) { teacher.step_noun(1) }
+    if ui.is_pressed(:char('p')) { teacher.step_noun(-1) }
+    if ui.is_pressed(:char('c'), help: "color") { teacher.next_color() }
+    if ui.is_pressed(:tab, help: "sentences") { ui.focus("sentences") }
+  })
 
   widgets.caption(teacher.exercise.picture, teacher.hand, widgets.name(teacher.noun, teacher.color))
+}
+
+fn sentence_list(edit teacher: Teacher) {
+  ui.component("picking", () => {
+    var tab: Size = filters.find_where(((filter, _)) => filter == teacher.filter)
+      else panic("every filter has a tab")
+    ui.tabs("filter", filters.map(((_, title)) => title), edit tab, takes_focus: false)
+    teacher.set_filter(filters[tab].0)
+
+    if teacher.listed.is_empty() { ui.label(why_empty(teacher), style: Style { dim: true }) }
+    teacher.selected = ui.list("sentences", teacher.listed.size, teacher.selected, i => {
+      said = teacher.listed[i]
+      is_picked = teacher.exercise.sentences.has(said)
+      widgets.sentence_row(if is_picked { "[x]" } else { "[ ]" }, said, Style {
+        color: if is_picked { :green } else { :usual },
+      })
+    })
+
+    if ui.is_pressed(:char(' '), help: "pick") or ui.is_pressed(:enter) {
+      teacher.toggle_selected()
+    }
+
+    if ui.is_pressed(:char('a'), help: "adjectives") { teacher.toggle_color_words() }
+    if ui.is_pressed(:tab, help: "picture") { ui.focus("picture") }
+  })
+}
+
+fn why_empty(teacher: Teacher) -> Str {
+  match teacher.filter {
+    :all => "Place two things, and sentences about them appear here."
+    :only(_) | :between => "Nothing in the picture is placed like that."
+    :picked => "No sentences are picked yet."
+  }
 }
 
 fn word_list(edit teacher: Teacher) {

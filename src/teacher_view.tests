@@ -53,3 +53,43 @@ test "removing, and undoing it" {
 test "a small window says how large it has to be" {
   expect after("", (70, 24)).1.contains("at least 80 columns")
 }
+
+fn picked_after(keys: Str) -> List<Text> {
+  after(keys).0.exercise.sentences.map(said => said.spanish())
+}
+
+test "sentences follow the picture" {
+  expect text_after("").contains("Place two things")
+  expect text_after(cat_on_table).contains("[ ] El gato está encima de la mesa.")
+
+  two_cats = text_after("{cat_on_table}c{right} ")
+  expect two_cats.contains("[ ] El gato negro está encima de la mesa.")
+  expect not two_cats.contains("El gato está")
+}
+
+test "picking and unpicking" {
+  expect picked_after("{cat_on_table}\t{down} ") == ["La mesa está debajo del gato."]
+  expect text_after("{cat_on_table}\t ").contains("[x] El gato está encima de la mesa.")
+  expect picked_after("{cat_on_table}\t  ").is_empty()
+  expect picked_after("{cat_on_table}\t u").is_empty()
+  expect picked_after("\t ").is_empty()
+}
+
+test "a second cat unpicks a sentence about the cat, and undo brings it back" {
+  keys = "{cat_on_table}\t \t{right} "
+  expect picked_after(keys).is_empty() and text_after(keys).contains("Unpicked 1 sentence")
+  expect picked_after("{keys}u") == ["El gato está encima de la mesa."]
+}
+
+test "the list can show one relation, or what's picked" {
+  under = text_after("{cat_on_table}\t{right}{right}")
+  expect under.contains("La mesa está debajo") and not under.contains("está encima")
+
+  picked = "{cat_on_table}\t {right.repeat(7)}"
+  expect text_after(picked).contains("[x] El gato") and not text_after(picked).contains("[ ]")
+  expect text_after("{picked} ").contains("No sentences are picked yet.")
+}
+
+test "a names every color" {
+  expect picked_after("{cat_on_table}\ta ") == ["El gato negro está encima de la mesa marrón."]
+}

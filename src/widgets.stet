@@ -6,6 +6,7 @@ import ./hand { Change, Hand }
 import ./phrase { Phrase }
 import ./picture
 import ./scene { Scene, Thing }
+import ./sentence { Sentence }
 import ./words { Color, Noun }
 
 const min_rows = 22
@@ -18,6 +19,14 @@ pub fn page(children: fn()) {
     }
 
     ui.column(height: :fill, padding: ((columns - picture.width) / 2, 0), children: children)
+  })
+}
+
+pub fn title(status: Str, keys: Str) {
+  ui.row(gap: 2, () => {
+    ui.label("Escena", style: Style { bold: true })
+    ui.label(status, width: :fill)
+    ui.label(keys, style: Style { dim: true })
   })
 }
 
@@ -36,7 +45,11 @@ pub fn room(shown: Scene, edit hand: Hand) -> Change? {
 
     if hand.carried is some(thing) {
       if ui.is_pressed(:enter, help: "put down") or ui.is_pressed(:char(' ')) {
-        change = :move(thing, hand.cursor)
+        if hand.cursor == thing.spot() {
+          hand.let_go(shown)
+        } else {
+          change = :move(thing, hand.cursor)
+        }
       }
 
       if ui.is_pressed(:escape, help: "cancel") { hand.let_go(shown) }
@@ -84,6 +97,13 @@ fn field(title: Str, value: Str) {
     ],
     wraps: false,
   )
+}
+
+pub fn sentence_row(mark: Str, said: Sentence, style: Style) {
+  ui.row(gap: 1, style: style, () => {
+    ui.label(mark)
+    ui.text(said.spanish(), width: :fill)
+  })
 }
 
 // A line of the word list.
