@@ -1,42 +1,69 @@
-// escena
+// escena make FILE
 //
-// Shows a screen on the terminal until the user quits.
+// Spanish sentences about where things are in a picture.
 import cli
 import io
 import screen_io { ScreenIo }
 import terminal
 import extra/term_ui as ui
-import ./exercise { Exercise }
+import ./exercise { Unreadable }
+import ./exercise_file { ExerciseFile }
 import ./teacher { Teacher }
 import ./teacher_view
 
-// Builds a picture.
-data Options is cli.Cli {}
+// Arranges things in a picture, while Spanish sentences say where they are.
+type Command =
+  | make(file: cli.File)  // make or change an exercise, as a teacher
+
+Command is cli.Cli
 
 // How long the program has to finish after a signal such as SIGTERM.
 const time_to_stop = 5s
 
+data NoTerminal { reason: LogLine }
+
 // Takes over the terminal, runs the view until it ends, and then puts the terminal back.
-fn run_on_screen(edit app: Teacher) -> ui.Ending {
+fn on_screen<S: Copy + Owned>(
+  take initial: S,
+  view: concurrent fn(edit S, edit ui.ViewProvider),
+) -> ui.Ending {
+  var state = initial
+
+  // No key uses Alt, so a key that's typed right after Esc is a key of its own.
+  options = ui.Options { uses_mouse: false, uses_alt: false }
   (ending, received) = terminal.full_screen(time_to_stop, screen => with ScreenIo = screen.io() {
-    ui.run(edit app, (edit draft, edit provider) => with ui.View = edit provider {
-      teacher_view.show(edit draft)
-    })
-  })
+    ui.run(edit state, options, view)
+  }) catch e {
+    fail NoTerminal { reason: "{e}" }
+  }
 
   // If a signal stopped the program, it exits by that signal once main has returned.
   if received is some(signal) { Signals.exit_with_signal(signal) }
   ending
 }
 
+data Making { teacher: Teacher, file: ExerciseFile }
+
+fn make(path: Path) -> ui.Ending {
+  file = ExerciseFile.open(path)
+  making = Making { teacher: Teacher.new(file.saved), file }
+  on_screen(making, (edit draft, edit provider) => with ui.View = edit provider {
+    teacher_view.show(edit draft.teacher, edit draft.file)
+  })
+}
+
 fn main() -> u8 {
-  _ = cli.read<Options>("escena") catch e { return cli.report(e) }
-  var app = Teacher.new(Exercise.empty())
-  ending = run_on_screen(edit app) catch e {
-    return io.report(1, "escena: can't use the terminal: {e}")
+  command = cli.read<Command>("escena") catch e { return cli.report(e) }
+  ending = match command {
+    :make(file) => make(file.path())
+  } catch e {
+    return match e {
+      io.Error(error) => io.report(1, "escena: {error}")
+      Unreadable(error) => io.report(1, "escena: that file isn't an exercise: {error.reason}")
+      NoTerminal(error) => io.report(1, "escena: can't use the terminal: {error.reason}")
+    }
   }
 
-  // Save the user's work however it ended, but act on what they chose only after a quit.
   match ending {
     :quit => 0
     :interrupted => 130  // as a shell reports Ctrl-C

@@ -7,7 +7,7 @@ import ./scene { Thing }
 import ./sentence { Relation, Sentence }
 import ./words { Color, Noun }
 
-pub type Dialog = words
+pub type Dialog = words | unsaved
 
 // Which sentences are listed.
 pub type Filter = all | only(Relation) | between | picked

@@ -1,6 +1,8 @@
 // The teacher's screen and its keys.
+import io
 import extra/term_ui as ui
 import extra/tui { Style }
+import ./exercise_file { ChangedElsewhere, ExerciseFile }
 import ./teacher { Filter, Teacher }
 import ./widgets
 import ./words { Noun }
@@ -16,17 +18,67 @@ const filters: List<(Filter, Str)> = [
   (:picked, "picked"),
 ]
 
-pub fn show(edit teacher: Teacher) {
+pub fn show(edit teacher: Teacher, edit file: ExerciseFile) {
+  is_saved = teacher.exercise == file.saved
   widgets.page(() => {
-    widgets.title("{teacher.exercise.sentences.size} picked", "u undo  q quit")
+    status = "{teacher.exercise.sentences.size} picked{if is_saved { "" } else { ", not saved" }}"
+    widgets.title(status, "s save  u undo  q quit")
     picture(edit teacher)
     sentence_list(edit teacher)
     widgets.footer(edit teacher.notice)
   })
 
+  if ui.is_pressed(:char('s')) { _ = save(edit teacher, edit file) }
   if ui.is_pressed(:char('u')) { teacher.undo() }
-  if ui.is_pressed(:char('q')) { ui.quit() }
-  if teacher.dialog is :words { word_list(edit teacher) }
+  if ui.is_pressed(:char('q')) {
+    if is_saved { ui.quit() } else { teacher.dialog = :unsaved }
+  }
+
+  // Ctrl-C asks first too, even in another dialog. A second one quits.
+  ui.intercept_keys(event => {
+    asks = event is :key(:char('c'), :ctrl) and not is_saved and teacher.dialog != :unsaved
+    if asks { teacher.dialog = :unsaved }
+    asks
+  })
+
+  match teacher.dialog {
+    some(:words) => word_list(edit teacher)
+    some(:unsaved) => unsaved_dialog(edit teacher, edit file)
+    none => {}
+  }
+}
+
+// Returns whether it was saved.
+fn save(edit teacher: Teacher, edit file: ExerciseFile) -> Bool {
+  file.save(teacher.exercise) catch e {
+    teacher.notice = match e {
+      ChangedElsewhere(_) =>
+        "Not saved: someone else has changed the file. Save again to replace it."
+      io.Error(reason) => "Not saved: {reason}"
+    }
+
+    return false
+  }
+
+  teacher.notice = if teacher.exercise.sentences.is_empty() {
+    "Saved. Pick some sentences before you give it to students."
+  } else {
+    "Saved {file.path.display()}."
+  }
+
+  true
+}
+
+fn unsaved_dialog(edit teacher: Teacher, edit file: ExerciseFile) {
+  ui.dialog("unsaved", "Save your changes?", () => {
+    if ui.is_pressed(:char('s'), help: "save and quit") {
+      if save(edit teacher, edit file) { ui.quit() } else { teacher.dialog = none }
+    }
+
+    if ui.is_pressed(:char('d'), help: "discard") { ui.quit() }
+    if ui.is_pressed(:escape, help: "go back") { teacher.dialog = none }
+    ui.key_help()
+  })
 }
 
 fn picture(edit teacher: Teacher) {

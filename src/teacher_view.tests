@@ -1,13 +1,19 @@
-import ./exercise { Exercise }
+import system { FakeDisk }
 import ./keys { down, escape, left, right, up }
 import ./rooms { a }
 import ./scene { Thing }
 
+with Fs, Disk, FileInfo, FileControl = FakeDisk.new()
+
 // Returns the state and the text on the screen after these keys are typed.
 fn after(keys: Str, size: (Int, Int) = (80, 24)) -> (Teacher, Text) {
-  var teacher = Teacher.new(Exercise.empty()), session = ui.Session.new(size)
+  var file = ExerciseFile.open("room.json")
+  var teacher = Teacher.new(file.saved), session = ui.Session.new(size)
   session.send_keys(keys)
-  frame = session.render((edit provider) => with ui.View = edit provider { show(edit teacher) })
+  frame = session.render((edit provider) => with ui.View = edit provider {
+    show(edit teacher, edit file)
+  })
+
   (teacher, frame.text())
 }
 

@@ -1,0 +1,96 @@
+// These tests run whole copies of the program on one simulated machine.
+import extra/tui
+import server/scenarios {
+  HostProcess, becomes_true, read_file, run_command, start_command, write_file,
+}
+import ./keys { down, escape, right, up }
+import ./main
+
+fn screen(app: HostProcess) -> Text {
+  var pane = tui.Pane.new(80, 24, 0)
+  _ = pane.push(app.terminal_output().bytes)
+  pane.frame(0).text()
+}
+
+// Types the keys, and waits for the screen to show the text.
+fn press(app: HostProcess, keys: Str, expected: Str) {
+  app.type_text(keys)
+  expect becomes_true(3s, () => screen(app).contains(expected))
+}
+
+fn start(arguments: Str) -> HostProcess {
+  app = start_command(arguments, has_terminal: true)
+  press(app, "", "Escena")
+  app
+}
+
+fn quit(app: HostProcess, keys: Str) -> Int? {
+  app.type_text(keys)
+  app.wait_for_exit(3s)
+}
+
+// Stamps a table with a black cat on it, and picks "El gato está encima de la mesa."
+const cat_on_table = " w{down.repeat(7)}\rc{up} \t "
+
+test "a saved exercise can be opened again" with scenarios {
+  scenarios.run(main.main, autostart: false, () => {
+    teacher = start("make room.json")
+    press(teacher, cat_on_table, "1 picked, not saved")
+    press(teacher, "s", "Saved room.json.")
+    expect quit(teacher, "q") == 0
+    press(start("make room.json"), "", "[x] El gato está encima de la mesa.")
+  })
+}
+
+test "quitting asks about changes that aren't saved" with scenarios {
+  scenarios.run(main.main, autostart: false, () => {
+    careless = start("make room.json")
+    press(careless, " q", "Save your changes?")
+    expect quit(careless, "d") == 0 and read_file("room.json") is none
+
+    impatient = start("make room.json")
+    press(impatient, " w\x03", "Save your changes?")
+    expect quit(impatient, "\x03") == 130 and read_file("room.json") is none
+
+    careful = start("make room.json")
+    press(careful, " q{escape}{right}{right}n q", "Save your changes?")
+    expect quit(careful, "s") == 0
+    press(start("make room.json"), "", "La mesa está al lado de la silla.")
+  })
+}
+
+test "a save that fails doesn't quit" with scenarios {
+  scenarios.run(main.main, autostart: false, () => {
+    teacher = start("make missing/room.json")
+    press(teacher, " qs", "Not saved:")
+    expect teacher.exit_code() is none
+  })
+}
+
+test "of two teachers who save at once, one is warned" with scenarios {
+  scenarios.run(main.main, autostart: false, () => {
+    teachers = [start("make room.json"), start("make room.json")]
+    teachers[0].type_text(" s")
+    teachers[1].type_text("n s")
+    expect becomes_true(
+      3s,
+      () => teachers.any(app => screen(app).contains("Saved."))
+        and teachers.any(app => screen(app).contains("someone else has changed the file")),
+    )
+
+    late = if screen(teachers[0]).contains("Saved.") { 1 } else { 0 }
+    nouns = ["mesa", "silla"]
+    expect read_file("room.json") is some(kept) and kept.contains(nouns[1 - late])
+    press(teachers[late], "s", "Saved.")
+    expect read_file("room.json") is some(replaced) and replaced.contains(nouns[late])
+  })
+}
+
+test "a file that isn't an exercise is left alone" with scenarios {
+  scenarios.run(main.main, autostart: false, () => {
+    write_file("grades.txt", "Ana: A")
+    refused = run_command("make grades.txt")
+    expect refused.exit_code == 1 and refused.stderr.contains("that file isn't an exercise")
+    expect read_file("grades.txt") == "Ana: A"
+  })
+}

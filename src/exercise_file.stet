@@ -1,0 +1,43 @@
+// The file that a teacher is working on.
+import io
+import ./exercise { Exercise }
+
+pub type ExerciseFile {
+  pub readonly path: Path,
+  // What was last opened or saved.
+  pub readonly saved: Exercise,
+  // What the file held when it was last seen, or none if it was missing.
+  last_seen: List<u8>?,
+}
+
+// A missing file starts as an empty exercise. One that can't be read is a failure, so that a save
+// doesn't erase it.
+pub fn ExerciseFile.open(path: Path) -> ExerciseFile {
+  bytes = io.read(path) catch io.Error { reason: :missing, .. } {
+    return ExerciseFile { path, saved: Exercise.empty(), last_seen: none }
+  }
+
+  ExerciseFile { path, saved: Exercise.from_json(bytes), last_seen: bytes }
+}
+
+pub data ChangedElsewhere {}
+
+// If someone else has saved the file meanwhile, this fails once, and the next call replaces theirs.
+pub fn ExerciseFile.save(edit self, exercise: Exercise) {
+  bytes = exercise.to_json().into_bytes()
+  var found: List<u8>? = none
+  io.update(@path, wait: 2s, contents => {
+    if contents is some(theirs) and theirs != bytes and @last_seen != copy theirs {
+      found = copy theirs
+      fail ChangedElsewhere {}
+    }
+
+    copy bytes
+  }) catch ChangedElsewhere(conflict) {
+    @last_seen = found
+    fail conflict
+  }
+
+  @saved = exercise
+  @last_seen = bytes
+}

@@ -1,0 +1,34 @@
+import system { FakeDisk }
+import ./rooms { a, room, two_cats }
+
+with Fs, Disk, FileInfo, FileControl = FakeDisk.new()
+
+const first = Exercise.empty().with_picture(room([a(:mesa, 0)]))
+const second = Exercise.empty().with_picture(two_cats())
+
+fn on_disk() -> Exercise { ExerciseFile.open("room.json").saved }
+
+fn file_holding_first() -> ExerciseFile {
+  var file = ExerciseFile.open("room.json")
+  file.save(first)
+  file
+}
+
+test "a full disk leaves the old exercise, and the save can be tried again" {
+  var file = file_holding_first()
+  Fs.free_bytes = 0
+  expect file.save(second) fails io.Error { reason: :full, .. }
+  expect file.saved == first and on_disk() == first
+
+  Fs.free_bytes = 1 << 20
+  file.save(second)
+  expect file.saved == second and on_disk() == second
+}
+
+test "a power cut leaves the old exercise or the new one" {
+  var file = file_holding_first(), is_saved = true
+  Disk.power_loss_after = each(0..20)
+  file.save(second) catch _ { is_saved = false }
+  Disk.restart(each(0..10))
+  expect on_disk() == second or (not is_saved and on_disk() == first)
+}
