@@ -82,6 +82,11 @@ pub fn Scene.thing_at(self, spot: Spot) -> Thing? {
 // Returns the scene with one more thing.
 pub fn Scene.adding(self, added: Thing) -> Scene { @adding_pile(added, []) }
 
+// Returns this thing and everything that's on it.
+pub fn Scene.pile(self, base: Thing) -> List<Thing> {
+  @things.filter(thing => thing == base or thing.is_on(base))
+}
+
 // Returns the scene without this thing, or anything that's on it.
 pub fn Scene.removing(self, removed: Thing) -> Scene {
   kept = @things.filter(thing => thing != removed and not thing.is_on(removed))

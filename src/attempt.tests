@@ -1,0 +1,62 @@
+import ./describe
+import ./rooms { Stamp, a, is_at, stamped, the, two_cats }
+
+// Places the tray's item that looks like this thing, where this thing is.
+fn Attempt.put(edit self, thing: Thing) {
+  @place(@tray.find(item_of(thing)) else panic("it isn't in the tray"), thing.spot())
+}
+
+fn Attempt.marks(self) -> List<Mark> { @sentences.map(said => @mark(said)) }
+
+fn cat_and_lamp() -> Attempt {
+  var made = Exercise.empty().with_picture(two_cats())
+  made.toggle(is_at(the(:gato, :negro), :on, the(:mesa)))
+  made.toggle(is_at(the(:lampara), :right_of, the(:mesa)))
+  Attempt.new(made)
+}
+
+fn with_every_sentence(picture: Scene) -> Attempt {
+  var made = Exercise.empty().with_picture(picture)
+  for said in describe.sentences(picture, :as_needed) { made.toggle(said) }
+  Attempt.new(made)
+}
+
+test "a picture that isn't the teacher's is accepted, with a cat left over" {
+  var attempt = cat_and_lamp()
+  attempt.put(a(:mesa, 4))
+  attempt.put(a(:lampara, 0, 0, :rojo))
+  expect attempt.marks() == [:waiting, :wrong]
+
+  attempt.put(a(:gato, 5, 1, :negro))
+  expect attempt.marks() == [:right, :wrong] and not attempt.is_solved()
+
+  attempt.move(a(:lampara, 0, 0, :rojo), Spot { column: 7, level: 0 })
+  expect attempt.is_solved() and attempt.tray == [Item { noun: :gato, color: :blanco }]
+}
+
+test "the wrong cat doesn't count" {
+  var attempt = cat_and_lamp()
+  for thing in [a(:mesa, 0), a(:gato, 0, 1, :blanco), a(:gato, 0, -1, :negro)] {
+    attempt.put(thing)
+  }
+
+  expect attempt.marks()[0] is :wrong
+}
+
+test "a refused item stays in the tray, and a removed pile goes back to it" {
+  var attempt = cat_and_lamp()
+  expect attempt.put(a(:mesa, 7)) fails :sticks_out
+  expect attempt == cat_and_lamp()
+
+  attempt.put(a(:mesa, 0))
+  attempt.put(a(:gato, 0, 1, :negro))
+  attempt.take_back(a(:mesa, 0))
+  expect attempt.picture.things.is_empty() and Set.of(attempt.tray) == Set.of(cat_and_lamp().tray)
+}
+
+test "the teacher's picture can be rebuilt from the tray, and is accepted" (stamps: List<Stamp>) {
+  picture = stamped(stamps)
+  var attempt = with_every_sentence(picture)
+  for thing in picture.things.sorted_by(each_one => each_one.level.abs()) { attempt.put(thing) }
+  expect attempt.is_solved() and attempt.tray.is_empty()
+}
