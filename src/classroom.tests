@@ -94,3 +94,28 @@ test "a file that isn't an exercise is left alone" with scenarios {
     expect read_file("grades.txt") == "Ana: A"
   })
 }
+
+test "students solve the teacher's exercise side by side, and don't change it" with scenarios {
+  scenarios.run(main.main, autostart: false, () => {
+    press(start("make room.json"), "{cat_on_table}s", "Saved room.json.")
+    saved = read_file("room.json")
+
+    ana = start("play room.json")
+    ben = start("play room.json")
+    press(ana, "{right}{right} {up}{right} ", "¡Muy bien!")
+    press(ben, " {down} s", "✗ El gato está encima de la mesa.")
+    expect quit(ana, "q") == 0 and quit(ben, "q") == 0
+    expect read_file("room.json") == saved
+  })
+}
+
+test "there's nothing to play without a file, or without sentences" with scenarios {
+  scenarios.run(main.main, autostart: false, () => {
+    missing = run_command("play room.json")
+    expect missing.exit_code == 1 and missing.stderr.contains("no such file")
+
+    press(start("make room.json"), " s", "Pick some sentences")
+    empty = run_command("play room.json")
+    expect empty.exit_code == 1 and empty.stderr.contains("no sentences")
+  })
+}

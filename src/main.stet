@@ -1,4 +1,5 @@
 // escena make FILE
+// escena play FILE
 //
 // Spanish sentences about where things are in a picture.
 import cli
@@ -6,14 +7,17 @@ import io
 import screen_io { ScreenIo }
 import terminal
 import extra/term_ui as ui
-import ./exercise { Unreadable }
+import ./exercise { Exercise, Unreadable }
 import ./exercise_file { ExerciseFile }
+import ./student { Student }
+import ./student_view
 import ./teacher { Teacher }
 import ./teacher_view
 
 // Arranges things in a picture, while Spanish sentences say where they are.
 type Command =
   | make(file: cli.File)  // make or change an exercise, as a teacher
+  | play(file: cli.File)  // build the picture from an exercise's sentences, as a student
 
 Command is cli.Cli
 
@@ -52,14 +56,29 @@ fn make(path: Path) -> ui.Ending {
   })
 }
 
+data NoSentences {}
+
+fn play(path: Path) -> ui.Ending {
+  // A student can't change the exercise.
+  claim never uses files except [files.read]
+
+  exercise = Exercise.from_json(io.read(path))
+  if exercise.sentences.is_empty() { fail NoSentences {} }
+  on_screen(Student.new(exercise), (edit draft, edit provider) => with ui.View = edit provider {
+    if student_view.show(edit draft) { ui.quit() }
+  })
+}
+
 fn main() -> u8 {
   command = cli.read<Command>("escena") catch e { return cli.report(e) }
   ending = match command {
     :make(file) => make(file.path())
+    :play(file) => play(file.path())
   } catch e {
     return match e {
       io.Error(error) => io.report(1, "escena: {error}")
       Unreadable(error) => io.report(1, "escena: that file isn't an exercise: {error.reason}")
+      NoSentences(_) => io.report(1, "escena: that exercise has no sentences picked yet")
       NoTerminal(error) => io.report(1, "escena: can't use the terminal: {error.reason}")
     }
   }

@@ -1,0 +1,44 @@
+// What a student is working on, and what they can do to it.
+import ./attempt { Attempt, Item }
+import ./exercise { Exercise }
+import ./hand { Change, Hand }
+
+pub type Dialog = tray
+
+pub type Student {
+  pub readonly attempt: Attempt,
+  pub hand: Hand = Hand.new(),
+  // The position in the tray of what Space places.
+  pub chosen: Size = 0,
+  pub selected_sentence: Size = 0,
+  pub dialog: Dialog? = none,
+  pub notice: Text = "",
+}
+
+pub fn Student.new(exercise: Exercise) -> Student { Student { attempt: Attempt.new(exercise) } }
+
+// This is none once everything is placed.
+pub fn Student.chosen_item(self) -> Item? { @attempt.tray.get(@chosen) }
+
+pub fn Student.step_item(edit self, by: Int) {
+  if not @attempt.tray.is_empty() { @chosen = (@chosen + by).floor_mod(@attempt.tray.size) }
+}
+
+pub fn Student.apply(edit self, change: Change) {
+  if change is :place(_) and @chosen_item() is none {
+    @notice = "Everything is placed. Press Enter on a thing to move it."
+    return
+  }
+
+  match change {
+    :place(spot) => @attempt.place(@chosen, spot)
+    :remove(thing) => @attempt.take_back(thing)
+    :move(thing, to) => @attempt.move(thing, to)
+  } catch refusal {
+    @notice = refusal.message
+    return
+  }
+
+  if @chosen >= @attempt.tray.size { @chosen = 0 }
+  @hand.let_go(@attempt.picture)
+}

@@ -1,0 +1,95 @@
+// The student's screen and its keys.
+import unicode
+import extra/term_ui as ui
+import extra/tui { Style }
+import ./attempt { Attempt, Mark }
+import ./student { Student }
+import ./widgets
+
+table symbol(mark: Mark) -> Str {
+  :right   => "✓"
+  :wrong   => "✗"
+  :waiting => "·"
+}
+
+table style(mark: Mark) -> Style {
+  :right   => Style { color: :green }
+  :wrong   => Style { color: :red }
+  :waiting => Style {}
+}
+
+// Returns true when the student asks to leave.
+pub fn show(edit student: Student) -> Bool {
+  widgets.page(() => {
+    widgets.title("Build the picture that the sentences describe.", "q quit")
+    picture(edit student)
+    score(student.attempt)
+    sentence_list(edit student)
+    widgets.footer(edit student.notice)
+  })
+
+  if student.dialog is :tray { tray_list(edit student) }
+  ui.is_pressed(:char('q'))
+}
+
+fn picture(edit student: Student) {
+  ui.component("placing", () => {
+    if widgets.room(student.attempt.picture, edit student.hand) is some(change) {
+      student.apply(change)
+    }
+
+    if not student.attempt.tray.is_empty() {
+      if ui.is_pressed(:char('n'), help: "next") { student.step_item(1) }
+      if ui.is_pressed(:char('p')) { student.step_item(-1) }
+      if ui.is_pressed(:char('w'), help: "words") { student.dialog = :tray }
+    }
+
+    if ui.is_pressed(:tab, help: "sentences") { ui.focus("sentences") }
+  })
+
+  next = student.chosen_item().map(item => {
+    "{widgets.name(item.noun, item.color)} ({student.chosen + 1} of {student.attempt.tray.size})"
+  })
+
+  widgets.caption(student.attempt.picture, student.hand, next)
+}
+
+fn score(attempt: Attempt) {
+  if attempt.is_solved() {
+    banner = Style { color: :green, bold: true, reverse: true }
+    return ui.label(" ¡Muy bien! Your picture makes every sentence true. ", style: banner)
+  }
+
+  right = attempt.sentences.count(said => attempt.mark(said) is :right)
+  ui.label("{right} of {attempt.sentences.size} true", style: Style { bold: true })
+}
+
+fn sentence_list(edit student: Student) {
+  ui.component("reading", () => {
+    sentences = student.attempt.sentences
+    student.selected_sentence = ui.list(
+      "sentences",
+      sentences.size,
+      student.selected_sentence,
+      i => {
+        mark = student.attempt.mark(sentences[i])
+        widgets.sentence_row(symbol(mark), sentences[i], style(mark))
+      },
+    )
+
+    if ui.is_pressed(:tab, help: "picture") { ui.focus("picture") }
+  })
+}
+
+fn tray_list(edit student: Student) {
+  ui.dialog("tray", "Left to place", width: :fixed(72), height: :percent(60), () => {
+    tray = student.attempt.tray
+    student.chosen = ui.list("tray", tray.size, student.chosen, i => {
+      name = widgets.name(tray[i].noun, tray[i].color)
+      ui.label("{unicode.pad_end(name, 24)}{widgets.word_entry(tray[i].noun)}")
+    })
+
+    if ui.is_pressed(:enter, help: "choose") or ui.is_pressed(:escape) { student.dialog = none }
+    ui.key_help()
+  })
+}
