@@ -3,7 +3,7 @@ import ./attempt { Attempt, Item }
 import ./exercise { Exercise }
 import ./hand { Change, Hand }
 
-pub type Dialog = tray
+pub type Dialog = tray | help
 
 pub type Student {
   pub readonly attempt: Attempt,

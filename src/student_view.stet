@@ -18,17 +18,25 @@ table style(mark: Mark) -> Style {
   :waiting => Style {}
 }
 
-// Returns true when the student asks to leave.
-pub fn show(edit student: Student) -> Bool {
+const more_help = "✓ true   ✗ false   · it names something that isn't placed yet"
+
+// Returns true when q is pressed. `q_does` says what that will do.
+pub fn show(edit student: Student, q_does: Str = "quit") -> Bool {
   widgets.page(() => {
-    widgets.title("Build the picture that the sentences describe.", "q quit")
+    widgets.title("Build the picture that the sentences describe.", "? help  q {q_does}")
     picture(edit student)
     score(student.attempt)
     sentence_list(edit student)
     widgets.footer(edit student.notice)
   })
 
-  if student.dialog is :tray { tray_list(edit student) }
+  match student.dialog {
+    some(:tray) => tray_list(edit student)
+    some(:help) => if widgets.help_dialog(more_help) { student.dialog = none }
+    none => {}
+  }
+
+  if ui.is_pressed(:char('?')) { student.dialog = :help }
   ui.is_pressed(:char('q'))
 }
 

@@ -44,3 +44,5 @@ test "the tray lists what's left, with its English" {
 test "nothing more can be placed once the tray is empty" {
   expect text_after("{nearly}{left} {left} ").contains("Everything is placed.")
 }
+
+test "help explains the marks" { expect text_after("?").contains("isn't placed yet") }

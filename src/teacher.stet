@@ -5,9 +5,10 @@ import ./hand { Change, Hand }
 import ./meaning
 import ./scene { Thing }
 import ./sentence { Relation, Sentence }
+import ./student { Student }
 import ./words { Color, Noun }
 
-pub type Dialog = words | unsaved
+pub type Dialog = words | help | unsaved
 
 // Which sentences are listed.
 pub type Filter = all | only(Relation) | between | picked
@@ -25,6 +26,8 @@ pub type Teacher {
   // What Space stamps.
   pub noun: Noun = :mesa,
   pub color: Color = :marron,
+  // She's trying the exercise as a student would see it.
+  pub trial: Student? = none,
   pub dialog: Dialog? = none,
   pub notice: Text = "",
 }
@@ -86,6 +89,14 @@ pub fn Teacher.set_filter(edit self, filter: Filter) {
 pub fn Teacher.toggle_color_words(edit self) {
   @color_words = if @color_words is :always { :as_needed } else { :always }
   @relist()
+}
+
+pub fn Teacher.start_trial(edit self) {
+  if @exercise.sentences.is_empty() {
+    @notice = "Pick some sentences first: press Tab, and then Space."
+  } else {
+    @trial = Student.new(@exercise)
+  }
 }
 
 pub fn Teacher.undo(edit self) {

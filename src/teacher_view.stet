@@ -3,6 +3,7 @@ import io
 import extra/term_ui as ui
 import extra/tui { Style }
 import ./exercise_file { ChangedElsewhere, ExerciseFile }
+import ./student_view
 import ./teacher { Filter, Teacher }
 import ./widgets
 import ./words { Noun }
@@ -18,20 +19,18 @@ const filters: List<(Filter, Str)> = [
   (:picked, "picked"),
 ]
 
+const more_help = """
+  c        change the color of what you place next
+  In the sentences, Space picks one, Left and Right filter them, and
+  a names every color, to practice adjectives.
+  """
+
 pub fn show(edit teacher: Teacher, edit file: ExerciseFile) {
   is_saved = teacher.exercise == file.saved
-  widgets.page(() => {
-    status = "{teacher.exercise.sentences.size} picked{if is_saved { "" } else { ", not saved" }}"
-    widgets.title(status, "s save  u undo  q quit")
-    picture(edit teacher)
-    sentence_list(edit teacher)
-    widgets.footer(edit teacher.notice)
-  })
-
-  if ui.is_pressed(:char('s')) { _ = save(edit teacher, edit file) }
-  if ui.is_pressed(:char('u')) { teacher.undo() }
-  if ui.is_pressed(:char('q')) {
-    if is_saved { ui.quit() } else { teacher.dialog = :unsaved }
+  if edit teacher.trial is some(student) {
+    if student_view.show(edit student, q_does: "back") { teacher.trial = none }
+  } else {
+    editor(edit teacher, edit file, is_saved)
   }
 
   // Ctrl-C asks first too, even in another dialog. A second one quits.
@@ -43,8 +42,27 @@ pub fn show(edit teacher: Teacher, edit file: ExerciseFile) {
 
   match teacher.dialog {
     some(:words) => word_list(edit teacher)
+    some(:help) => if widgets.help_dialog(more_help) { teacher.dialog = none }
     some(:unsaved) => unsaved_dialog(edit teacher, edit file)
     none => {}
+  }
+}
+
+fn editor(edit teacher: Teacher, edit file: ExerciseFile, is_saved: Bool) {
+  widgets.page(() => {
+    status = "{teacher.exercise.sentences.size} picked{if is_saved { "" } else { ", not saved" }}"
+    widgets.title(status, "s save  t try  u undo  ? help  q quit")
+    picture(edit teacher)
+    sentence_list(edit teacher)
+    widgets.footer(edit teacher.notice)
+  })
+
+  if ui.is_pressed(:char('s')) { _ = save(edit teacher, edit file) }
+  if ui.is_pressed(:char('t')) { teacher.start_trial() }
+  if ui.is_pressed(:char('?')) { teacher.dialog = :help }
+  if ui.is_pressed(:char('u')) { teacher.undo() }
+  if ui.is_pressed(:char('q')) {
+    if is_saved { ui.quit() } else { teacher.dialog = :unsaved }
   }
 }
 

@@ -1,4 +1,5 @@
 import system { FakeDisk }
+import ./exercise { Exercise }
 import ./keys { down, escape, left, right, up }
 import ./rooms { a }
 import ./scene { Thing }
@@ -9,7 +10,7 @@ with Fs, Disk, FileInfo, FileControl = FakeDisk.new()
 fn after(keys: Str, size: (Int, Int) = (80, 24)) -> (Teacher, Text) {
   var file = ExerciseFile.open("room.json")
   var teacher = Teacher.new(file.saved), session = ui.Session.new(size)
-  session.send_keys(keys)
+  session.send_keys(keys, uses_alt: false)
   frame = session.render((edit provider) => with ui.View = edit provider {
     show(edit teacher, edit file)
   })
@@ -98,4 +99,55 @@ test "the list can show one relation, or what's picked" {
 
 test "a names every color" {
   expect picked_after("{cat_on_table}\ta ") == ["El gato negro está encima de la mesa marrón."]
+}
+
+test "trying the exercise leaves the teacher's picture alone" {
+  expect text_after("t").contains("Pick some sentences first")
+
+  trying = "{cat_on_table}\t t{left} {up} "
+  expect text_after(trying).contains("¡Muy bien!")
+  expect text_after("{trying}q").contains("[x] El gato está encima de la mesa.")
+  expect things_after("{trying}q") == things_after(cat_on_table)
+}
+
+test "help says what the prepositions mean" {
+  expect text_after("?").contains("next to it with no gap")
+  expect not text_after("??").contains("next to it with no gap")
+}
+
+type Press = stamp | next_noun | next_color | go_left | go_right | go_up | go_down | other(u8)
+
+const other_keys: List<Str> = [
+  "\r",
+  "\r",
+  "\t",
+  "x",
+  "u",
+  "t",
+  "q",
+  "w",
+  "a",
+  "p",
+  "?",
+  "s",
+  escape,
+]
+
+fn Press.bytes(self) -> Text {
+  match self {
+    :stamp => " "
+    :next_noun => "n".repeat(7)
+    :next_color => "c"
+    :go_left => left
+    :go_right => right
+    :go_up => up
+    :go_down => down
+    :other(choice) => other_keys[choice % other_keys.size]
+  }
+}
+
+test "any keys leave an exercise that reads back" (presses: List<Press>, is_trying: Bool) {
+  start = if is_trying { "{cat_on_table}\t t" } else { cat_on_table }
+  (teacher, _) = after(start + presses.first_items(60).map(press => press.bytes()).join(""))
+  expect Exercise.from_json(teacher.exercise.to_json()) == teacher.exercise
 }

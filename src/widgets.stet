@@ -123,3 +123,33 @@ pub fn footer(edit notice: Text) {
   if notice.is_empty() { return ui.key_help() }
   ui.text(notice, style: Style { color: :yellow, bold: true })
 }
+
+const picture_keys = """
+  Arrows   move the cursor: up onto a top, and down under legs
+  Space    place a thing       Enter  pick one up, and put it down
+  n  p  w  choose what to place: next, previous, or from a list
+  x        remove a thing      Tab    go to the sentences, and back
+  """
+
+const prepositions = """
+  encima de          on it, or on a pile that's on it
+  debajo de          directly below it
+  al lado de         next to it with no gap, at the same level
+  a la izquierda de  anywhere to the left of it, as you see it
+  a la derecha de    anywhere to the right of it
+  entre              with one to the left and the other to the right
+  """
+
+// Returns true when it's closed.
+pub fn help_dialog(more_keys: Str) -> Bool {
+  var is_closed = false
+  ui.dialog("help", "Help", width: :fixed(74), gap: 1, () => {
+    ui.text("{picture_keys}\n{more_keys}")
+    ui.text(prepositions)
+    is_closed =
+      ui.is_pressed(:escape, help: "close") or ui.is_pressed(:enter) or ui.is_pressed(:char('?'))
+    ui.key_help()
+  })
+
+  is_closed
+}
