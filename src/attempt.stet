@@ -2,6 +2,7 @@
 // it can only be marked by its sentences.
 import ./exercise { Exercise }
 import ./meaning
+import ./phrase { Phrase }
 import ./scene { Scene, Spot, Thing }
 import ./sentence { Sentence }
 import ./words { Color, Noun }
@@ -13,6 +14,40 @@ pub type Attempt {
   pub readonly picture: Scene,
   // What's left to place.
   pub readonly tray: List<Item>,
+  original: ProofOnly<List<Thing>>,
+}
+  // The picture and the tray always add up to the teacher's things.
+  claim every named: Phrase {
+    supply(named, @picture, @tray) == meaning.how_many(named, @original)
+  }
+  claim every said in @sentences { meaning.is_unambiguous(said, @original) }
+
+// Whatever the student does, no sentence says "el gato" while two cats in their picture fit.
+pub proof fn no_second_cat(attempt: Attempt, said: Sentence) {
+  require attempt.sentences.has(said)
+  claim meaning.is_unambiguous(said, attempt.picture.things)
+
+  at_most_the_teachers(attempt, said.subject)
+  match said.place {
+    :at(_, landmark) => at_most_the_teachers(attempt, landmark)
+    :between(first, second) => {
+      at_most_the_teachers(attempt, first)
+      at_most_the_teachers(attempt, second)
+    }
+  }
+}
+
+proof fn at_most_the_teachers(attempt: Attempt, named: Phrase) {
+  claim meaning.how_many(named, attempt.picture.things) <= meaning.how_many(named, attempt.original)
+
+  prove supply(named, attempt.picture, attempt.tray) == meaning.how_many(named, attempt.original)
+}
+
+// How many things fit a phrase, whether they're placed or not.
+spec fn supply(named: Phrase, picture: Scene, tray: [Item]) -> Int {
+  meaning.how_many(named, picture.things) + tray.count(
+    item => item.noun == named.noun and (named.color is none or named.color == item.color)
+  )
 }
 
 fn item_of(thing: Thing) -> Item { Item { noun: thing.noun, color: thing.color } }
@@ -22,7 +57,12 @@ pub fn Attempt.new(exercise: Exercise) -> Attempt {
 
   // The tray is in the word list's order, so that it gives nothing away.
   tray = exercise.picture.things.map(item_of).sorted_by(item => (Int(item.noun), Int(item.color)))
-  Attempt { sentences: exercise.sentences, picture: Scene.empty(), tray }
+  Attempt {
+    sentences: exercise.sentences,
+    picture: Scene.empty(),
+    tray,
+    original: proof_only(exercise.picture.things),
+  }
 }
 
 pub fn Attempt.place(edit self, index: Size, spot: Spot) {

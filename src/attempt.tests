@@ -46,7 +46,7 @@ test "the wrong cat doesn't count" {
 test "a refused item stays in the tray, and a removed pile goes back to it" {
   var attempt = cat_and_lamp()
   expect attempt.put(a(:mesa, 7)) fails :sticks_out
-  expect attempt == cat_and_lamp()
+  expect attempt.picture.things.is_empty() and attempt.tray == cat_and_lamp().tray
 
   attempt.put(a(:mesa, 0))
   attempt.put(a(:gato, 0, 1, :negro))

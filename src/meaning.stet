@@ -30,11 +30,11 @@ spec fn names_at_most_one(named: Phrase, things: [Thing]) -> Bool {
   named.article is not :the_only or how_many(named, things) <= 1
 }
 
-spec fn describes(named: Phrase, thing: Thing) -> Bool {
+pub spec fn describes(named: Phrase, thing: Thing) -> Bool {
   named.noun == thing.noun and if named.color is some(color) { color == thing.color } else { true }
 }
 
-spec fn how_many(named: Phrase, things: [Thing]) -> Int {
+pub spec fn how_many(named: Phrase, things: [Thing]) -> Int {
   things.count(thing => describes(named, thing))
 }
 

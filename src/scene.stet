@@ -1,4 +1,6 @@
 // A room seen from the side, and the things in it.
+import ./meaning { describes, how_many }
+import ./phrase { Phrase }
 import ./words { Color, Noun }
 
 pub const columns = 8
@@ -80,7 +82,15 @@ pub fn Scene.thing_at(self, spot: Spot) -> Thing? {
 }
 
 // Returns the scene with one more thing.
-pub fn Scene.adding(self, added: Thing) -> Scene { @adding_pile(added, []) }
+pub fn Scene.adding(self, added: Thing) -> Scene {
+  claim if succeeds {
+    every named: Phrase {
+      how_many(named, result.things) == how_many(named, @things) + how_many(named, [added])
+    }
+  }
+
+  @adding_pile(added, [])
+}
 
 // Returns this thing and everything that's on it.
 pub fn Scene.pile(self, base: Thing) -> List<Thing> {
@@ -89,6 +99,10 @@ pub fn Scene.pile(self, base: Thing) -> List<Thing> {
 
 // Returns the scene without this thing, or anything that's on it.
 pub fn Scene.removing(self, removed: Thing) -> Scene {
+  claim every named: Phrase {
+    how_many(named, result.things) + how_many(named, @pile(removed)) == how_many(named, @things)
+  }
+
   kept = @things.filter(thing => thing != removed and not thing.is_on(removed))
   Scene.of(kept.map(thing => if thing.is_supported(kept) {
     thing
@@ -101,17 +115,43 @@ pub fn Scene.removing(self, removed: Thing) -> Scene {
 
 // Returns the scene with this thing at another spot. Whatever is on it goes along.
 pub fn Scene.moving(self, moved: Thing, to: Spot) -> Scene {
-  load = @things.filter(thing => thing.is_on(moved)).map(thing => Thing {
-    ..thing,
-    column: Column.of(thing.column - moved.column + to.column) else fail Refusal.sticks_out,
-    level: Level.of(thing.level - moved.level + to.level) else fail Refusal.too_high,
-  })
+  require @things.has(moved)
+  claim if succeeds {
+    every named: Phrase { how_many(named, result.things) == how_many(named, @things) }
+  }
+
+  (right, up) = (to.column - moved.column, to.level - moved.level)
+  riders = @things.filter(thing => thing.is_on(moved))
+  if riders.any(thing => thing.end() + right > columns) { fail Refusal.sticks_out }
+  if riders.any(thing => thing.level + up > top_level) { fail Refusal.too_high }
+  load =
+    riders.map(thing => Thing { ..thing, column: thing.column + right, level: thing.level + up })
+
+  prove @things.count(thing => thing == moved) == 1
+  prove every named: Phrase {
+    how_many(named, load) == @things.count(thing => thing.is_on(moved) and describes(named, thing))
+  }
+
+  prove every named: Phrase {
+    how_many(named, [moved]) == @things.count(thing => thing == moved and describes(named, thing))
+  }
+
+  prove every named: Phrase {
+    how_many(named, @pile(moved)) == how_many(named, [moved]) + how_many(named, load)
+  }
 
   @removing(moved).adding_pile(Thing { ..moved, column: to.column, level: to.level }, load)
 }
 
 // Furniture with legs can be put over a small thing on the floor, but not through a pile.
 fn Scene.adding_pile(self, base: Thing, load: [Thing]) -> Scene {
+  claim if succeeds {
+    every named: Phrase {
+      how_many(named, result.things)
+        == how_many(named, @things) + how_many(named, [base]) + how_many(named, load)
+    }
+  }
+
   var things = @things.map(thing => {
     ducks = base.noun.shape.has_legs
       and base.collides(thing)
