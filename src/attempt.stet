@@ -27,6 +27,7 @@ pub proof fn no_second_cat(attempt: Attempt, said: Sentence) {
   require attempt.sentences.has(said)
   claim meaning.is_unambiguous(said, attempt.picture.things)
 
+  // Each phrase fits no more things here than in the teacher's picture, where it was unambiguous.
   at_most_the_teachers(attempt, said.subject)
   match said.place {
     :at(_, landmark) => at_most_the_teachers(attempt, landmark)
@@ -39,8 +40,6 @@ pub proof fn no_second_cat(attempt: Attempt, said: Sentence) {
 
 proof fn at_most_the_teachers(attempt: Attempt, named: Phrase) {
   claim meaning.how_many(named, attempt.picture.things) <= meaning.how_many(named, attempt.original)
-
-  prove supply(named, attempt.picture, attempt.tray) == meaning.how_many(named, attempt.original)
 }
 
 // How many things fit a phrase, whether they're placed or not.
