@@ -24,7 +24,7 @@ pub fn Phrase.refers_in(self, things: [Thing]) -> Bool {
   }
 }
 
-table article_text(article: Article, gender: Gender, is_before_stressed_a: Bool) -> Str {
+table article_for(article: Article, gender: Gender, is_before_stressed_a: Bool) -> Str {
   :the_only | :feminine  | false => "la"
   :the_only | _          | _     => "el"
   :one_of   | :feminine  | false => "una"
@@ -35,9 +35,10 @@ table article_text(article: Article, gender: Gender, is_before_stressed_a: Bool)
 
 pub fn Phrase.is_plural(self) -> Bool { @article is :all_of }
 
-pub fn Phrase.spanish(self) -> Text {
-  article = article_text(@article, @noun.gender, @noun.starts_with_stressed_a())
-  "{article} {@without_article()}"
+pub fn Phrase.spanish(self) -> Text { "{@article_text()} {@without_article()}" }
+
+pub fn Phrase.article_text(self) -> Str {
+  article_for(@article, @noun.gender, @noun.starts_with_stressed_a())
 }
 
 pub fn Phrase.without_article(self) -> Text {

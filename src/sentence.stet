@@ -104,11 +104,14 @@ fn Sentence.landmark_text(self, landmark: Phrase) -> Text {
   "{another(landmark)} {landmark.without_article()}"
 }
 
-fn Sentence.pair_text(self, each_one: Phrase) -> Text {
-  both = Phrase { ..each_one, article: :all_of }
-  if each_one.article is not :one_of { return both.spanish() }
-  if each_one == @subject { return "{another(both)}s dos {both.without_article()}" }
-  "dos {both.without_article()}"
+// If the subject is of the same kind, the two at its sides are "otros".
+fn Sentence.pair_text(self, side: Phrase) -> Text {
+  both = Phrase { ..side, article: :all_of }
+  includes_subject =
+    side.noun == @subject.noun and (side.color is none or side.color == @subject.color)
+  others = if includes_subject { "{another(side)}s " } else { "" }
+  if side.article is :one_of { return "{others}dos {both.without_article()}" }
+  "{both.article_text()} {others}{both.without_article()}"
 }
 
 fn another(named: Phrase) -> Str {

@@ -94,6 +94,10 @@ test "two of a kind" {
     == "La flor está entre dos peces grises."
   expect is_between(one(:silla), one(:silla), one(:silla)).spanish()
     == "Hay una silla entre otras dos sillas."
+  expect is_between(the(:silla, :rojo), all(:silla), all(:silla)).spanish()
+    == "La silla roja está entre las otras sillas."
+  expect is_between(the(:gato, :negro), all(:gato, :gris), all(:gato, :gris)).spanish()
+    == "El gato negro está entre los gatos grises."
   expect is_between(one(:gato), the(:mesa), one(:gato)).spanish()
     == "Hay un gato entre la mesa y otro gato."
 }
