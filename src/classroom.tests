@@ -3,7 +3,7 @@ import extra/tui
 import server/scenarios {
   HostProcess, becomes_true, read_file, run_command, start_command, write_file,
 }
-import ./keys { down, escape, right, up }
+import ./keys { down, escape, left, right, up }
 import ./main
 
 fn screen(app: HostProcess) -> Text {
@@ -117,5 +117,17 @@ test "there's nothing to play without a file, or without sentences" with scenari
     press(start("make room.json"), " s", "Pick some sentences")
     empty = run_command("play room.json")
     expect empty.exit_code == 1 and empty.stderr.contains("no sentences")
+  })
+}
+
+const example: [u8] = embed "../examples/two-cats.json"
+
+test "the example can be solved in a way that isn't the teacher's" with scenarios {
+  scenarios.run(main.main, autostart: false, files: [("two-cats.json", example)], () => {
+    student = start("play two-cats.json")
+    table_and_cats = " {right}{up}n {left}{down}{down} "
+    press(student, table_and_cats, "2 of 5 true")
+    press(student, "{left}p {up} ", "3 of 5 true")
+    press(student, "{right.repeat(5)} ", "¡Muy bien!")
   })
 }

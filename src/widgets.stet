@@ -133,7 +133,7 @@ const picture_keys = """
 
 const prepositions = """
   encima de          on it, or on a pile that's on it
-  debajo de          directly below it
+  debajo de          anywhere directly below it
   al lado de         next to it with no gap, at the same level
   a la izquierda de  anywhere to the left of it, as you see it
   a la derecha de    anywhere to the right of it
