@@ -12,3 +12,18 @@
 4. Every sentence that I'm offered is true of my picture, so every exercise that I save can be solved.
 5. The picture makes sense: nothing floats, and no two things are in one place.
 6. My saved exercise is never damaged, or changed by a student.
+
+## Other rules
+- The room is 8 columns wide, and a pile is at most 3 things high, not counting what's under it. Furniture stays on the floor. Only furniture, boxes and books can have things on them.
+- Left and right are the viewer's. They hold at any distance and height, if the two things share no column. *Entre* needs one on each side, in either order.
+- *Encima de* holds for a whole pile, so a cat on a box on a table is on the table. Nothing is *encima de* a thing that's under furniture.
+- *Debajo de* is anything lower in the same column.
+- *Al lado de* needs neighboring columns and the same level. What's under furniture counts as on the floor.
+- A color is named only if it tells two things apart, unless the teacher asks for every color. Identical things are "un gato" (with *hay*), "otro gato", "dos gatos" or "los gatos".
+- "Los gatos" means all the cats in the picture, and needs at least two. "Entre los gatos" needs one of them on each side.
+- A plural that could be read in two ways isn't offered, such as "Los gatos están encima de las sillas" or "al lado de la mesa".
+- A change to the picture unpicks the sentences that it makes false or ambiguous, and says so.
+- A student may leave objects unplaced. Their attempt isn't saved.
+- An exercise with no sentences can be saved, but not played. Its file holds the teacher's picture, unhidden.
+- The teacher's work is saved only when she asks. Quitting asks first, but closing the terminal doesn't.
+- If someone else has changed the file since she opened it, a save is refused once, and the next replaces it.
