@@ -31,7 +31,7 @@ A student sees ✓ by a true sentence, ✗ by a false one, and · by one that na
 - Every sentence in the teacher's list or in an exercise is true of her picture. An edited file is checked for that as it's read.
 - A student's picture and tray always add up to the teacher's objects.
 - Nothing floats, overlaps or sticks out of the room. That's checked on every change.
-- `play` only reads files.
+- `play` never changes a file.
 
 ## What's only tested
 - The Spanish wording. Every noun is tried with every color and article against a textbook's rules, and *del*, the verbs and *otro* by examples.

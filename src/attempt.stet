@@ -21,6 +21,7 @@ pub type Attempt {
     supply(named, @picture, @tray) == meaning.how_many(named, @original)
   }
   claim every said in @sentences { meaning.is_unambiguous(said, @original) }
+  claim every method { @sentences == old @sentences and @original == old @original }
 
 // Whatever the student does, no sentence says "el gato" while two cats in their picture fit.
 pub proof fn no_second_cat(attempt: Attempt, said: Sentence) {
@@ -52,7 +53,7 @@ spec fn supply(named: Phrase, picture: Scene, tray: [Item]) -> Int {
 fn item_of(thing: Thing) -> Item { Item { noun: thing.noun, color: thing.color } }
 
 pub fn Attempt.new(exercise: Exercise) -> Attempt {
-  claim result.sentences == exercise.sentences
+  claim result.sentences == exercise.sentences and result.original == exercise.picture.things
 
   // The tray is in the word list's order, so that it gives nothing away.
   tray = exercise.picture.things.map(item_of).sorted_by(item => (Int(item.noun), Int(item.color)))
