@@ -1,4 +1,7 @@
+import ./phrase { Article }
+import ./reader { understood }
 import ./rooms { a, all, is_at, is_between, one, the, two_cats }
+import ./words { Color, Noun }
 
 // Returns the relations that the cat has to the table.
 fn cat_to_table(cat: Thing) -> List<Relation> {
@@ -105,3 +108,48 @@ test "two of a kind" {
 test "no sentence says de el or a el" (said: Sentence) {
   expect not said.spanish().contains(" de el ") and not said.spanish().contains(" a el ")
 }
+
+// Every phrase that can be made of these words.
+fn phrases_of(nouns: [Noun], colors: [Color]) -> List<Phrase> {
+  var made = List<Phrase>()
+  for article in Article.all {
+    for noun in nouns {
+      made.push(Phrase { article, noun })
+      for color in colors { made.push(Phrase { article, noun, color }) }
+    }
+  }
+
+  made
+}
+
+fn expect_understood(said: Sentence) {
+  // One thing can't be on both sides, so this is never true, and never shown.
+  if said.place is :between(first, second) and first == second and first.article is :the_only {
+    return
+  }
+
+  expect understood(said.spanish()) == said
+}
+
+// Two nouns and two colors give every way in which phrases can be alike or differ.
+test "every form of sentence reads back as what's marked" {
+  phrases = phrases_of([:gato, :aguila], [:negro, :blanco])
+  subject = each(phrases)
+  for first in phrases {
+    for relation in Relation.all { expect_understood(is_at(subject, relation, first)) }
+    for second in phrases { expect_understood(is_between(subject, first, second)) }
+  }
+}
+
+test "every phrase reads back in each part of a sentence" {
+  for named in phrases_of([each(Noun.all)], Color.all) {
+    for other in [named, the(:mesa)] {
+      expect_understood(is_at(other, :beside, named))
+      expect_understood(is_between(other, named, named))
+      expect_understood(is_between(other, named, the(:flor)))
+      expect_understood(is_between(other, the(:flor), named))
+    }
+  }
+}
+
+test "any sentence reads back as what's marked" (said: Sentence) { expect_understood(said) }
