@@ -1,4 +1,5 @@
 // Noun phrases, such as "el gato", "una mesa roja" and "los peces azules".
+import ./grammar
 import ./scene { Thing }
 import ./words { Color, Gender, Noun }
 
@@ -35,13 +36,19 @@ table article_for(article: Article, gender: Gender, is_before_stressed_a: Bool) 
 
 pub fn Phrase.is_plural(self) -> Bool { @article is :all_of }
 
-pub fn Phrase.spanish(self) -> Text { "{@article_text()} {@without_article()}" }
+pub fn Phrase.spanish(self) -> Text {
+  claim result == grammar.with_article(self)
+
+  "{@article_text()} {@without_article()}"
+}
 
 pub fn Phrase.article_text(self) -> Str {
   article_for(@article, @noun.gender, @noun.starts_with_stressed_a())
 }
 
 pub fn Phrase.without_article(self) -> Text {
+  claim result == if @article is :all_of { grammar.plural(self) } else { grammar.singular(self) }
+
   noun = if @is_plural() { @noun.plural } else { @noun.singular }
   color = @color else return noun
   adjective = match @noun.gender {

@@ -1,5 +1,6 @@
 // Sentences about where things are, and when they're true. A sentence has only words, and doesn't
 // know which picture it was written for.
+import ./grammar
 import ./meaning
 import ./phrase { Phrase }
 import ./scene { Thing }
@@ -84,6 +85,8 @@ pub fn Sentence.has_one_reading(self) -> Bool {
 }
 
 pub fn Sentence.spanish(self) -> Text {
+  claim result == grammar.wording(self)
+
   place = match @place {
     :at(relation, landmark) => "{relation.preposition} {after_de(@landmark_text(landmark))}"
     :between(first, second) if first == second => "entre {@pair_text(first)}"
@@ -100,12 +103,16 @@ pub fn Sentence.spanish(self) -> Text {
 
 // A second "un gato" is "otro gato".
 fn Sentence.landmark_text(self, landmark: Phrase) -> Text {
+  claim result == grammar.as_landmark(landmark, @subject)
+
   if landmark.article is not :one_of or landmark != @subject { return landmark.spanish() }
   "{another(landmark)} {landmark.without_article()}"
 }
 
 // If the subject is of the same kind, the two at its sides are "otros".
 fn Sentence.pair_text(self, side: Phrase) -> Text {
+  claim result == grammar.both_sides(side, @subject)
+
   both = Phrase { ..side, article: :all_of }
   includes_subject =
     side.noun == @subject.noun and (side.color is none or side.color == @subject.color)
