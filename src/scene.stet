@@ -1,4 +1,7 @@
 // A room seen from the side, and the things in it.
+part proofs/scene
+
+import ./layout
 import ./meaning { describes, how_many }
 import ./phrase { Phrase }
 import ./words { Color, Noun }
@@ -61,15 +64,24 @@ pub type Scene { pub readonly things: List<Thing> = [] }
   claim every thing in @things { @things.count(other => thing.collides(other)) == 1 }
   // Nothing floats.
   claim every thing in @things { thing.is_supported(@things) }
+  // The same rules again, in terms that share no code with the checks below.
+  claim layout.is_sensible(@things)
 
 pub fn Scene.empty() -> Scene { Scene {} }
 
 pub fn Scene.of(take things: List<Thing>) -> Scene {
+  claim succeeds == layout.is_sensible(things)
   claim if succeeds { result.things == things }
 
   if things.any(thing => thing.end() > columns) { fail Refusal.sticks_out }
   if things.any(thing => thing.noun.shape.is_furniture and thing.level != floor) {
     fail Refusal.furniture_lifted
+  }
+
+  prove every thing in things {
+    if layout.nothing_overlaps(things) { things.count(other => thing.collides(other)) == 1 }
+  } by {
+    collides_only_with_itself(thing, things)
   }
 
   if things.any(thing => things.count(other => thing.collides(other)) != 1) { fail Refusal.taken }

@@ -58,3 +58,10 @@ test "a move loses nothing" (stamps: List<Stamp>, to: Spot) {
       == start.things.map(kept => (kept.noun.name, kept.color.name)).sorted()
   }
 }
+
+// The claims take each noun's shape from the word list, so this checks the list itself.
+test "only furniture, boxes and books hold things, and only furniture has legs or is wide" {
+  noun = each(Noun.all)
+  expect noun.shape.has_top == (noun.shape.is_furniture or noun is :caja | :libro)
+  expect noun.shape.is_furniture or (noun.shape.width == 1 and not noun.shape.has_legs)
+}
