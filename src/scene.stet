@@ -90,11 +90,28 @@ pub fn Scene.of(take things: List<Thing>) -> Scene {
 }
 
 pub fn Scene.thing_at(self, spot: Spot) -> Thing? {
+  claim every thing: Thing {
+    (result == thing) == (@things.has(thing) and layout.takes_up(thing, spot.column, spot.level))
+  }
+
   @things.first_where(thing => thing.level == spot.level and thing.covers(spot.column))
 }
 
 // Returns the scene with one more thing.
 pub fn Scene.adding(self, added: Thing) -> Scene {
+  claim succeeds == layout.is_sensible(layout.after_adding(@things, added))
+  claim if succeeds { result.things == layout.after_adding(@things, added) }
+
+  // It lands where it was put, and all that happens to the others is that it may stand over them.
+  claim if succeeds {
+    result.things.has(added) and every thing in @things {
+      result.things.has(thing)
+        or (thing.level == 0
+          and result.things.has(Thing { ..thing, level: -1 })
+          and layout.takes_up(added, thing.column, 0))
+    }
+  }
+
   claim if succeeds {
     every named: Phrase {
       how_many(named, result.things) == how_many(named, @things) + how_many(named, [added])
@@ -106,16 +123,35 @@ pub fn Scene.adding(self, added: Thing) -> Scene {
 
 // Returns this thing and everything that's on it.
 pub fn Scene.pile(self, base: Thing) -> List<Thing> {
+  claim if @things.has(base) {
+    result == @things.filter(thing => thing == base or layout.rides_on(thing, base))
+  }
+
   @things.filter(thing => thing == base or thing.is_on(base))
 }
 
 // Returns the scene without this thing, or anything that's on it.
 pub fn Scene.removing(self, removed: Thing) -> Scene {
+  claim if @things.has(removed) { result.things == layout.after_removing(@things, removed) }
+
+  // Nothing in another column is disturbed.
+  claim every thing in @things {
+    if @things.has(removed) and layout.is_apart(thing, removed) { result.things.has(thing) }
+  }
+
   claim every named: Phrase {
     how_many(named, result.things) + how_many(named, @pile(removed)) == how_many(named, @things)
   }
 
   kept = @things.filter(thing => thing != removed and not thing.is_on(removed))
+  prove every thing in kept {
+    if @things.has(removed) {
+      thing.is_supported(kept) == not layout.is_under_legs(thing, removed)
+    }
+  } by {
+    keeps_its_support(self, removed, kept, thing)
+  }
+
   Scene.of(kept.map(thing => if thing.is_supported(kept) {
     thing
   } else {
@@ -128,6 +164,20 @@ pub fn Scene.removing(self, removed: Thing) -> Scene {
 // Returns the scene with this thing at another spot. Whatever is on it goes along.
 pub fn Scene.moving(self, moved: Thing, to: Spot) -> Scene {
   require @things.has(moved)
+  claim succeeds == layout.can_move(@things, moved, to)
+  claim if succeeds { result.things == layout.after_moving(@things, moved, to) }
+
+  // It lands where it was put, and nothing is disturbed outside the columns that it left and
+  // entered.
+  spec landed = Thing { ..moved, column: to.column, level: to.level }
+  claim if succeeds {
+    result.things.has(landed) and every thing in @things {
+      if layout.is_apart(thing, moved) and layout.is_apart(thing, landed) {
+        result.things.has(thing)
+      }
+    }
+  }
+
   claim if succeeds {
     every named: Phrase { how_many(named, result.things) == how_many(named, @things) }
   }
@@ -157,6 +207,8 @@ pub fn Scene.moving(self, moved: Thing, to: Spot) -> Scene {
 
 // Furniture with legs can be put over a small thing on the floor, but not through a pile.
 fn Scene.adding_pile(self, base: Thing, load: [Thing]) -> Scene {
+  claim succeeds == layout.is_sensible(layout.after_adding(@things, base) + load)
+  claim if succeeds { result.things == layout.after_adding(@things, base) + load }
   claim if succeeds {
     every named: Phrase {
       how_many(named, result.things)
