@@ -20,12 +20,19 @@ fn is_usable(said: Sentence, picture: Scene) -> Bool {
 // Picks a sentence that describes the picture, or drops one that's already picked.
 pub fn Exercise.toggle(edit self, said: Sentence) {
   require is_usable(said, @picture)
+  claim @picture == old @picture
+  claim every other: Sentence {
+    @sentences.has(other) == ((old @sentences).has(other) != (other == said))
+  }
 
   if @sentences.has(said) { @sentences.retain(kept => kept != said) } else { @sentences.push(said) }
 }
 
 // Returns the exercise with another picture, and only the sentences that are true of that one.
 pub fn Exercise.with_picture(self, picture: Scene) -> Exercise {
+  claim result.picture == picture
+  claim result.sentences == @sentences.filter(said => meaning.is_true(said, picture.things))
+
   Exercise { picture, sentences: @sentences.filter(said => said.is_true_of(picture.things)) }
 }
 

@@ -1,6 +1,8 @@
 // What makes a picture sensible, and what each change does to it, for claims to refer to. It goes
 // spot by spot, and calls none of scene's code, so that a slip there can't change both.
+import ./hand { Change }
 import ./scene { Spot, Thing }
+import ./words { Color, Noun }
 
 // Level 0 is the floor, and -1 is the floor under a piece of furniture.
 pub spec fn takes_up(thing: Thing, column: Int, level: Int) -> Bool {
@@ -91,5 +93,30 @@ pub spec fn after_moving(things: [Thing], moved: Thing, to: Spot) -> [Thing] {
 pub spec fn can_move(things: [Thing], moved: Thing, to: Spot) -> Bool {
   is_sensible(after_moving(things, moved, to)) and every thing in things {
     not rides_on(thing, moved) or carried(thing, moved, to) is not none
+  }
+}
+
+// The picture after a key asks for this change, which is the same picture if it can't be made.
+// `noun` and `color` say what Space places.
+pub spec fn after_change(things: [Thing], change: Change, noun: Noun, color: Color) -> [Thing] {
+  match change {
+    :place(spot) => {
+      after = after_adding(things, Thing { noun, color, column: spot.column, level: spot.level })
+      if is_sensible(after) { after } else { things }
+    }
+    :remove(thing) => after_removing(things, thing)
+    :move(thing, to) => if can_move(things, thing, to) {
+      after_moving(things, thing, to)
+    } else {
+      things
+    }
+  }
+}
+
+// Whatever it asks to move or remove is there.
+pub spec fn is_about(change: Change, things: [Thing]) -> Bool {
+  match change {
+    :place(_) => true
+    :remove(thing) | :move(thing, _) => things.has(thing)
   }
 }

@@ -2,6 +2,7 @@
 import ./describe { ColorWords }
 import ./exercise { Exercise }
 import ./hand { Change, Hand }
+import ./layout
 import ./meaning
 import ./scene { Thing }
 import ./sentence { Relation, Sentence }
@@ -34,6 +35,10 @@ pub type Teacher {
   // The list never lags behind the picture.
   claim every said in @listed { meaning.is_true(said, @exercise.picture.things) }
   claim every said in @listed { meaning.is_unambiguous(said, @exercise.picture.things) }
+  // Nothing else that she does changes her exercise.
+  claim every method except [apply, toggle_selected, undo, show] {
+    @exercise == old @exercise and @earlier == old @earlier
+  }
 
 pub fn Teacher.new(exercise: Exercise) -> Teacher {
   Teacher { exercise, listed: listing(exercise, :as_needed, :all) }
@@ -46,6 +51,20 @@ pub fn Teacher.step_noun(edit self, by: Int) {
 pub fn Teacher.next_color(edit self) { @color = Color.all[(Int(@color) + 1) % Color.all.size] }
 
 pub fn Teacher.apply(edit self, change: Change) {
+  spec before = old @exercise
+  claim if layout.is_about(change, before.picture.things) {
+    @exercise.picture.things
+      == layout.after_change(before.picture.things, change, old @noun, old @color)
+  }
+
+  // Every picked sentence that still fits is kept, in the same order, and she can undo the change.
+  claim @exercise.sentences
+    == before.sentences.filter(said => meaning.is_true(said, @exercise.picture.things))
+  claim @is_one_step_after(old self)
+
+  // If any is unpicked, she's told.
+  claim if @exercise.sentences.size < before.sentences.size { @notice.starts_with("Unpicked ") }
+
   picture = match change {
     :place(spot) => @exercise.picture.adding(Thing {
       noun: @noun,
@@ -70,7 +89,21 @@ pub fn Teacher.apply(edit self, change: Change) {
   @show(changed)
 }
 
+// Either nothing has changed, or the exercise that she had is the next one that undo goes back to.
+spec fn Teacher.is_one_step_after(self, before: Teacher) -> Bool {
+  (@exercise == before.exercise and @earlier == before.earlier)
+    or @earlier == before.earlier + [Frozen.of(before.exercise)]
+}
+
 pub fn Teacher.toggle_selected(edit self) {
+  claim @exercise.picture == old @exercise.picture
+  claim every said: Sentence {
+    (@exercise.sentences.has(said) != (old @exercise.sentences).has(said))
+      == ((old @listed).get(old @selected) == said)
+  }
+
+  claim @is_one_step_after(old self)
+
   said = @listed.get(@selected) else return
   @earlier.push(Frozen.of(@exercise))
 
@@ -100,6 +133,12 @@ pub fn Teacher.start_trial(edit self) {
 }
 
 pub fn Teacher.undo(edit self) {
+  claim if (old @earlier).is_empty() {
+    @exercise == old @exercise
+  } else {
+    old @earlier == @earlier + [Frozen.of(@exercise)]
+  }
+
   previous = @earlier.pop() else {
     @notice = "There's nothing to undo."
     return
