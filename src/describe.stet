@@ -12,6 +12,7 @@ pub type ColorWords = as_needed | always
 pub fn sentences(picture: Scene, color_words: ColorWords) -> List<Sentence> {
   claim every said in result { meaning.is_true(said, picture.things) }
   claim every said in result { meaning.is_unambiguous(said, picture.things) }
+  claim every said in result { said.has_one_reading() }
 
   candidates(phrases(picture.things, color_words))
     .filter(said => said.has_one_reading() and said.is_true_of(picture.things))

@@ -10,6 +10,8 @@ pub type Exercise { pub readonly picture: Scene, pub readonly sentences: List<Se
   claim every said in @sentences { meaning.is_true(said, @picture.things) }
   // None of its sentences says "el gato" where two cats fit.
   claim every said in @sentences { meaning.is_unambiguous(said, @picture.things) }
+  // None has a plural that can be read in two ways, so the file is never refused for one.
+  claim every said in @sentences { said.has_one_reading() }
 
 pub fn Exercise.empty() -> Exercise { Exercise { picture: Scene.empty(), sentences: [] } }
 
@@ -20,6 +22,7 @@ fn is_usable(said: Sentence, picture: Scene) -> Bool {
 // Picks a sentence that describes the picture, or drops one that's already picked.
 pub fn Exercise.toggle(edit self, said: Sentence) {
   require is_usable(said, @picture)
+  proved require is_usable(said, @picture)
   claim @picture == old @picture
   claim every other: Sentence {
     @sentences.has(other) == ((old @sentences).has(other) != (other == said))

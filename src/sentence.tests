@@ -69,6 +69,41 @@ test "plurals that can be read in two ways are known" {
   expect not is_between(the(:flor), all(:gato), the(:mesa)).has_one_reading()
 }
 
+// The claims take has_one_reading on trust, so this tries it on every choice of articles.
+test "just these plurals have one reading" {
+  var plurals = List<Text>()
+  for subject in phrases_of([:gato], []) {
+    for first in phrases_of([:silla], []) {
+      said = Relation.all.map(relation => is_at(subject, relation, first))
+        + (phrases_of([:mesa], []) + [first]).map(second => is_between(subject, first, second))
+      for sentence in said {
+        if not sentence.phrases().any(named => named.is_plural()) {
+          expect sentence.has_one_reading()
+        } else if sentence.has_one_reading() {
+          plurals.push_unique(sentence.spanish())
+        }
+      }
+    }
+  }
+
+  expect plurals == [
+    "El gato está a la izquierda de las sillas.",
+    "El gato está a la derecha de las sillas.",
+    "El gato está entre las sillas.",
+    "Hay un gato a la izquierda de las sillas.",
+    "Hay un gato a la derecha de las sillas.",
+    "Hay un gato entre las sillas.",
+    "Los gatos están encima de la silla.",
+    "Los gatos están debajo de la silla.",
+    "Los gatos están a la izquierda de la silla.",
+    "Los gatos están a la derecha de la silla.",
+    "Los gatos están entre la silla y la mesa.",
+    "Los gatos están entre las sillas.",
+    "Los gatos están a la izquierda de las sillas.",
+    "Los gatos están a la derecha de las sillas.",
+  ]
+}
+
 test "de and el become del, and no other article contracts" {
   expect is_at(the(:gato), :on, the(:sofa)).spanish() == "El gato está encima del sofá."
   expect is_at(the(:gato), :under, the(:mesa)).spanish() == "El gato está debajo de la mesa."

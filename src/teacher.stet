@@ -32,7 +32,9 @@ pub type Teacher {
   pub dialog: Dialog? = none,
   pub notice: Text = "",
 }
-  // The list never lags behind the picture.
+  // The list never lags behind the picture, the filter or her picks.
+  claim @listed == listing(@exercise, @color_words, @filter)
+  claim every said in @listed { said.has_one_reading() }
   claim every said in @listed { meaning.is_true(said, @exercise.picture.things) }
   claim every said in @listed { meaning.is_unambiguous(said, @exercise.picture.things) }
   // Nothing else that she does changes her exercise.
@@ -109,19 +111,19 @@ pub fn Teacher.toggle_selected(edit self) {
 
   // allow(slow-guard): It checks one sentence for each key press.
   @exercise.toggle(said)
-  if @filter is :picked { @relist() }
+  if @filter is :picked { @listed = @exercise.sentences }
 }
 
 pub fn Teacher.set_filter(edit self, filter: Filter) {
   if filter == @filter { return }
   @filter = filter
   @selected = 0
-  @relist()
+  @listed = listing(@exercise, @color_words, @filter)
 }
 
 pub fn Teacher.toggle_color_words(edit self) {
   @color_words = if @color_words is :always { :as_needed } else { :always }
-  @relist()
+  @listed = listing(@exercise, @color_words, @filter)
 }
 
 pub fn Teacher.start_trial(edit self) {
@@ -152,8 +154,6 @@ fn Teacher.show(edit self, take exercise: Exercise) {
   @exercise = exercise
   @hand.let_go(@exercise.picture)
 }
-
-fn Teacher.relist(edit self) { @listed = listing(@exercise, @color_words, @filter) }
 
 fn listing(exercise: Exercise, color_words: ColorWords, filter: Filter) -> List<Sentence> {
   if filter is :picked { return exercise.sentences }

@@ -97,7 +97,17 @@ test "the list can show one relation, or what's picked" {
   expect text_after("{picked} ").contains("No sentences are picked yet.")
 }
 
+test "each preposition's tab lists just the sentences that have its word" {
+  row = "{cat_on_table}{down}{left} {right.repeat(3)}n \t"
+  tab = each(1..=6)
+  word = filters[tab].1
+  listed = after(row + right.repeat(tab)).0.listed
+  expect not listed.is_empty()
+  expect listed == after(row).0.listed.filter(said => said.spanish().contains(word))
+}
+
 test "a names every color" {
+  expect picked_after("{cat_on_table}\taa ") == ["El gato está encima de la mesa."]
   expect picked_after("{cat_on_table}\ta ") == ["El gato negro está encima de la mesa marrón."]
 }
 
