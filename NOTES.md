@@ -23,6 +23,7 @@
 - "Los gatos" means all the cats in the picture, and needs at least two. "Entre los gatos" needs one of them on each side.
 - A plural that could be read in two ways isn't offered, such as "Los gatos están encima de las sillas" or "al lado de la mesa".
 - A change to the picture unpicks the sentences that it makes false or ambiguous, and says so.
+- A sentence is marked · until the picture has a different thing for each one that it names, so "otro gato" waits for a second cat. A plural waits for two, even if there are more in the tray.
 - A student may leave objects unplaced. Their attempt isn't saved.
 - An exercise with no sentences can be saved, but not played. Its file holds the teacher's picture, unhidden.
 - The teacher's work is saved only when she asks. Quitting asks first, but closing the terminal doesn't.

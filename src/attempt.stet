@@ -92,9 +92,12 @@ pub type Mark = right | wrong | waiting
 
 pub fn Attempt.mark(self, said: Sentence) -> Mark {
   claim (result is :right) == meaning.is_true(said, @picture.things)
+  claim if result is not :right {
+    (result is :wrong) == meaning.has_its_things(said, @picture.things)
+  }
 
   if said.is_true_of(@picture.things) { return :right }
-  if said.refers_in(@picture.things) { :wrong } else { :waiting }
+  if said.has_enough_in(@picture.things) { :wrong } else { :waiting }
 }
 
 pub fn Attempt.is_solved(self) -> Bool {

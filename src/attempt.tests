@@ -1,5 +1,5 @@
 import ./describe
-import ./rooms { Stamp, a, is_at, stamped, the, two_cats }
+import ./rooms { Stamp, a, all, is_at, is_between, one, room, stamped, the, two_cats }
 
 // Places the tray's item that looks like this thing, where this thing is.
 fn Attempt.put(edit self, thing: Thing) {
@@ -32,6 +32,34 @@ test "a picture that isn't the teacher's is accepted, with a cat left over" {
 
   attempt.move(a(:lampara, 0, 0, :rojo), Spot { column: 7, level: 0 })
   expect attempt.is_solved() and attempt.tray == [Item { noun: :gato, color: :blanco }]
+}
+
+// Returns the sentence's mark after each of the things is placed.
+fn marks_while_placing(said: Sentence, things: [Thing]) -> List<Mark> {
+  var made = Exercise.empty().with_picture(room(things))
+  made.toggle(said)
+  var attempt = Attempt.new(made), marks = List<Mark>()
+  for thing in things {
+    attempt.put(thing)
+    marks.push(attempt.mark(said))
+  }
+
+  marks
+}
+
+test "a sentence waits for each of the cats that it names" {
+  cats = [a(:gato, 0), a(:gato, 3), a(:gato, 1)]
+  by_another = is_at(one(:gato), :beside, one(:gato))
+  expect marks_while_placing(by_another, cats) == [:waiting, :wrong, :right]
+
+  sides = [a(:gato, 0), a(:gato, 1), a(:gato, 3)]
+  between_two = is_between(the(:flor), one(:gato), one(:gato))
+  expect marks_while_placing(between_two, [a(:flor, 2)] + sides)
+    == [:waiting, :waiting, :wrong, :right]
+
+  between_the_others = is_between(the(:gato, :negro), all(:gato), all(:gato))
+  expect marks_while_placing(between_the_others, [a(:gato, 2, 0, :negro)] + sides)
+    == [:waiting, :waiting, :wrong, :right]
 }
 
 test "the wrong cat doesn't count" {

@@ -26,6 +26,36 @@ pub spec fn is_unambiguous(said: Sentence, things: [Thing]) -> Bool {
   }
 }
 
+// The picture has a different thing for each one that the sentence names, wherever they stand.
+pub spec fn has_its_things(said: Sentence, things: [Thing]) -> Bool {
+  has_enough(said.subject, said, things) and match said.place {
+    :at(_, landmark) => has_enough(landmark, said, things)
+    :between(first, second) => has_enough(first, said, things) and has_enough(second, said, things)
+  }
+}
+
+spec fn has_enough(kind: Phrase, said: Sentence, things: [Thing]) -> Bool {
+  how_many(kind, things) >= how_many_named(kind, said)
+}
+
+// "Entre dos gatos" and "entre los gatos" name one cat for each side.
+spec fn how_many_named(kind: Phrase, said: Sentence) -> Int {
+  share(kind, said.subject) + match said.place {
+    :at(_, landmark) => share(kind, landmark)
+    :between(first, second) => if first == second {
+      2 * min(share(kind, first), 1)
+    } else {
+      share(kind, first) + share(kind, second)
+    }
+  }
+}
+
+// "Los gatos negros" names at least two black cats, and so at least two cats.
+spec fn share(kind: Phrase, named: Phrase) -> Int {
+  if named.noun != kind.noun or (kind.color is some(color) and named.color != color) { return 0 }
+  if named.article is :all_of { 2 } else { 1 }
+}
+
 spec fn names_at_most_one(named: Phrase, things: [Thing]) -> Bool {
   named.article is not :the_only or how_many(named, things) <= 1
 }

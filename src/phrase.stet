@@ -15,6 +15,16 @@ pub fn Phrase.fits(self, thing: Thing) -> Bool {
   thing.noun == @noun and (@color is none or @color == thing.color)
 }
 
+// Returns whether everything that fits `other` fits this too, as a black cat is a cat.
+pub fn Phrase.includes(self, other: Phrase) -> Bool {
+  other.noun == @noun and (@color is none or @color == other.color)
+}
+
+// Returns how many things of this kind the phrase speaks of, at the least.
+pub fn Phrase.fewest_of(self, kind: Phrase) -> Int {
+  if not kind.includes(self) { 0 } else if @is_plural() { 2 } else { 1 }
+}
+
 // Returns whether the right number of things fit for its article.
 pub fn Phrase.refers_in(self, things: [Thing]) -> Bool {
   fitting = things.count(thing => @fits(thing))

@@ -24,8 +24,24 @@ pub fn Sentence.phrases(self) -> List<Phrase> {
   }
 }
 
-// Returns whether the picture has the things that the sentence speaks of, wherever they are.
-pub fn Sentence.refers_in(self, things: [Thing]) -> Bool {
+// Returns whether the picture has the things that the sentence speaks of, wherever they are. No
+// thing counts twice, so "un gato entre otros dos gatos" needs three cats.
+pub fn Sentence.has_enough_in(self, things: [Thing]) -> Bool {
+  claim result == meaning.has_its_things(self, things)
+
+  @phrases().all(kind => things.count(thing => kind.fits(thing)) >= @fewest_of(kind))
+}
+
+fn Sentence.fewest_of(self, kind: Phrase) -> Int {
+  @subject.fewest_of(kind) + match @place {
+    :at(_, landmark) => landmark.fewest_of(kind)
+    :between(first, second) if first == second =>
+      Phrase { ..first, article: :all_of }.fewest_of(kind)
+    :between(first, second) => first.fewest_of(kind) + second.fewest_of(kind)
+  }
+}
+
+fn Sentence.refers_in(self, things: [Thing]) -> Bool {
   @subject.refers_in(things) and match @place {
     :at(_, landmark) => landmark.refers_in(things)
     :between(first, second) => first.refers_in(things) and second.refers_in(things)
@@ -114,9 +130,7 @@ fn Sentence.pair_text(self, side: Phrase) -> Text {
   claim result == grammar.both_sides(side, @subject)
 
   both = Phrase { ..side, article: :all_of }
-  includes_subject =
-    side.noun == @subject.noun and (side.color is none or side.color == @subject.color)
-  others = if includes_subject { "{another(side)}s " } else { "" }
+  others = if side.includes(@subject) { "{another(side)}s " } else { "" }
   if side.article is :one_of { return "{others}dos {both.without_article()}" }
   "{both.article_text()} {others}{both.without_article()}"
 }
