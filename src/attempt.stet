@@ -21,6 +21,7 @@ pub type Attempt {
     supply(named, @picture, @tray) == meaning.how_many(named, @original)
   }
   claim every said in @sentences { meaning.is_unambiguous(said, @original) }
+  claim every said in @sentences { meaning.has_its_things(said, @original) }
   claim every method { @sentences == old @sentences and @original == old @original }
 
 // Whatever the student does, no sentence says "el gato" while two cats in their picture fit.
@@ -45,15 +46,23 @@ proof fn at_most_the_teachers(attempt: Attempt, named: Phrase) {
 
 // How many things fit a phrase, whether they're placed or not.
 spec fn supply(named: Phrase, picture: Scene, tray: [Item]) -> Int {
-  meaning.how_many(named, picture.things) + tray.count(
-    item => item.noun == named.noun and (named.color is none or named.color == item.color)
-  )
+  meaning.how_many(named, picture.things) + in_tray(named, tray)
+}
+
+spec fn in_tray(named: Phrase, tray: [Item]) -> Int {
+  tray.count(item => item.noun == named.noun and (named.color is none or named.color == item.color))
 }
 
 fn item_of(thing: Thing) -> Item { Item { noun: thing.noun, color: thing.color } }
 
 pub fn Attempt.new(exercise: Exercise) -> Attempt {
   claim result.sentences == exercise.sentences and result.original == exercise.picture.things
+
+  prove every said in exercise.sentences {
+    meaning.has_its_things(said, exercise.picture.things)
+  } by {
+    meaning.truth_takes_its_things(said, exercise.picture.things)
+  }
 
   // The tray is in the word list's order, so that it gives nothing away.
   tray = exercise.picture.things.map(item_of).sorted_by(item => (Int(item.noun), Int(item.color)))
@@ -94,6 +103,15 @@ pub fn Attempt.mark(self, said: Sentence) -> Mark {
   claim (result is :right) == meaning.is_true(said, @picture.things)
   claim if result is not :right {
     (result is :wrong) == meaning.has_its_things(said, @picture.things)
+  }
+
+  // A student is never told to wait for something that isn't in the tray.
+  claim if result is :waiting and @sentences.has(said) {
+    match said.place {
+      :at(_, landmark) => in_tray(said.subject, @tray) + in_tray(landmark, @tray) > 0
+      :between(first, second) =>
+        in_tray(said.subject, @tray) + in_tray(first, @tray) + in_tray(second, @tray) > 0
+    }
   }
 
   if said.is_true_of(@picture.things) { return :right }

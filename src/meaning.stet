@@ -1,5 +1,7 @@
 // What a sentence means, for claims to refer to. It's written apart from the code that marks
 // sentences, and calls none of it, so that a slip there can't change both.
+part proofs/meaning
+
 import ./phrase { Phrase }
 import ./scene { Thing }
 import ./sentence { Place, Relation, Sentence }
@@ -31,6 +33,21 @@ pub spec fn has_its_things(said: Sentence, things: [Thing]) -> Bool {
   has_enough(said.subject, said, things) and match said.place {
     :at(_, landmark) => has_enough(landmark, said, things)
     :between(first, second) => has_enough(first, said, things) and has_enough(second, said, things)
+  }
+}
+
+// So "otro gato" and "dos gatos" mean what they say: one cat can't make such a sentence true.
+pub proof fn truth_takes_its_things(said: Sentence, things: [Thing]) {
+  require is_true(said, things), said.has_one_reading(), things.size <= Size.max_items()
+  claim has_its_things(said, things)
+
+  enough_of(said.subject, said, things)
+  match said.place {
+    :at(_, landmark) => enough_of(landmark, said, things)
+    :between(first, second) => {
+      enough_of(first, said, things)
+      enough_of(second, said, things)
+    }
   }
 }
 
