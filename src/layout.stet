@@ -1,8 +1,8 @@
 // What makes a picture sensible, and what each change does to it, for claims to refer to. It goes
 // spot by spot, and calls none of scene's code, so that a slip there can't change both.
+import ./attempt { Item }
 import ./hand { Change }
 import ./scene { Spot, Thing }
-import ./words { Color, Noun }
 
 // Level 0 is the floor, and -1 is the floor under a piece of furniture.
 pub spec fn takes_up(thing: Thing, column: Int, level: Int) -> Bool {
@@ -97,10 +97,10 @@ pub spec fn can_move(things: [Thing], moved: Thing, to: Spot) -> Bool {
 }
 
 // The picture after a key asks for this change, which is the same picture if it can't be made.
-// `noun` and `color` say what Space places.
-pub spec fn after_change(things: [Thing], change: Change, noun: Noun, color: Color) -> [Thing] {
+pub spec fn after_change(things: [Thing], change: Change, to_place: Item?) -> [Thing] {
   match change {
     :place(spot) => {
+      Item { noun, color } = to_place else return things
       after = after_adding(things, Thing { noun, color, column: spot.column, level: spot.level })
       if is_sensible(after) { after } else { things }
     }

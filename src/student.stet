@@ -2,6 +2,7 @@
 import ./attempt { Attempt, Item }
 import ./exercise { Exercise }
 import ./hand { Change, Hand }
+import ./layout
 
 pub type Dialog = tray | help
 
@@ -14,8 +15,13 @@ pub type Student {
   pub dialog: Dialog? = none,
   pub notice: Text = "",
 }
+  claim every method { @attempt.sentences == old @attempt.sentences }
 
-pub fn Student.new(exercise: Exercise) -> Student { Student { attempt: Attempt.new(exercise) } }
+pub fn Student.new(exercise: Exercise) -> Student {
+  claim result.attempt.sentences == exercise.sentences and result.attempt.picture.things.is_empty()
+
+  Student { attempt: Attempt.new(exercise) }
+}
 
 // This is none once everything is placed.
 pub fn Student.chosen_item(self) -> Item? { @attempt.tray.get(@chosen) }
@@ -25,6 +31,13 @@ pub fn Student.step_item(edit self, by: Int) {
 }
 
 pub fn Student.apply(edit self, change: Change) {
+  // What's placed is the item that the student chose. With none, Space does nothing.
+  spec before = old @attempt.picture.things
+  claim if layout.is_about(change, before) {
+    @attempt.picture.things
+      == layout.after_change(before, change, (old @attempt.tray).get(old @chosen))
+  }
+
   if change is :place(_) and @chosen_item() is none {
     @notice = "Everything is placed. Press Enter on a thing to move it."
     return

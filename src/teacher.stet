@@ -1,4 +1,5 @@
 // What the teacher is working on, and what she can do to it.
+import ./attempt { Item }
 import ./describe { ColorWords }
 import ./exercise { Exercise }
 import ./hand { Change, Hand }
@@ -55,8 +56,10 @@ pub fn Teacher.next_color(edit self) { @color = Color.all[(Int(@color) + 1) % Co
 pub fn Teacher.apply(edit self, change: Change) {
   spec before = old @exercise
   claim if layout.is_about(change, before.picture.things) {
-    @exercise.picture.things
-      == layout.after_change(before.picture.things, change, old @noun, old @color)
+    @exercise.picture.things == layout.after_change(before.picture.things, change, Item {
+      noun: old @noun,
+      color: old @color,
+    })
   }
 
   // Every picked sentence that still fits is kept, in the same order, and she can undo the change.
