@@ -132,6 +132,20 @@ fn between(text: Str, subject: Phrase) -> Place? {
   :between(try landmark(left, subject), try landmark(right, subject))
 }
 
+// Returns the mark and the words of each sentence on the screen, joining up one that has wrapped.
+pub fn rows_on(screen: Str, marks: [Str]) -> List<(Text, Text)> {
+  var rows = List<(Text, Text)>()
+  for line in screen.replace("┃", "").lines() {
+    if marks.first_where(mark => line.starts_with("{mark} ")) is some(mark) {
+      rows.push((mark, line.trim_prefix(mark).trim()))
+    } else if not rows.is_empty() and line.starts_with(" ") and not line.is_blank() {
+      rows[rows.size - 1].1.add(" {line.trim()}")
+    }
+  }
+
+  rows
+}
+
 test "the reader refuses bad Spanish" {
   text = each(
     "La gato está encima de la mesa.",

@@ -1,6 +1,9 @@
+import ./describe { ColorWords }
 import ./exercise { Exercise }
 import ./keys { down, left, right, up }
-import ./rooms { is_at, the, two_cats }
+import ./reader { rows_on, understood }
+import ./rooms { Stamp, a, is_at, room, stamped, the, two_cats }
+import ./scene { Scene, Spot }
 
 // Returns the text on the screen after these keys are typed.
 fn text_after(keys: Str) -> Text {
@@ -8,7 +11,11 @@ fn text_after(keys: Str) -> Text {
   made.toggle(is_at(the(:gato, :negro), :on, the(:mesa)))
   made.toggle(is_at(the(:lampara), :right_of, the(:mesa)))
 
-  var student = Student.new(made), session = ui.Session.new((80, 24))
+  screen(Student.new(made), keys, rows: 24)
+}
+
+fn screen(start: Student, keys: Str, rows: Size) -> Text {
+  var student = copy start, session = ui.Session.new((80, rows))
   session.send_keys(keys)
   frame = session.render((edit provider) => with ui.View = edit provider { _ = show(edit student) })
   frame.text()
@@ -46,3 +53,77 @@ test "nothing more can be placed once the tray is empty" {
 }
 
 test "help explains the marks" { expect text_after("?").contains("isn't placed yet") }
+
+// Marks each sentence on the screen from its words alone, and compares that with what's shown.
+fn expect_marks_to_fit_the_words(student: Student) {
+  (things, sentences) = (student.attempt.picture.things, student.attempt.sentences)
+  text = screen(student, "", rows: 22 + 2 * sentences.size)
+  rows = rows_on(text, ["✓", "✗", "·"])
+  expect rows.size == sentences.size
+  for i, (mark, words) in rows {
+    said = understood(words) else panic("this isn't good Spanish: {words}")
+    expect said == sentences[i]
+    expect mark
+      == if said.is_true_of(things) { "✓" } else if said.has_enough_in(things) { "✗" } else { "·" }
+  }
+
+  ticks = rows.count(((mark, _)) => mark == "✓")
+  expect text.contains("¡Muy bien!") == (ticks == rows.size)
+  expect ticks == rows.size or text.contains("\n{ticks} of {rows.size} true")
+}
+
+// Returns a student whose exercise has some 20 sentences, from all through the teacher's list.
+fn student_for(picture: Scene, color_words: ColorWords) -> Student {
+  var made = Exercise.empty().with_picture(picture)
+  offered = describe.sentences(picture, color_words)
+  for i, said in offered {
+    if i % (offered.size / 20 + 1) == 0 { made.toggle(said) }
+  }
+
+  Student.new(made)
+}
+
+// Places the teacher's things one by one, and then moves them, checking the screen each time.
+fn expect_marks_all_along(picture: Scene, color_words: ColorWords, moves: [Spot]) {
+  var student = student_for(picture, color_words)
+  for thing in picture.things.sorted_by(each_one => each_one.level.abs()) {
+    student.chosen = student.attempt.tray.find(attempt.Item {
+      noun: thing.noun,
+      color: thing.color,
+    }) else panic("it isn't in the tray")
+
+    student.apply(:place(thing.spot()))
+    expect_marks_to_fit_the_words(student)
+  }
+
+  for to in moves {
+    thing = student.attempt.picture.things.first() else return
+    student.apply(:move(thing, to))
+    expect_marks_to_fit_the_words(student)
+  }
+}
+
+test "the marks fit the words on the screen, with twins and the longest words" {
+  twins = room([
+    a(:taburete, 0, 0, :amarillo),
+    a(:taburete, 1, 0, :amarillo),
+    a(:tortuga, 1, 1, :amarillo),
+    a(:tortuga, 2, 0, :verde),
+    a(:tortuga, 3, 0, :amarillo),
+    a(:tortuga, 4, 0, :amarillo),
+    a(:lampara, 5, 0, :amarillo),
+  ])
+
+  expect_marks_all_along(twins, :always, [
+    Spot { column: 7, level: 0 },
+    Spot { column: 6, level: 0 },
+  ])
+}
+
+test "the marks fit the words on the screen" (
+  stamps: List<Stamp>,
+  words: ColorWords,
+  moves: List<Spot>,
+) {
+  expect_marks_all_along(stamped(stamps.first_items(7)), words, moves.first_items(3))
+}

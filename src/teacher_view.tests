@@ -1,6 +1,7 @@
 import system { FakeDisk }
 import ./exercise { Exercise }
 import ./keys { down, escape, left, right, up }
+import ./reader { rows_on, understood }
 import ./rooms { a }
 import ./scene { Thing }
 
@@ -80,6 +81,19 @@ test "picking and unpicking" {
   expect picked_after("{cat_on_table}\t  ").is_empty()
   expect picked_after("{cat_on_table}\t u").is_empty()
   expect picked_after("\t ").is_empty()
+}
+
+test "the sentences that show a tick are the ones that are saved, and the longest is shown whole" {
+  // Two yellow stools, and two yellow turtles to their right. The list shows "entre", with colors.
+  stools = "nnn{"c".repeat(5)} {right} "
+  turtles = "{"n".repeat(8)}{right} {right} "
+  (teacher, text) = after("{stools}{turtles}\ta{right.repeat(6)} {down}{down} s", (80, 40))
+  rows = rows_on(text, ["[x]", "[ ]"])
+  expect rows.any(((_, words)) => words.char_count() > 76)
+  expect rows.map(((_, words)) => understood(words)) == teacher.listed.map(said => some(said))
+
+  ticked = rows.filter(((mark, _)) => mark == "[x]").filter_map(((_, words)) => understood(words))
+  expect ticked == ExerciseFile.open("room.json").saved.sentences and not ticked.is_empty()
 }
 
 test "a second cat unpicks a sentence about the cat, and undo brings it back" {
