@@ -1,5 +1,5 @@
-import ./rooms { a, room, two_cats }
-import ./words { Noun }
+import ./rooms { Stamp, a, room, stamped, two_cats }
+import ./words { Color, Noun }
 
 test "each drawing fills its columns, or fits under a table" {
   noun = each(Noun.all)
@@ -36,4 +36,81 @@ test "a cat is drawn on the table, and another under it" {
 test "furniture that's carried off the edge is cut off" {
   frame = paint(room([]), Spot { column: 7, level: 0 }, carried: a(:mesa, 7))
   expect frame.text().lines()[7] == "{" ".repeat(70)}██▀▀▀▀▀▀▀▀"
+}
+
+// Returns the pixels of the frame that show this color, as (x, y).
+fn pixels_in(frame: Frame, color: Color) -> List<(Int, Int)> {
+  var found = List<(Int, Int)>()
+  for row, runs in frame.runs()[..rows - 1] {
+    var x = 0
+    for run in runs {
+      for glyph in run.text.chars {
+        upper = if glyph is '▀' | '█' { run.style.color } else { run.style.background }
+        lower = if glyph is '▄' | '█' { run.style.color } else { run.style.background }
+        if upper == art.ink(color) { found.push((x, row * 2)) }
+        if lower == art.ink(color) { found.push((x, row * 2 + 1)) }
+        x += 1
+      }
+    }
+  }
+
+  found
+}
+
+// The cursor is out of the way, so that its brackets hide nothing.
+fn painted(things: [Thing]) -> Frame { paint(room(things), Spot { column: 7, level: 0 }) }
+
+// A student judges by what's drawn. This gives each thing a color of its own, to find it by.
+fn expect_drawn_where_they_are(placed: [Thing]) {
+  things = List.filled_by(placed.size, i => Thing { ..placed[i], color: Color.all[i] })
+
+  frame = painted(things)
+  drawn = things.map(thing => pixels_in(frame, thing.color))
+
+  // A table has a one-pixel brace in each corner, which a tall thing below it may share.
+  braces = things
+    .filter(thing => thing.noun is :mesa)
+    .flat_map(mesa => [1, 18].map(x => (mesa.column * column_width + x, floor_y - small_height)))
+
+  for i, thing in things {
+    // All of it can be seen, in its own columns, just as if it stood alone.
+    alone = pixels_in(painted([Thing { ..thing, level: scene.floor }]), thing.color)
+    expect alone.size == art.drawing(thing.noun).pixels.count("#")
+    expect alone.all(((x, _)) => thing.covers(x / column_width))
+    feet = drawn[i].map(((_, y)) => y).max() else panic("it isn't drawn")
+    lifted = alone.map(((x, y)) => (x, y + feet - (floor_y - 1)))
+    expect Set.of(drawn[i] + braces) == Set.of(lifted + braces)
+
+    // It touches the floor, or the thing that's just below it.
+    if thing.level <= scene.floor {
+      expect feet == floor_y - 1
+    } else {
+      base = things.find_where(
+        other => other.level == thing.level - 1 and other.covers(thing.column)
+      ) else panic("it has no base")
+      expect drawn[i].any(((x, y)) => y == feet and drawn[base].has((x, y + 1)))
+    }
+  }
+}
+
+test "everything is drawn whole, on and under everything that it can be" {
+  base = each(Noun.all.filter(noun => noun.shape.has_top))
+  for noun in Noun.all.filter(noun => not noun.shape.is_furniture) {
+    for column in 0..base.shape.width {
+      below: List<Thing> = if base.shape.has_legs { [a(noun, column, -1)] } else { [] }
+      expect_drawn_where_they_are([a(base, 0), a(noun, column, 1)] + below)
+    }
+  }
+}
+
+test "any picture is drawn as it is" (stamps: List<Stamp>) {
+  on_the_left = stamps.filter(stamp => stamp.column < 5)
+  expect_drawn_where_they_are(stamped(on_the_left.first_items(Color.all.size)).things)
+}
+
+test "no two nouns or colors look alike" {
+  expect Set.of(Noun.all.map(noun => art.drawing(noun).pixels)).size == Noun.all.size
+  for color in Color.all {
+    expect Color.all.count(other => art.ink(other) == art.ink(color)) == 1
+  }
 }
