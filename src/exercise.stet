@@ -45,12 +45,28 @@ SavedExercise is Json { is_saved = true }
 
 pub data Unreadable { reason: LogLine }
 
+// The bytes are JSON that stands for this exercise, however it's spaced.
+pub spec fn Exercise.is_held_by(self, bytes: [u8]) -> Bool {
+  text = json.unmarked(bytes)
+  is_utf8(text)
+    and json.means_as_saved(text, SavedExercise { things: @picture.things, sentences: @sentences })
+}
+
 pub fn Exercise.to_json(self) -> Text {
+  claim @is_held_by(result)
+
   saved = SavedExercise { things: @picture.things, sentences: @sentences }
   "{json.pretty(json.encode(saved))}\n"
 }
 
 pub fn Exercise.from_json(bytes: [u8]) -> Exercise {
+  // Whatever was saved opens again, just as it was.
+  claim every exercise: Exercise {
+    if exercise.is_held_by(bytes) { succeeds and result == exercise }
+  }
+
+  claim if succeeds { result.is_held_by(bytes) }
+
   saved = json.decode_saved<SavedExercise>(bytes) catch e { fail Unreadable { reason: "{e}" } }
   picture = Scene.of(saved.things) catch _ {
     fail Unreadable { reason: "its things can't stand where it puts them" }

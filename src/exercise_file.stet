@@ -24,9 +24,28 @@ pub data ChangedElsewhere {}
 
 // If someone else has saved the file meanwhile, this fails once, and the next call replaces theirs.
 pub fn ExerciseFile.save(edit self, exercise: Exercise) {
+  // It counts as saved only once the file has been replaced, which happens in one step.
+  claim if succeeds {
+    @saved == exercise and any io.update(path, _, _, _) returned _ { path == @path }
+  } else {
+    @saved == old @saved
+  }
+
+  claim never uses files except [io.update]
+
   bytes = exercise.to_json().into_bytes()
+
+  // What's written will open as this exercise.
+  prove exercise.is_held_by(bytes)
+
   var found: List<u8>? = none
   io.update(@path, wait: 2s, contents => {
+    // It writes those bytes, and never over something that she hasn't seen or been warned of.
+    claim if succeeds {
+      result == bytes
+        and if contents is some(theirs) { theirs == result or @last_seen == theirs } else { true }
+    }
+
     if contents is some(theirs) and theirs != bytes and @last_seen != copy theirs {
       found = copy theirs
       fail ChangedElsewhere {}

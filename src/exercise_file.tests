@@ -32,3 +32,38 @@ test "a power cut leaves the old exercise or the new one" {
   Disk.restart(each(0..10))
   expect on_disk() == second or (not is_saved and on_disk() == first)
 }
+
+type Who = ana | ben
+type Version = Int where 0 <= it < 3
+type Step = open(Who) | save(Who, Version) | delete
+
+test "a save is refused just when it would replace unseen work" (steps: List<Step>) {
+  versions = [first, second, Exercise.empty()]
+  var files = [ExerciseFile.open("room.json"), ExerciseFile.open("room.json")]
+  var stored: Version? = none, seen: List<Version?> = [none, none]
+  for step in steps.first_items(20) {
+    match step {
+      :open(who) => {
+        files[Int(who)] = ExerciseFile.open("room.json")
+        seen[Int(who)] = stored
+      }
+      :save(who, version) => {
+        if stored is none or stored == version or stored == seen[Int(who)] {
+          files[Int(who)].save(versions[version])
+          stored = version
+        } else {
+          expect files[Int(who)].save(versions[version]) fails ChangedElsewhere {}
+        }
+
+        seen[Int(who)] = stored
+      }
+      :delete => {
+        io.remove("room.json")
+        stored = none
+      }
+    }
+
+    expect io.exists("room.json") == (stored is not none)
+    if stored is some(version) { expect on_disk() == versions[version] }
+  }
+}

@@ -21,6 +21,9 @@ type Command =
 
 Command is cli.Cli
 
+// Nothing but a teacher's save ever writes a file.
+claim never uses files except [files.read, ExerciseFile.save]
+
 // How long the program has to finish after a signal such as SIGTERM.
 const time_to_stop = 5s
 

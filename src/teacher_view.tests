@@ -175,3 +175,9 @@ test "any keys leave an exercise that reads back" (presses: List<Press>, is_tryi
   (teacher, _) = after(start + presses.first_items(60).map(press => press.bytes()).join(""))
   expect Exercise.from_json(teacher.exercise.to_json()) == teacher.exercise
 }
+
+test "nothing is saved unless she presses s" (presses: List<Press>) {
+  keys = presses.first_items(60).map(press => press.bytes()).filter(key => key != "s")
+  _ = after(cat_on_table + keys.join(""))
+  expect not Fs.files.has("room.json")
+}
