@@ -1,8 +1,10 @@
 // Writes the sentences that are true of a picture.
+part proofs/describe
+
 import ./meaning
 import ./phrase { Phrase }
 import ./scene { Scene, Thing }
-import ./sentence { Relation, Sentence }
+import ./sentence { Place, Relation, Sentence }
 
 // When a phrase names a color: only if that tells two things apart, or always, to practice
 // adjectives.
@@ -14,14 +16,75 @@ pub fn sentences(picture: Scene, color_words: ColorWords) -> List<Sentence> {
   claim every said in result { meaning.is_unambiguous(said, picture.things) }
   claim every said in result { said.has_one_reading() }
 
-  candidates(phrases(picture.things, color_words))
-    .filter(said => said.has_one_reading() and said.is_true_of(picture.things))
+  claim tells_every_relation(result, picture.things) and tells_every_between(result, picture.things)
+
+  names = phrases(picture.things, color_words)
+  all = candidates(names)
+  offered = all.filter(said => said.has_one_reading() and said.is_true_of(picture.things))
+  proof nothing_goes_unsaid(picture.things, names, all, offered)
+  offered
+}
+
+spec fn tells_every_relation(offered: [Sentence], things: [Thing]) -> Bool {
+  every thing in things {
+    every other in things {
+      every relation: Relation {
+        if meaning.relates(thing, relation, other) {
+          any said in offered { tells(said, thing, relation, other) }
+        }
+      }
+    }
+  }
+}
+
+spec fn tells_every_between(offered: [Sentence], things: [Thing]) -> Bool {
+  every thing in things {
+    every left in things {
+      every right in things {
+        if stands_between(thing, left, right) {
+          any said in offered { tells_between(said, thing, left, right) }
+        }
+      }
+    }
+  }
+}
+
+spec fn tells(said: Sentence, thing: Thing, relation: Relation, other: Thing) -> Bool {
+  meaning.describes(said.subject, thing)
+    and said.place is :at(told, landmark)
+    and told == relation
+    and meaning.describes(landmark, other)
+}
+
+spec fn stands_between(thing: Thing, left: Thing, right: Thing) -> Bool {
+  meaning.relates(thing, :right_of, left) and meaning.relates(thing, :left_of, right)
+}
+
+spec fn tells_between(said: Sentence, thing: Thing, left: Thing, right: Thing) -> Bool {
+  meaning.describes(said.subject, thing)
+    and said.place is :between(first, second)
+    and ((meaning.describes(first, left) and meaning.describes(second, right))
+      or (meaning.describes(first, right) and meaning.describes(second, left)))
+}
+
+spec fn is_name_for(named: Phrase, thing: Thing, things: [Thing]) -> Bool {
+  named.article is not :all_of and meaning.describes(named, thing) and meaning.refers(named, things)
 }
 
 // Returns the shortest phrase for each thing, and a plural for each group of things.
 fn phrases(things: [Thing], color_words: ColorWords) -> List<Phrase> {
+  claim every thing in things {
+    any named in result { is_name_for(named, thing, things) }
+  }
+
   var found = List<Phrase>()
-  for thing in things.sorted_by(each_one => (each_one.column, each_one.level)) {
+  from_the_left = things.sorted_by(each_one => (each_one.column, each_one.level))
+  for at, thing in from_the_left {
+    invariant every done in from_the_left[..at] {
+      any named in found { is_name_for(named, done, things) }
+    }
+
+    spec earlier = found
     plain = Phrase { article: :the_only, noun: thing.noun }
     colored = Phrase { ..plain, color: thing.color }
     same_noun = things.count(other => plain.fits(other))
@@ -36,6 +99,13 @@ fn phrases(things: [Thing], color_words: ColorWords) -> List<Phrase> {
       found.push_unique(Phrase { ..named, article: :all_of })
     }
 
+    prove is_name_for(
+      Phrase { ..named, article: if same_color == 1 { :the_only } else { :one_of } },
+      thing,
+      things,
+    )
+    prove found.has(Phrase { ..named, article: if same_color == 1 { :the_only } else { :one_of } })
+    prove every kept in earlier { found.has(kept) }
     if color_helps { found.push_unique(Phrase { ..plain, article: :all_of }) }
   }
 
@@ -43,23 +113,54 @@ fn phrases(things: [Thing], color_words: ColorWords) -> List<Phrase> {
 }
 
 fn candidates(names: [Phrase]) -> List<Sentence> {
+  claim has_every_candidate(result, names)
+
   var all = List<Sentence>()
-  for relation in Relation.all {
-    for subject in names {
-      for landmark in names {
-        all.push(Sentence { subject, place: :at(relation, landmark) })
+  for at, relation in Relation.all {
+    invariant every done in Relation.all[..at] {
+      every subject in names {
+        every landmark in names { all.has(Sentence { subject, place: :at(done, landmark) }) }
       }
     }
+
+    add_each(edit all, names, names.map(landmark => Place.at(relation, landmark)))
   }
 
-  // "Entre" means the same with its sides swapped, so each pair is tried in one order.
-  for subject in names {
-    for i, first in names {
-      for second in names[i..] {
-        all.push(Sentence { subject, place: :between(first, second) })
-      }
-    }
-  }
-
+  add_each(edit all, names, pairs(names))
   all
+}
+
+// Adds a sentence for each subject in each place.
+fn add_each(edit all: List<Sentence>, subjects: [Phrase], places: [Place]) {
+  claim every said in old all { all.has(said) }
+  claim every subject in subjects {
+    every place in places { all.has(Sentence { subject, place }) }
+  }
+
+  for at, subject in subjects {
+    invariant every said in old all { all.has(said) }
+    invariant every done in subjects[..at] {
+      every place in places { all.has(Sentence { subject: done, place }) }
+    }
+
+    all.append(places.map(place => Sentence { subject, place }))
+  }
+}
+
+// "Entre" means the same with its sides swapped, so each pair is tried in one order.
+fn pairs(names: [Phrase]) -> List<Place> {
+  claim every i in 0..names.size {
+    every j in i..names.size { result.has(:between(names[i], names[j])) }
+  }
+
+  var found = List<Place>()
+  for at, first in names {
+    invariant every i in 0..at {
+      every j in i..names.size { found.has(:between(names[i], names[j])) }
+    }
+
+    found.append(names[at..].map(second => Place.between(first, second)))
+  }
+
+  found
 }

@@ -59,6 +59,22 @@ test "the words never say the cat when two cats fit" (stamps: List<Stamp>, words
   expect Set.of(texts).size == texts.size
 }
 
+test "a color is named just where it tells things apart, and twins are un gato" (
+  stamps: List<Stamp>,
+  words: ColorWords,
+) {
+  picture = stamped(stamps.first_items(12))
+  for named in sentences(picture, words).flat_map(said => said.phrases()) {
+    colors =
+      Set.of(picture.things.filter(thing => thing.noun == named.noun).map(thing => thing.color))
+
+    // "Los gatos" can still speak of cats of several colors.
+    if named.is_plural() and named.color is none and colors.size > 1 { continue }
+    expect (named.color is not none) == (words is :always or colors.size > 1)
+    expect (named.article is :the_only) == (picture.things.count(thing => named.fits(thing)) == 1)
+  }
+}
+
 // A sentence about one thing, with its color, that's true if it has the relation.
 fn exactly(thing: Thing) -> Phrase { rooms.one(thing.noun, thing.color) }
 

@@ -85,7 +85,7 @@ pub spec fn how_many(named: Phrase, things: [Thing]) -> Int {
   things.count(thing => describes(named, thing))
 }
 
-spec fn refers(named: Phrase, things: [Thing]) -> Bool {
+pub spec fn refers(named: Phrase, things: [Thing]) -> Bool {
   how_many(named, things) > (if named.article is :all_of { 1 } else { 0 })
     and names_at_most_one(named, things)
 }
@@ -119,7 +119,7 @@ spec fn has_landmark(thing: Thing, relation: Relation, landmark: Phrase, things:
   }
 }
 
-spec fn relates(thing: Thing, relation: Relation, other: Thing) -> Bool {
+pub spec fn relates(thing: Thing, relation: Relation, other: Thing) -> Bool {
   is_left = last_column(thing) < other.column
   is_right = thing.column > last_column(other)
   match relation {
