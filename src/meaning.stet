@@ -3,7 +3,7 @@
 part proofs/meaning
 
 import ./phrase { Phrase }
-import ./scene { Thing }
+import ./scene { Scene, Thing }
 import ./sentence { Place, Relation, Sentence }
 
 pub spec fn is_true(said: Sentence, things: [Thing]) -> Bool {
@@ -130,6 +130,30 @@ pub spec fn relates(thing: Thing, relation: Relation, other: Thing) -> Bool {
     :under => not is_left and not is_right and thing.level < other.level
     :beside => (other.column - last_column(thing) == 1 or thing.column - last_column(other) == 1)
       and (thing.level == other.level or (thing.level <= 0 and other.level <= 0))
+  }
+}
+
+// These check the definitions above, by what would mislead a student whatever the rules are.
+pub proof fn prepositions_agree(thing: Thing, other: Thing) {
+  claim relates(thing, :left_of, other) == relates(other, :right_of, thing)
+  claim relates(thing, :beside, other) == relates(other, :beside, thing)
+  claim if relates(thing, :on, other) { relates(other, :under, thing) }
+  claim if relates(thing, :beside, other) {
+    relates(thing, :left_of, other) or relates(thing, :right_of, other)
+  }
+
+  // A thing is in at most one direction from another, and in none from itself.
+  claim Int(relates(thing, :on, other))
+      + Int(relates(thing, :under, other))
+      + Int(relates(thing, :left_of, other))
+      + Int(relates(thing, :right_of, other))
+    <= Int(thing != other)
+}
+
+pub proof fn only_tops_have_things_on_them(picture: Scene, thing: Thing, other: Thing) {
+  require picture.things.has(thing), picture.things.has(other)
+  claim if relates(thing, :on, other) {
+    other.noun.shape.has_top and not thing.noun.shape.is_furniture
   }
 }
 

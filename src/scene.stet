@@ -157,6 +157,11 @@ pub fn Scene.removing(self, removed: Thing) -> Scene {
   } else {
     thing.at_level(floor)
   })) catch _ {
+    // This can't happen for a thing that's in the picture.
+    prove not @things.has(removed) by {
+      if @things.has(removed) { removal_is_sensible(self, removed) }
+    }
+
     panic("only what was under it can have lost its support")
   }
 }
