@@ -137,14 +137,7 @@ fn add_each(edit all: List<Sentence>, subjects: [Phrase], places: [Place]) {
     every place in places { all.has(Sentence { subject, place }) }
   }
 
-  for at, subject in subjects {
-    invariant every said in old all { all.has(said) }
-    invariant every done in subjects[..at] {
-      every place in places { all.has(Sentence { subject: done, place }) }
-    }
-
-    all.append(places.map(place => Sentence { subject, place }))
-  }
+  for subject in subjects { all.append(places.map(place => Sentence { subject, place })) }
 }
 
 // "Entre" means the same with its sides swapped, so each pair is tried in one order.
@@ -155,10 +148,6 @@ fn pairs(names: [Phrase]) -> List<Place> {
 
   var found = List<Place>()
   for at, first in names {
-    invariant every i in 0..at {
-      every j in i..names.size { found.has(:between(names[i], names[j])) }
-    }
-
     found.append(names[at..].map(second => Place.between(first, second)))
   }
 

@@ -41,6 +41,7 @@ pub proof fn truth_takes_its_things(said: Sentence, things: [Thing]) {
   require is_true(said, things), said.has_one_reading(), things.size <= Size.max_items()
   claim has_its_things(said, things)
 
+  // There are enough things of each kind that it names.
   enough_of(said.subject, said, things)
   match said.place {
     :at(_, landmark) => enough_of(landmark, said, things)

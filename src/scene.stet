@@ -205,6 +205,9 @@ pub fn Scene.moving(self, moved: Thing, to: Spot) -> Scene {
 
   prove every named: Phrase {
     how_many(named, @pile(moved)) == how_many(named, [moved]) + how_many(named, load)
+  } by {
+    // A lemma of its own keeps this step quick.
+    pile_is_base_and_riders(@things, moved, @pile(moved), named)
   }
 
   @removing(moved).adding_pile(Thing { ..moved, column: to.column, level: to.level }, load)

@@ -80,8 +80,6 @@ proof fn relation_is_told(
   landmark = names.first_where(named => is_name_for(named, other, things)) else return
   said = Sentence { subject, place: :at(relation, landmark) }
   prove all.has(said)
-  prove meaning.is_true(said, things)
-  prove offered.has(said) and tells(said, thing, relation, other)
 }
 
 proof fn between_is_told(
@@ -112,5 +110,4 @@ proof fn between_is_told(
 
   prove all.has(said)
   prove meaning.is_true(said, things)
-  prove offered.has(said) and tells_between(said, thing, left, right)
 }

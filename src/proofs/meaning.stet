@@ -49,8 +49,6 @@ proof fn enough_for_a_plural(kind: Phrase, said: Sentence, things: [Thing]) {
     :at(_, landmark) => {
       prove every thing in things {
         if describes(landmark, thing) { not describes(said.subject, thing) }
-      } by {
-        if landmark.article is :the_only { only_one(landmark, things, thing) }
       }
 
       prove if share(kind, landmark) > 0 { outside >= how_many(landmark, things) }
@@ -100,11 +98,10 @@ proof fn two_at_the_ends(subject: Phrase, side: Phrase, things: [Thing]) {
 
   prove has_landmark(leftmost, :right_of, side, things)
     and has_landmark(rightmost, :left_of, side, things)
-  left = things.count(thing => describes(side, thing) and thing.column < leftmost.column)
-  right = things.count(thing => describes(side, thing) and thing.column > rightmost.column)
-  prove left >= 1 and right >= 1
-  prove things.count(thing => describes(side, thing) and not describes(subject, thing))
-    >= left + right
+
+  // So there's one beyond each end.
+  prove things.any(thing => describes(side, thing) and thing.column < leftmost.column)
+    and things.any(thing => describes(side, thing) and thing.column > rightmost.column)
 }
 
 proof fn enough_of(kind: Phrase, said: Sentence, things: [Thing]) {

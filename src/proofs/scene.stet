@@ -8,38 +8,12 @@ proof fn collides_only_with_itself(thing: Thing, things: [Thing]) {
   (first, last, level) = (thing.column, thing.end() - 1, thing.level)
   prove things.count(other => layout.takes_up(other, first, level)) <= 1
   prove things.count(other => layout.takes_up(other, last, level)) <= 1
-  prove things.count(
-    other => layout.takes_up(other, first, level) and layout.takes_up(other, last, level)
-  ) >= 1
-  prove things.count(other => thing.collides(other)) + things.count(
-    other => layout.takes_up(other, first, level) and layout.takes_up(other, last, level)
-  )
-    == things.count(other => layout.takes_up(other, first, level))
-      + things.count(other => layout.takes_up(other, last, level))
-}
-
-proof fn one_to_a_spot(picture: Scene, thing: Thing, other: Thing) {
-  require picture.things.has(thing), picture.things.has(other), thing.collides(other)
-  claim thing == other
-
-  prove thing.collides(thing)
 }
 
 proof fn keeps_its_support(picture: Scene, removed: Thing, kept: [Thing], thing: Thing) {
   require picture.things.has(removed), kept.has(thing)
   require kept == picture.things.filter(other => other != removed and not other.is_on(removed))
   claim thing.is_supported(kept) == not layout.is_under_legs(thing, removed)
-
-  prove picture.things.has(thing)
-  prove every other in picture.things {
-    if removed.collides(other) { other == removed }
-  } by {
-    one_to_a_spot(picture, removed, other)
-  }
-
-  prove every other in picture.things {
-    if other != removed and not other.is_on(removed) { kept.has(other) }
-  }
 }
 
 proof fn removal_is_sensible(picture: Scene, removed: Thing) {
@@ -50,11 +24,8 @@ proof fn removal_is_sensible(picture: Scene, removed: Thing) {
   after = layout.after_removing(things, removed)
   prove every other in things {
     if removed.collides(other) { other == removed }
-  } by {
-    one_to_a_spot(picture, removed, other)
   }
 
-  prove layout.nothing_sticks_out(after)
   prove every column in 0..8 {
     every level in -1..3 {
       after.count(thing => layout.takes_up(thing, column, level)) <= 1
@@ -73,6 +44,11 @@ proof fn removal_is_sensible(picture: Scene, removed: Thing) {
       after.has(thing)
     }
   }
+}
 
-  prove layout.nothing_floats(after)
+proof fn pile_is_base_and_riders(things: [Thing], base: Thing, pile: [Thing], named: Phrase) {
+  require pile == things.filter(thing => thing == base or thing.is_on(base))
+  claim how_many(named, pile)
+    == things.count(thing => thing == base and describes(named, thing))
+      + things.count(thing => thing.is_on(base) and describes(named, thing))
 }
