@@ -2,7 +2,7 @@ import ./describe { ColorWords }
 import ./exercise { Exercise }
 import ./keys { down, left, right, up }
 import ./reader { rows_on, understood }
-import ./rooms { Stamp, a, is_at, room, stamped, the, two_cats }
+import ./rooms { Stamp, a, full_room, is_at, room, stamped, the, two_cats }
 import ./scene { Scene, Spot }
 
 // Returns the text on the screen after these keys are typed.
@@ -14,11 +14,15 @@ fn text_after(keys: Str) -> Text {
   screen(Student.new(made), keys, rows: 24)
 }
 
-fn screen(start: Student, keys: Str, rows: Size) -> Text {
-  var student = copy start, session = ui.Session.new((80, rows))
+fn press(edit student: Student, keys: Str, rows: Size = 24) -> tui.Frame {
+  var session = ui.Session.new((80, rows))
   session.send_keys(keys)
-  frame = session.render((edit provider) => with ui.View = edit provider { _ = show(edit student) })
-  frame.text()
+  session.render((edit provider) => with ui.View = edit provider { _ = show(edit student) })
+}
+
+fn screen(start: Student, keys: Str, rows: Size) -> Text {
+  var student = copy start
+  press(edit student, keys, rows).text()
 }
 
 // Places the table, the black cat on it, and the lamp on the wrong side.
@@ -126,4 +130,33 @@ test "the marks fit the words on the screen" (
   moves: List<Spot>,
 ) {
   expect_marks_all_along(stamped(stamps.first_items(7)), words, moves.first_items(3))
+}
+
+test "a tick is green, and a cross is red" {
+  var student = student_for(two_cats(), :as_needed)
+  runs = press(edit student, nearly, rows: 40).runs().flat_map(line => line)
+  (mark, color) = each(("✓", tui.Color.green), ("✗", tui.Color.red))
+  marked = runs.filter(run => run.text.starts_with(mark))
+  expect not marked.is_empty() and marked.all(run => run.style.color == color)
+}
+
+// An exercise can only be solved if the cursor can get to every spot that the teacher used.
+fn expect_solvable_by_keys(picture: Scene) {
+  var student = student_for(picture, :as_needed)
+  for thing in picture.things.sorted_by(each_one => each_one.level.abs()) {
+    at = student.attempt.tray.find(attempt.Item { noun: thing.noun, color: thing.color })
+      else panic("it isn't in the tray")
+    choose = "n".repeat((at - student.chosen).floor_mod(student.attempt.tray.size))
+    _ = press(edit student, "{choose}{left.repeat(7)}{right.repeat(thing.column)}{down.repeat(3)}")
+    _ = press(edit student, "{up.repeat(max(thing.level - student.hand.cursor.level, 0))} ")
+  }
+
+  expect Set.of(student.attempt.picture.things) == Set.of(picture.things)
+  expect screen(student, "", rows: 24).contains("¡Muy bien!")
+}
+
+test "the fullest room can be built with the keys" { expect_solvable_by_keys(full_room()) }
+
+test "any picture can be built with the keys" (stamps: List<Stamp>) {
+  expect_solvable_by_keys(stamped(stamps.first_items(12)))
 }

@@ -52,6 +52,12 @@ test "a table is carried with its cat, and Esc leaves it where it was" {
   expect things_after("{carrying}{escape}") == things_after(cat_on_table)
 }
 
+test "a cat is carried under a table, and a box isn't lifted onto itself" {
+  expect things_after("{cat_on_table}\r{right}{down}{down}\r")
+    == [a(:mesa, 3), a(:gato, 4, -1, :negro)]
+  expect after("pp \r{up}").0.hand.cursor.level == 0
+}
+
 test "removing, and undoing it" {
   expect things_after("{cat_on_table}x") == [a(:mesa, 3)]
   expect things_after("{cat_on_table}xu") == things_after(cat_on_table)
@@ -102,6 +108,17 @@ test "a second cat unpicks a sentence about the cat, and undo brings it back" {
   expect picked_after("{keys}u") == ["El gato está encima de la mesa."]
 }
 
+test "the notice counts just the sentences that were unpicked" {
+  keys = "{cat_on_table}{left}n \t {down} {down} {down} \t"
+  expect picked_after(keys).size == 4
+  expect picked_after("{keys}x").size == 2
+    and text_after("{keys}x").contains("Unpicked 2 sentences")
+}
+
+test "a sentence that's picked after a save isn't lost without asking" {
+  expect text_after("{cat_on_table}s\t q").contains("Save your changes?")
+}
+
 test "the list can show one relation, or what's picked" {
   under = text_after("{cat_on_table}\t{right}{right}")
   expect under.contains("La mesa está debajo") and not under.contains("está encima")
@@ -127,6 +144,8 @@ test "a names every color" {
 
 test "trying the exercise leaves the teacher's picture alone" {
   expect text_after("t").contains("Pick some sentences first")
+
+  expect text_after("{cat_on_table}\t t").contains("· El gato está encima de la mesa.")
 
   trying = "{cat_on_table}\t t{left} {up} "
   expect text_after(trying).contains("¡Muy bien!")
