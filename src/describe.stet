@@ -16,6 +16,7 @@ pub fn sentences(picture: Scene, color_words: ColorWords) -> List<Sentence> {
   claim every said in result { meaning.is_unambiguous(said, picture.things) }
   claim every said in result { said.has_one_reading() }
 
+  // No relation in the picture goes unsaid.
   claim tells_every_relation(result, picture.things) and tells_every_between(result, picture.things)
 
   names = phrases(picture.things, color_words)
