@@ -15,6 +15,7 @@
 
 ## Other rules
 - The room is 8 columns wide, and a pile is at most 3 things high, not counting what's under it. Furniture stays on the floor. Only furniture, boxes and books can have things on them.
+- Furniture with legs can be put over a small thing on the floor, but not over a pile. When it's moved or removed, what was under it stays on the floor.
 - Left and right are the viewer's. They hold at any distance and height, if the two things share no column. *Entre* needs one on each side, in either order.
 - *Encima de* holds for a whole pile, so a cat on a box on a table is on the table. Nothing is *encima de* a thing that's under furniture.
 - *Debajo de* is anything lower in the same column.

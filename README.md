@@ -24,20 +24,42 @@ The teacher also has c to change the color, s to save, u to undo, and t to try t
 A student sees ✓ by a true sentence, ✗ by a false one, and · by one that names something still to be placed.
 
 ## What's proved
-"True" here is defined in src/meaning.stet, apart from the code. These are about sentences before they're put into words.
+The proofs compare the code with three definitions that are written apart from it: what a sentence means (src/meaning.stet), how it's worded (src/grammar.stet), and where things can be (src/layout.stet). They all take the word list on trust. They stop short of the keys and the screen, and say nothing of a call that panics.
 
+**Marks**
 - A student's picture counts as solved exactly when every sentence is true of it, wherever the teacher put things.
-- No sentence in the teacher's list, in an exercise or in a student's attempt says "the cat" while two cats in that picture fit.
-- Every sentence in the teacher's list or in an exercise is true of her picture. An edited file is checked for that as it's read.
+- A sentence gets ✓ exactly when it's true. Otherwise it gets ✗ if the picture has a different thing for each one that it names, and · if not. A · always means that the tray has something that the sentence names.
 - A student's picture and tray always add up to the teacher's objects.
-- Nothing floats, overlaps or sticks out of the room. That's checked on every change.
-- `play` never changes a file.
+
+**Sentences**
+- Every sentence is worded as the grammar says: articles, adjectives and verbs agree, *de el* is *del*, and *otro* comes only after a subject of that same kind. That those words mean what's marked is only tested.
+- No sentence in the teacher's list, in an exercise or in a student's attempt says "the cat" while two cats in that picture fit.
+- Every sentence in the teacher's list or in an exercise is true of her picture, and none has a kind of plural that's ruled out. Which kinds those are is only tested.
+- For every relation between things in her picture, the full list has a sentence that fits those things. The list is never out of date.
+
+**Changes**
+- A thing that's placed or moved lands where it was put, and a move carries what's on it. A removal takes the thing and what's on it. Everything else stays where it was, except that a small thing goes under legs that are put over it, and comes out when they leave.
+- Placing or moving is refused exactly when something would float, overlap or stick out. Removing is never refused.
+- A change keeps exactly the picked sentences that are still true and unambiguous, and sets a notice if it drops any. Picking changes just the selected sentence, and undo brings back the exercise as it was.
+
+**Saving**
+- What a save writes opens again as the same exercise.
+- A save replaces a file only if that's unchanged since the program last saw it, or already has the same contents. Keeping track of what it last saw is only tested.
+- Only a save writes a file, and `play` never does.
+
+## What's checked as it runs
+- Nothing floats, overlaps or sticks out of the room. That's checked on every change, and the check is proved to accept exactly the pictures that src/layout.stet allows.
+- A file is checked as it's read, for a sensible picture and for sentences that describe it.
 
 ## What's only tested
-- The Spanish wording. Every noun is tried with every color and article against a textbook's rules, and *del*, the verbs and *otro* by examples.
-- That no relation in a picture goes unsaid, that a sensible placement is allowed, and that the teacher's picture can be rebuilt from the tray.
-- The drawing, the keys, and showing the marks.
-- Saving, including a full disk, a power cut and two teachers saving at once.
+- That the Spanish means what's marked. A strict reader (src/reader.tests) turns the words back into a sentence, for every form of sentence, for every phrase, and for the rows on both screens.
+- The word list: each noun with each color and article against a textbook's rules, and which things have tops.
+- When a color is named, which plurals are offered, and what each preposition's tab lists.
+- The keys, including that a student can rebuild the teacher's picture with them, and showing the marks and notices.
+- That each thing is drawn whole, in its own columns and resting on its base.
+- Saving with a full disk, a power cut and two teachers at once, and that nothing is saved until she asks.
+
+Nothing checks that a drawing looks like its noun, or that the English is right. No Spanish speaker has reviewed the wording.
 
 ## Adding a word
 Add a row to the table in src/words.stet, and a drawing to src/art.stet. A feminine noun that begins with a stressed *a* also goes in `starts_with_stressed_a`.
