@@ -194,6 +194,12 @@ pub fn Scene.moving(self, moved: Thing, to: Spot) -> Scene {
   load =
     riders.map(thing => Thing { ..thing, column: thing.column + right, level: thing.level + up })
 
+  // The load is what the layout says is carried. Without these steps the proof is slow.
+  prove riders == @things.filter(thing => layout.rides_on(thing, moved))
+  prove every thing in riders { layout.carried(thing, moved, to) is not none }
+  prove layout.after_moving(@things, moved, to)
+    == layout.after_adding(layout.after_removing(@things, moved), landed) + load
+
   prove @things.count(thing => thing == moved) == 1
   prove every named: Phrase {
     how_many(named, load) == @things.count(thing => thing.is_on(moved) and describes(named, thing))
