@@ -47,6 +47,18 @@ test "it's solved only while every sentence is true" {
   expect not text_after("{solved}x").contains("¡Muy bien!")
 }
 
+test "a lamp that's carried to the wrong side isn't marked right" {
+  text = text_after("{nearly}\r{right.repeat(3)}\r\r{left.repeat(4)}")
+  expect text.contains("Moving: una lámpara roja") and not text.contains("¡Muy bien!")
+  expect text.contains("✗ La lámpara está a la derecha de la mesa.")
+}
+
+test "nothing is marked while a thing is held where it can't go" {
+  text = text_after("{nearly}\r{right}")
+  expect rows_on(text, ["✓", "✗", "·"]).is_empty()
+  expect text.contains("La lámpara está a la derecha de la mesa.")
+}
+
 test "the tray lists what's left, with its English" {
   expect text_after("w").contains("una lámpara roja        la lámpara   las lámparas   f.  lamp")
   expect text_after("w{down}{down}\r ").contains("Here: un gato blanco")

@@ -81,6 +81,13 @@ test "sentences follow the picture" {
   expect not two_cats.contains("El gato está")
 }
 
+test "a cat that's carried off the table isn't said to be on it" {
+  carrying = "{cat_on_table}\r{right.repeat(3)}"
+  expect not text_after(carrying).contains("El gato está encima de la mesa.")
+  expect picked_after("{carrying}\t ").is_empty()
+  expect picked_after("{carrying}{escape}\t ") == ["El gato está encima de la mesa."]
+}
+
 test "picking and unpicking" {
   expect picked_after("{cat_on_table}\t{down} ") == ["La mesa está debajo del gato."]
   expect text_after("{cat_on_table}\t ").contains("[x] El gato está encima de la mesa.")
