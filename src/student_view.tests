@@ -1,6 +1,7 @@
 import ./describe { ColorWords }
 import ./exercise { Exercise }
 import ./keys { down, left, right, up }
+import ./picture as painter
 import ./reader { rows_on, understood }
 import ./rooms { Stamp, a, full_room, is_at, room, stamped, the, two_cats }
 import ./scene { Scene, Spot }
@@ -142,6 +143,28 @@ test "the marks fit the words on the screen" (
   moves: List<Spot>,
 ) {
   expect_marks_all_along(stamped(stamps.first_items(7)), words, moves.first_items(3))
+}
+
+const building_keys: List<Str> = ["\r", left, right, up, down, " ", "n", "x"]
+
+test "whatever is pressed, the marks are about the picture that's drawn" (choices: List<u8>) {
+  var student = student_for(two_cats(), :as_needed)
+  _ = press(edit student, "{nearly}\r{right.repeat(4)}")
+  for choice in choices.first_items(20) {
+    text = press(edit student, building_keys[choice % building_keys.size], rows: 40).text()
+    marked = rows_on(text, ["✓", "✗", "·"])
+
+    // It's marked just as it would be with nothing in the hand, or else not at all.
+    var settled = copy student
+    if student.hand.carried is not none { _ = press(edit settled, "\r") }
+    if settled.hand.carried is none {
+      expect text.contains(painter.paint(settled.attempt.picture, student.hand.cursor).text())
+      expect marked == rows_on(screen(settled, "", rows: 40), ["✓", "✗", "·"])
+      expect text.contains("¡Muy bien!") == settled.attempt.is_solved()
+    } else {
+      expect marked.is_empty() and not text.contains("¡Muy bien!")
+    }
+  }
 }
 
 test "a tick is green, and a cross is red" {

@@ -1,22 +1,37 @@
 import system { FakeDisk }
 import ./exercise { Exercise }
 import ./keys { down, escape, left, right, up }
+import ./picture as painter
 import ./reader { rows_on, understood }
 import ./rooms { a }
 import ./scene { Thing }
 
 with Fs, Disk, FileInfo, FileControl = FakeDisk.new()
 
-// Returns the state and the text on the screen after these keys are typed.
-fn after(keys: Str, size: (Int, Int) = (80, 24)) -> (Teacher, Text) {
-  var file = ExerciseFile.open("room.json")
-  var teacher = Teacher.new(file.saved), session = ui.Session.new(size)
-  session.send_keys(keys, uses_alt: false)
-  frame = session.render((edit provider) => with ui.View = edit provider {
-    show(edit teacher, edit file)
+// A teacher at her screen.
+type Desk { teacher: Teacher, file: ExerciseFile, session: ui.Session = ui.Session.new((80, 24)) }
+
+fn Desk.new() -> Desk {
+  file = ExerciseFile.open("room.json")
+  Desk { teacher: Teacher.new(file.saved), file }
+}
+
+// Returns the text on the screen afterwards.
+fn Desk.press(edit self, keys: Str) -> Text {
+  @session.send_keys(keys, uses_alt: false)
+  frame = @session.render((edit provider) => with ui.View = edit provider {
+    show(edit @teacher, edit @file)
   })
 
-  (teacher, frame.text())
+  frame.text()
+}
+
+// Returns the state and the text on the screen after these keys are typed.
+fn after(keys: Str, size: (Int, Int) = (80, 24)) -> (Teacher, Text) {
+  var desk = Desk.new()
+  desk.session.resize(size)
+  text = desk.press(keys)
+  (desk.teacher, text)
 }
 
 fn things_after(keys: Str) -> List<Thing> { after(keys).0.exercise.picture.things }
@@ -206,4 +221,19 @@ test "nothing is saved unless she presses s" (presses: List<Press>) {
   keys = presses.first_items(60).map(press => press.bytes()).filter(key => key != "s")
   _ = after(cat_on_table + keys.join(""))
   expect not Fs.files.has("room.json")
+}
+
+const moving_keys: List<Str> = ["\r", left, right, up, down, " ", "\t", "u", "s", escape]
+
+test "whatever is pressed, what's listed or saved is the picture that's drawn" (choices: List<u8>) {
+  var desk = Desk.new()
+  _ = desk.press("{cat_on_table}\r{left}")
+  for choice in choices.first_items(20) {
+    text = desk.press(moving_keys[choice % moving_keys.size])
+    if text.contains("Saved") or not rows_on(text, ["[x]", "[ ]"]).is_empty() {
+      expect text.contains(
+        painter.paint(desk.teacher.exercise.picture, desk.teacher.hand.cursor).text()
+      )
+    }
+  }
 }
