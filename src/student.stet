@@ -23,6 +23,15 @@ pub fn Student.new(exercise: Exercise) -> Student {
   Student { attempt: Attempt.new(exercise) }
 }
 
+// Returns the attempt as it's drawn, with what's being carried at the cursor. That's none if it
+// can't be put down there.
+pub fn Student.as_drawn(self) -> Attempt? {
+  thing = @hand.carried else return @attempt
+  var moved = @attempt
+  moved.move(thing, @hand.cursor) catch _ { return none }
+  moved
+}
+
 // This is none once everything is placed.
 pub fn Student.chosen_item(self) -> Item? { @attempt.tray.get(@chosen) }
 

@@ -25,8 +25,9 @@ pub fn show(edit student: Student, q_does: Str = "quit") -> Bool {
   widgets.page(() => {
     widgets.title("Build the picture that the sentences describe.", "? help  q {q_does}")
     picture(edit student)
-    score(student.attempt)
-    sentence_list(edit student)
+    drawn = student.as_drawn()
+    score(drawn)
+    sentence_list(edit student, drawn)
     widgets.footer(edit student.notice)
   })
 
@@ -62,7 +63,8 @@ fn picture(edit student: Student) {
   widgets.caption(student.attempt.picture, student.hand, next)
 }
 
-fn score(attempt: Attempt) {
+fn score(drawn: Attempt?) {
+  attempt = drawn else return ui.label("It can't go there.", style: Style { bold: true })
   if attempt.is_solved() {
     banner = Style { color: :green, bold: true, reverse: true }
     return ui.label(" ¡Muy bien! Your picture makes every sentence true. ", style: banner)
@@ -72,7 +74,7 @@ fn score(attempt: Attempt) {
   ui.label("{right} of {attempt.sentences.size} true", style: Style { bold: true })
 }
 
-fn sentence_list(edit student: Student) {
+fn sentence_list(edit student: Student, drawn: Attempt?) {
   ui.component("reading", () => {
     sentences = student.attempt.sentences
     student.selected_sentence = ui.list(
@@ -80,8 +82,9 @@ fn sentence_list(edit student: Student) {
       sentences.size,
       student.selected_sentence,
       i => {
-        mark = student.attempt.mark(sentences[i])
-        widgets.sentence_row(symbol(mark), sentences[i], style(mark))
+        said = sentences[i]
+        mark = drawn?.mark(said) else return widgets.sentence_row(" ", said, Style {})
+        widgets.sentence_row(symbol(mark), said, style(mark))
       },
     )
 

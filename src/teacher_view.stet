@@ -53,7 +53,15 @@ fn editor(edit teacher: Teacher, edit file: ExerciseFile, is_saved: Bool) {
     status = "{teacher.exercise.sentences.size} picked{if is_saved { "" } else { ", not saved" }}"
     widgets.title(status, "s save  t try  u undo  ? help  q quit")
     picture(edit teacher)
-    sentence_list(edit teacher)
+
+    // A carried thing is drawn at the cursor, but her exercise still has it where it was.
+    if teacher.hand.carried is none {
+      sentence_list(edit teacher)
+    } else {
+      ui.label("Put it down to see the sentences.", style: Style { dim: true })
+      ui.spacer()
+    }
+
     widgets.footer(edit teacher.notice)
   })
 
@@ -68,6 +76,8 @@ fn editor(edit teacher: Teacher, edit file: ExerciseFile, is_saved: Bool) {
 
 // Returns whether it was saved.
 fn save(edit teacher: Teacher, edit file: ExerciseFile) -> Bool {
+  // What she's carrying goes back, so that the screen shows the picture that's saved.
+  teacher.hand.let_go(teacher.exercise.picture)
   file.save(teacher.exercise) catch e {
     teacher.notice = match e {
       ChangedElsewhere(_) =>
@@ -109,7 +119,9 @@ fn picture(edit teacher: Teacher) {
     if ui.is_pressed(:char('n')) { teacher.step_noun(1) }
     if ui.is_pressed(:char('p')) { teacher.step_noun(-1) }
     if ui.is_pressed(:char('c'), help: "color") { teacher.next_color() }
-    if ui.is_pressed(:tab, help: "sentences") { ui.focus("sentences") }
+    if teacher.hand.carried is none and ui.is_pressed(:tab, help: "sentences") {
+      ui.focus("sentences")
+    }
   })
 
   widgets.caption(teacher.exercise.picture, teacher.hand, widgets.name(teacher.noun, teacher.color))
