@@ -141,6 +141,15 @@ test "a sentence that's picked after a save isn't lost without asking" {
   expect text_after("{cat_on_table}s\t q").contains("Save your changes?")
 }
 
+test "a refused save is shown while she tries the exercise, or has a small window" {
+  (keys, columns) = each(("t\x03s", 80), ("s", 60), ("qs", 60))
+  var desk = Desk.new()
+  _ = desk.press("{cat_on_table}\t ")
+  io.save("room.json", "a colleague's work")
+  desk.session.resize((columns, 24))
+  expect desk.press(keys).contains("someone else has changed the file")
+}
+
 test "the list can show one relation, or what's picked" {
   under = text_after("{cat_on_table}\t{right}{right}")
   expect under.contains("La mesa está debajo") and not under.contains("está encima")
