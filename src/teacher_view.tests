@@ -246,3 +246,21 @@ test "whatever is pressed, what's listed or saved is the picture that's drawn" (
     }
   }
 }
+
+// Keys that lead to another screen or dialog, or back from one.
+const detours: List<Str> = ["", "t", "w", "?", "q", "\x03", "\t", "\r"]
+
+test "whatever screen she's on, she's warned before a colleague's work is replaced" {
+  var desk = Desk.new()
+  _ = desk.press("{cat_on_table}\t \t")
+  io.save("room.json", "a colleague's work")
+  _ = desk.press("{each(detours)}{each(detours)}")
+  desk.session.resize(each((80, 24), (60, 20)))
+
+  var is_warned = false
+  for key in ["s", "\x03", "s", "\x03", "s"] {
+    text = desk.press(key)
+    expect is_warned or io.read_text("room.json") == "a colleague's work"
+    if text.contains("someone else has changed the file") { is_warned = true }
+  }
+}
