@@ -22,7 +22,7 @@ const more_help = "✓ true   ✗ false   · it names something that isn't place
 
 // Returns true when q is pressed. `q_does` says what that will do.
 pub fn show(edit student: Student, q_does: Str = "quit") -> Bool {
-  widgets.page(() => {
+  widgets.page(copy student.notice, () => {
     widgets.title("Build the picture that the sentences describe.", "? help  q {q_does}")
     picture(edit student)
     drawn = student.as_drawn()

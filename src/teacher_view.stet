@@ -49,7 +49,7 @@ pub fn show(edit teacher: Teacher, edit file: ExerciseFile) {
 }
 
 fn editor(edit teacher: Teacher, edit file: ExerciseFile, is_saved: Bool) {
-  widgets.page(() => {
+  widgets.page(copy teacher.notice, () => {
     status = "{teacher.exercise.sentences.size} picked{if is_saved { "" } else { ", not saved" }}"
     widgets.title(status, "s save  t try  u undo  ? help  q quit")
     picture(edit teacher)
@@ -100,7 +100,9 @@ fn save(edit teacher: Teacher, edit file: ExerciseFile) -> Bool {
 fn unsaved_dialog(edit teacher: Teacher, edit file: ExerciseFile) {
   ui.dialog("unsaved", "Save your changes?", () => {
     if ui.is_pressed(:char('s'), help: "save and quit") {
-      if save(edit teacher, edit file) { ui.quit() } else { teacher.dialog = none }
+      // If it fails, she goes back to the editor, which says why.
+      (teacher.dialog, teacher.trial) = (none, none)
+      if save(edit teacher, edit file) { ui.quit() }
     }
 
     if ui.is_pressed(:char('d'), help: "discard") { ui.quit() }

@@ -10,11 +10,14 @@ import ./sentence { Sentence }
 import ./words { Color, Noun }
 
 const min_rows = 22
+const notice_style = Style { color: :yellow, bold: true }
 
-// Draws the children in the middle of the screen, if there's room for them.
-pub fn page(children: fn()) {
+// Draws the children in the middle of the screen, if there's room for them. If there isn't, the
+// notice is still shown, since it may say that a save has failed.
+pub fn page(notice: Str, children: fn()) {
   ui.with_size((columns, rows) => {
     if columns < picture.width or rows < min_rows {
+      if not notice.is_empty() { ui.text(notice, style: notice_style) }
       return ui.text("Please make this window at least {picture.width} columns by {min_rows} rows.")
     }
 
@@ -121,7 +124,7 @@ pub fn footer(edit notice: Text) {
   })
 
   if notice.is_empty() { return ui.key_help() }
-  ui.text(notice, style: Style { color: :yellow, bold: true })
+  ui.text(notice, style: notice_style)
 }
 
 const picture_keys = """
