@@ -150,6 +150,14 @@ test "a refused save is shown while she tries the exercise, or has a small windo
   expect desk.press(keys).contains("someone else has changed the file")
 }
 
+test "quitting asks first once she's been told that her saved work was replaced" {
+  var desk = Desk.new()
+  _ = desk.press("{cat_on_table}s")
+  io.save("room.json", "a colleague's work")
+  expect desk.press("s").contains("someone else has changed the file")
+  expect desk.press("q").contains("Save your changes?") and not desk.session.has_quit()
+}
+
 test "the list can show one relation, or what's picked" {
   under = text_after("{cat_on_table}\t{right}{right}")
   expect under.contains("La mesa está debajo") and not under.contains("está encima")
