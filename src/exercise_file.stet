@@ -9,6 +9,19 @@ pub type ExerciseFile {
   // What the file held when it was last seen, or none if it was missing.
   last_seen: List<u8>?,
 }
+  // Work never counts as saved unless it's what the file held when it was last seen.
+  claim every exercise: Exercise {
+    if @holds(exercise) {
+      if @last_seen is some(bytes) {
+        exercise.is_held_by(bytes)
+      } else {
+        exercise == Exercise.empty()
+      }
+    }
+  }
+
+// Returns whether she could quit now without losing this exercise.
+pub fn ExerciseFile.holds(self, exercise: Exercise) -> Bool { exercise == @saved }
 
 // A missing file starts as an empty exercise. One that can't be read is a failure, so that a save
 // doesn't erase it.

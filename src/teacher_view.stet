@@ -26,7 +26,7 @@ const more_help = """
   """
 
 pub fn show(edit teacher: Teacher, edit file: ExerciseFile) {
-  is_saved = teacher.exercise == file.saved
+  is_saved = file.holds(teacher.exercise)
   if edit teacher.trial is some(student) {
     if student_view.show(edit student, q_does: "back") { teacher.trial = none }
   } else {
