@@ -30,3 +30,4 @@
 - An exercise with no sentences can be saved, but not played. Its file holds the teacher's picture, unhidden.
 - The teacher's work is saved only when she asks. Quitting asks first, but closing the terminal doesn't.
 - If someone else has changed the file since she opened it, a save is refused once, and the next replaces it.
+- After any save that fails, her work counts as not saved until one succeeds. If she was trying the exercise, she's taken back to the editor to see why.

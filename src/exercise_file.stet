@@ -8,6 +8,8 @@ pub type ExerciseFile {
   pub readonly saved: Exercise,
   // What the file held when it was last seen, or none if it was missing.
   last_seen: List<u8>?,
+  // After a save has failed, the file may not hold `saved` any more.
+  has_failed: Bool = false,
 }
   // Work never counts as saved unless it's what the file held when it was last seen.
   claim every exercise: Exercise {
@@ -21,7 +23,9 @@ pub type ExerciseFile {
   }
 
 // Returns whether she could quit now without losing this exercise.
-pub fn ExerciseFile.holds(self, exercise: Exercise) -> Bool { exercise == @saved }
+pub fn ExerciseFile.holds(self, exercise: Exercise) -> Bool {
+  not @has_failed and exercise == @saved
+}
 
 // A missing file starts as an empty exercise. One that can't be read is a failure, so that a save
 // doesn't erase it.
@@ -44,6 +48,7 @@ pub fn ExerciseFile.save(edit self, exercise: Exercise) {
     @saved == old @saved
   }
 
+  claim @holds(exercise) == succeeds
   claim never uses files except [io.update]
 
   bytes = exercise.to_json().into_bytes()
@@ -51,9 +56,11 @@ pub fn ExerciseFile.save(edit self, exercise: Exercise) {
   // What's written will open as this exercise.
   prove exercise.is_held_by(bytes)
 
+  // This stays set unless the update succeeds.
+  @has_failed = true
   var found: List<u8>? = none
   io.update(@path, wait: 2s, contents => {
-    // It writes those bytes, and never over something that she hasn't seen or been warned of.
+    // It writes those bytes, and never over something that wasn't there at the last open or save.
     claim if succeeds {
       result == bytes
         and if contents is some(theirs) { theirs == result or @last_seen == theirs } else { true }
@@ -72,4 +79,5 @@ pub fn ExerciseFile.save(edit self, exercise: Exercise) {
 
   @saved = exercise
   @last_seen = bytes
+  @has_failed = false
 }

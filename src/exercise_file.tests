@@ -31,6 +31,7 @@ test "a power cut leaves the old exercise or the new one" {
   file.save(second) catch _ { is_saved = false }
   Disk.restart(each(0..10))
   expect on_disk() == second or (not is_saved and on_disk() == first)
+  expect [first, second].all(version => not file.holds(version) or on_disk() == version)
 }
 
 type Who = ana | ben
