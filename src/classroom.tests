@@ -6,11 +6,13 @@ import server/scenarios {
 import ./keys { down, escape, left, right, up }
 import ./main
 
-fn screen(app: HostProcess) -> Text {
+fn frame(app: HostProcess) -> tui.Frame {
   var pane = tui.Pane.new(80, 24, 0)
   _ = pane.push(app.terminal_output().bytes)
-  pane.frame(0).text()
+  pane.frame(0)
 }
+
+fn screen(app: HostProcess) -> Text { frame(app).text() }
 
 // Types the keys, and waits for the screen to show the text.
 fn press(app: HostProcess, keys: Str, expected: Str) {
@@ -117,6 +119,20 @@ test "there's nothing to play without a file, or without sentences" with scenari
     press(start("make room.json"), " s", "Pick some sentences")
     empty = run_command("play room.json")
     expect empty.exit_code == 1 and empty.stderr.contains("no sentences")
+  })
+}
+
+// The simulated terminal is an xterm with 16 colors.
+test "a gray mouse can be seen on a gray sofa" with scenarios {
+  scenarios.run(main.main, autostart: false, () => {
+    teacher = start("make room.json")
+    press(teacher, "nnnnccc {up}nnnnn \t s", "Saved room.json.")
+    student = start("play room.json")
+    press(student, " {up} ", "Here: un ratón gris")
+    for app in [teacher, student] {
+      edges = frame(app).runs().flat_map(row => row).filter(run => run.text.contains("▄"))
+      expect not edges.is_empty() and edges.all(run => run.style.color != run.style.background)
+    }
   })
 }
 
