@@ -1,3 +1,4 @@
+import colors { ColorSupport }
 import ./rooms { Stamp, a, room, stamped, two_cats }
 import ./words { Color, Noun }
 
@@ -112,5 +113,19 @@ test "no two nouns or colors look alike" {
   expect Set.of(Noun.all.map(noun => art.drawing(noun).pixels)).size == Noun.all.size
   for color in Color.all {
     expect Color.all.count(other => art.ink(other) == art.ink(color)) == 1
+  }
+}
+
+// Returns the escape sequence that shows this color on such a terminal.
+fn as_shown(color: tui.Color, palette: ColorSupport) -> Text {
+  tui.format_runs([tui.Run { text: "█", style: Style { color } }], palette)
+}
+
+test "on any terminal with colors, a thing's color is unlike the others and all that's behind it" {
+  palette = each(ColorSupport.ansi16, :ansi256, :true_color)
+  in_use = Color.all.map(art.ink) + Color.all.map(art.tint) + [wall, lit_wall]
+  for color in Color.all {
+    ink = as_shown(art.ink(color), palette)
+    expect in_use.count(other => as_shown(other, palette) == ink) == 1
   }
 }
