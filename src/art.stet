@@ -1,5 +1,6 @@
 // A drawing of each noun, and the paint for each color. A terminal's cell holds two pixels, one
 // above the other, so pixels are about square.
+import colors { ColorSupport }
 import extra/tui
 import ./words { Color, Noun }
 
@@ -20,15 +21,18 @@ pub table ink(color: Color) -> tui.Color {
   :azul     => :numbered(20)
 }
 
-pub table tint(color: Color) -> tui.Color {
-  :marron   => :numbered(137)
-  :negro    => :numbered(238)
-  :blanco   => :numbered(252)
-  :gris     => :numbered(246)
-  :rojo     => :numbered(174)
-  :amarillo => :numbered(186)
-  :verde    => :numbered(71)
-  :azul     => :numbered(68)
+// With 16 colors a tint would come out as one of the inks, so they're all the terminal's light
+// gray.
+pub table tint(palette: ColorSupport, color: Color) -> tui.Color {
+  :ansi16 | _         => :white
+  _       | :marron   => :numbered(137)
+  _       | :negro    => :numbered(238)
+  _       | :blanco   => :numbered(252)
+  _       | :gris     => :numbered(246)
+  _       | :rojo     => :numbered(174)
+  _       | :amarillo => :numbered(186)
+  _       | :verde    => :numbered(71)
+  _       | :azul     => :numbered(68)
 }
 
 pub fn drawing(noun: Noun) -> Drawing {

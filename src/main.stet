@@ -54,8 +54,9 @@ data Making { teacher: Teacher, file: ExerciseFile }
 fn make(path: Path) -> ui.Ending {
   file = ExerciseFile.open(path)
   making = Making { teacher: Teacher.new(file.saved), file }
+  palette = terminal.palette(:output)
   on_screen(making, (edit draft, edit provider) => with ui.View = edit provider {
-    teacher_view.show(edit draft.teacher, edit draft.file)
+    teacher_view.show(edit draft.teacher, edit draft.file, palette)
   })
 }
 
@@ -67,8 +68,9 @@ fn play(path: Path) -> ui.Ending {
 
   exercise = Exercise.from_json(io.read(path))
   if exercise.sentences.is_empty() { fail NoSentences {} }
+  palette = terminal.palette(:output)
   on_screen(Student.new(exercise), (edit draft, edit provider) => with ui.View = edit provider {
-    if student_view.show(edit draft) { ui.quit() }
+    if student_view.show(edit draft, palette) { ui.quit() }
   })
 }
 

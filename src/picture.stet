@@ -1,4 +1,5 @@
 // Paints a scene, with a cursor on one spot.
+import colors { ColorSupport }
 import extra/tui { Frame, Style }
 import ./art
 import ./scene { Scene, Spot, Thing }
@@ -25,14 +26,14 @@ data Area { x: Int, y: Int, width: Int, height: Int }
 type Bitmap { pixels: List<Pixel> = List.filled(width * floor_y, Pixel {}) }
 
 // `carried` is drawn over the rest, wherever it is, since it hasn't been put down yet.
-pub fn paint(shown: Scene, cursor: Spot, carried: Thing? = none) -> Frame {
+pub fn paint(shown: Scene, cursor: Spot, palette: ColorSupport, carried: Thing? = none) -> Frame {
   at_cursor = carried else shown.thing_at(cursor)
   lit = if at_cursor is some(thing) { area_of(thing, shown) } else { empty_area(cursor, shown) }
 
   var bitmap = Bitmap {}
   bitmap.light(lit)
-  for thing in shown.things { bitmap.stamp(thing, area_of(thing, shown)) }
-  if carried is some(thing) { bitmap.stamp(thing, lit) }
+  for thing in shown.things { bitmap.stamp(thing, area_of(thing, shown), palette) }
+  if carried is some(thing) { bitmap.stamp(thing, lit, palette) }
 
   var frame = bitmap.to_frame()
   frame.put(0, rows - 1, "▔".repeat(width), floorboards)
@@ -86,12 +87,12 @@ fn Bitmap.light(edit self, area: Area) {
   }
 }
 
-fn Bitmap.stamp(edit self, thing: Thing, area: Area) {
+fn Bitmap.stamp(edit self, thing: Thing, area: Area, palette: ColorSupport) {
   for dy, line in art.drawing(thing.noun).rows() {
     for dx, mark in line.bytes {
       @change(area.x + dx, area.y + dy, pixel => {
         if mark == '#' { pixel.ink = art.ink(thing.color) }
-        if mark == '+' { pixel.paper = art.tint(thing.color) }
+        if mark == '+' { pixel.paper = art.tint(palette, thing.color) }
       })
     }
   }

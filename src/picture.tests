@@ -21,7 +21,7 @@ test "the tallest pile fits in the picture" {
 }
 
 test "a cat is drawn on the table, and another under it" {
-  lines = paint(two_cats(), Spot { column: 3, level: 1 }).text().lines()
+  lines = paint(two_cats(), Spot { column: 3, level: 1 }, :ansi256).text().lines()
   expect lines[3..11].map(line => line.trim_prefix(" ".repeat(20))) == [
     " █▄▄▄█",
     " █▄█▄█  █ [        ]",
@@ -35,7 +35,7 @@ test "a cat is drawn on the table, and another under it" {
 }
 
 test "furniture that's carried off the edge is cut off" {
-  frame = paint(room([]), Spot { column: 7, level: 0 }, carried: a(:mesa, 7))
+  frame = paint(room([]), Spot { column: 7, level: 0 }, :ansi256, carried: a(:mesa, 7))
   expect frame.text().lines()[7] == "{" ".repeat(70)}██▀▀▀▀▀▀▀▀"
 }
 
@@ -59,7 +59,7 @@ fn pixels_in(frame: Frame, color: Color) -> List<(Int, Int)> {
 }
 
 // The cursor is out of the way, so that its brackets hide nothing.
-fn painted(things: [Thing]) -> Frame { paint(room(things), Spot { column: 7, level: 0 }) }
+fn painted(things: [Thing]) -> Frame { paint(room(things), Spot { column: 7, level: 0 }, :ansi256) }
 
 // A student judges by what's drawn. This gives each thing a color of its own, to find it by.
 fn expect_drawn_where_they_are(placed: [Thing]) {
@@ -123,7 +123,8 @@ fn as_shown(color: tui.Color, palette: ColorSupport) -> Text {
 
 test "on any terminal with colors, a thing's color is unlike the others and all that's behind it" {
   palette = each(ColorSupport.ansi16, :ansi256, :true_color)
-  in_use = Color.all.map(art.ink) + Color.all.map(art.tint) + [wall, lit_wall]
+  in_use =
+    Color.all.map(art.ink) + Color.all.map(color => art.tint(palette, color)) + [wall, lit_wall]
   for color in Color.all {
     ink = as_shown(art.ink(color), palette)
     expect in_use.count(other => as_shown(other, palette) == ink) == 1

@@ -1,4 +1,5 @@
 // The student's screen and its keys.
+import colors { ColorSupport }
 import unicode
 import extra/term_ui as ui
 import extra/tui { Style }
@@ -21,10 +22,10 @@ table style(mark: Mark) -> Style {
 const more_help = "✓ true   ✗ false   · it names something that isn't placed yet"
 
 // Returns true when q is pressed. `q_does` says what that will do.
-pub fn show(edit student: Student, q_does: Str = "quit") -> Bool {
+pub fn show(edit student: Student, palette: ColorSupport, q_does: Str = "quit") -> Bool {
   widgets.page(copy student.notice, () => {
     widgets.title("Build the picture that the sentences describe.", "? help  q {q_does}")
-    picture(edit student)
+    picture(edit student, palette)
     drawn = student.as_drawn()
     score(drawn)
     sentence_list(edit student, drawn)
@@ -41,9 +42,9 @@ pub fn show(edit student: Student, q_does: Str = "quit") -> Bool {
   ui.is_pressed(:char('q'))
 }
 
-fn picture(edit student: Student) {
+fn picture(edit student: Student, palette: ColorSupport) {
   ui.component("placing", () => {
-    if widgets.room(student.attempt.picture, edit student.hand) is some(change) {
+    if widgets.room(student.attempt.picture, edit student.hand, palette) is some(change) {
       student.apply(change)
     }
 

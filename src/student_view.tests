@@ -18,7 +18,9 @@ fn text_after(keys: Str) -> Text {
 fn press(edit student: Student, keys: Str, rows: Size = 24) -> tui.Frame {
   var session = ui.Session.new((80, rows))
   session.send_keys(keys)
-  session.render((edit provider) => with ui.View = edit provider { _ = show(edit student) })
+  session.render((edit provider) => with ui.View = edit provider {
+    _ = show(edit student, :ansi256)
+  })
 }
 
 fn screen(start: Student, keys: Str, rows: Size) -> Text {
@@ -158,7 +160,9 @@ test "whatever is pressed, the marks are about the picture that's drawn" (choice
     var settled = copy student
     if student.hand.carried is not none { _ = press(edit settled, "\r") }
     if settled.hand.carried is none {
-      expect text.contains(painter.paint(settled.attempt.picture, student.hand.cursor).text())
+      expect text.contains(
+        painter.paint(settled.attempt.picture, student.hand.cursor, :ansi256).text()
+      )
       expect marked == rows_on(screen(settled, "", rows: 40), ["✓", "✗", "·"])
       expect text.contains("¡Muy bien!") == settled.attempt.is_solved()
     } else {

@@ -1,4 +1,5 @@
 // The teacher's screen and its keys.
+import colors { ColorSupport }
 import io
 import extra/term_ui as ui
 import extra/tui { Style }
@@ -25,12 +26,12 @@ const more_help = """
   a names every color, to practice adjectives.
   """
 
-pub fn show(edit teacher: Teacher, edit file: ExerciseFile) {
+pub fn show(edit teacher: Teacher, edit file: ExerciseFile, palette: ColorSupport) {
   is_saved = file.holds(teacher.exercise)
   if edit teacher.trial is some(student) {
-    if student_view.show(edit student, q_does: "back") { teacher.trial = none }
+    if student_view.show(edit student, palette, q_does: "back") { teacher.trial = none }
   } else {
-    editor(edit teacher, edit file, is_saved)
+    editor(edit teacher, edit file, is_saved, palette)
   }
 
   // Ctrl-C asks first too, even in another dialog. A second one quits.
@@ -48,11 +49,11 @@ pub fn show(edit teacher: Teacher, edit file: ExerciseFile) {
   }
 }
 
-fn editor(edit teacher: Teacher, edit file: ExerciseFile, is_saved: Bool) {
+fn editor(edit teacher: Teacher, edit file: ExerciseFile, is_saved: Bool, palette: ColorSupport) {
   widgets.page(copy teacher.notice, () => {
     status = "{teacher.exercise.sentences.size} picked{if is_saved { "" } else { ", not saved" }}"
     widgets.title(status, "s save  t try  u undo  ? help  q quit")
-    picture(edit teacher)
+    picture(edit teacher, palette)
 
     // A carried thing is drawn at the cursor, but her exercise still has it where it was.
     if teacher.hand.carried is none {
@@ -111,9 +112,9 @@ fn unsaved_dialog(edit teacher: Teacher, edit file: ExerciseFile) {
   })
 }
 
-fn picture(edit teacher: Teacher) {
+fn picture(edit teacher: Teacher, palette: ColorSupport) {
   ui.component("stamping", () => {
-    if widgets.room(teacher.exercise.picture, edit teacher.hand) is some(change) {
+    if widgets.room(teacher.exercise.picture, edit teacher.hand, palette) is some(change) {
       teacher.apply(change)
     }
 

@@ -20,7 +20,7 @@ fn Desk.new() -> Desk {
 fn Desk.press(edit self, keys: Str) -> Text {
   @session.send_keys(keys, uses_alt: false)
   frame = @session.render((edit provider) => with ui.View = edit provider {
-    show(edit @teacher, edit @file)
+    show(edit @teacher, edit @file, :ansi256)
   })
 
   frame.text()
@@ -249,7 +249,7 @@ test "whatever is pressed, what's listed or saved is the picture that's drawn" (
     text = desk.press(moving_keys[choice % moving_keys.size])
     if text.contains("Saved") or not rows_on(text, ["[x]", "[ ]"]).is_empty() {
       expect text.contains(
-        painter.paint(desk.teacher.exercise.picture, desk.teacher.hand.cursor).text()
+        painter.paint(desk.teacher.exercise.picture, desk.teacher.hand.cursor, :ansi256).text()
       )
     }
   }

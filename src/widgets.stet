@@ -1,4 +1,5 @@
 // The parts of the screen that the teacher and the student both have.
+import colors { ColorSupport }
 import unicode
 import extra/term_ui as ui
 import extra/tui { Run, Style }
@@ -34,12 +35,12 @@ pub fn title(status: Str, keys: Str) {
 }
 
 // Draws the picture, and returns the change that a key asks for.
-pub fn room(shown: Scene, edit hand: Hand) -> Change? {
+pub fn room(shown: Scene, edit hand: Hand, palette: ColorSupport) -> Change? {
   var change: Change? = none
   ui.control("picture", _ => {
     ui.canvas(
       height: :fixed(picture.rows),
-      (edit frame) => frame.put_frame(0, 0, paint(shown, hand)),
+      (edit frame) => frame.put_frame(0, 0, paint(shown, hand, palette)),
     )
     if ui.is_pressed(:left) { hand.step(-1, 0, shown) }
     if ui.is_pressed(:right) { hand.step(1, 0, shown) }
@@ -70,14 +71,14 @@ pub fn room(shown: Scene, edit hand: Hand) -> Change? {
 }
 
 // While a thing is carried, this shows what putting it down would do, if that's possible.
-fn paint(shown: Scene, hand: Hand) -> tui.Frame {
-  thing = hand.carried else return picture.paint(shown, hand.cursor)
+fn paint(shown: Scene, hand: Hand, palette: ColorSupport) -> tui.Frame {
+  thing = hand.carried else return picture.paint(shown, hand.cursor, palette)
   moved = shown.moving(thing, hand.cursor) catch _ {
     hovering = Thing { ..thing, column: hand.cursor.column, level: hand.cursor.level }
-    return picture.paint(hand.left_behind(shown), hand.cursor, hovering)
+    return picture.paint(hand.left_behind(shown), hand.cursor, palette, hovering)
   }
 
-  picture.paint(moved, hand.cursor)
+  picture.paint(moved, hand.cursor, palette)
 }
 
 pub fn name(noun: Noun, color: Color) -> Text { Phrase { article: :one_of, noun, color }.spanish() }
