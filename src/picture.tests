@@ -68,11 +68,6 @@ fn expect_drawn_where_they_are(placed: [Thing]) {
   frame = painted(things)
   drawn = things.map(thing => pixels_in(frame, thing.color))
 
-  // A table has a one-pixel brace in each corner, which a tall thing below it may share.
-  braces = things
-    .filter(thing => thing.noun is :mesa)
-    .flat_map(mesa => [1, 18].map(x => (mesa.column * column_width + x, floor_y - small_height)))
-
   for i, thing in things {
     // All of it can be seen, in its own columns, just as if it stood alone.
     alone = pixels_in(painted([Thing { ..thing, level: scene.floor }]), thing.color)
@@ -80,7 +75,7 @@ fn expect_drawn_where_they_are(placed: [Thing]) {
     expect alone.all(((x, _)) => thing.covers(x / column_width))
     feet = drawn[i].map(((_, y)) => y).max() else panic("it isn't drawn")
     lifted = alone.map(((x, y)) => (x, y + feet - (floor_y - 1)))
-    expect Set.of(drawn[i] + braces) == Set.of(lifted + braces)
+    expect Set.of(drawn[i]) == Set.of(lifted)
 
     // It touches the floor, or the thing that's just below it.
     if thing.level <= scene.floor {
