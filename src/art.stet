@@ -64,7 +64,7 @@ pub fn drawing(noun: Noun) -> Drawing {
 const mesa = """
   ####################
   ####################
-  ##................##
+  #..................#
   #..................#
   #..................#
   #..................#

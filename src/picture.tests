@@ -27,7 +27,7 @@ test "a cat is drawn on the table, and another under it" {
     " █▄█▄█  █ [        ]",
     "  ███▄▄ █",
     "▄▄▀▀▀▀▀▀▄▄▄▄▄▄▄▄▄▄▄▄",
-    "██▀▀▀▀▀▀▀▀▀▀▀▀▀▀▀▀██                       ▄▄▄▄",
+    "█▀▀▀▀▀▀▀▀▀▀▀▀▀▀▀▀▀▀█                       ▄▄▄▄",
     "█          █▀█▀█  ▄█                     ▄██████▄",
     "█          ▀███▀  ██                        ██",
     "█           █████▄▀█                       ▄██▄",
@@ -36,7 +36,7 @@ test "a cat is drawn on the table, and another under it" {
 
 test "furniture that's carried off the edge is cut off" {
   frame = paint(room([]), Spot { column: 7, level: 0 }, :ansi256, carried: a(:mesa, 7))
-  expect frame.text().lines()[7] == "{" ".repeat(70)}██▀▀▀▀▀▀▀▀"
+  expect frame.text().lines()[7] == "{" ".repeat(70)}█▀▀▀▀▀▀▀▀▀"
 }
 
 // Returns the pixels of the frame that show this color, as (x, y).
