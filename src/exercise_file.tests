@@ -14,6 +14,11 @@ fn file_holding_first() -> ExerciseFile {
   file
 }
 
+test "a file that can't be read doesn't open as an empty exercise" {
+  io.make_folders("room.json")
+  expect ExerciseFile.open("room.json") fails io.Error { reason: :is_folder, .. }
+}
+
 test "a full disk leaves the old exercise, and the save can be tried again" {
   var file = file_holding_first()
   Fs.free_bytes = 0

@@ -111,6 +111,29 @@ test "no two nouns or colors look alike" {
   }
 }
 
+// Names one of the terminal's 256 colors. From 16 they have six levels each of red, green and blue,
+// and from 232 they're grays.
+fn name_of(shade: tui.Color) -> Color? {
+  :numbered(number) = shade else return none
+  if number >= 232 { return :gris }
+  at = Int(number) - 16
+  match (at / 36, at / 6 % 6, at % 6) {
+    (0, 0, 0) => :negro
+    (5, 5, 5) => :blanco
+    (3..=5, 0, 0) => :rojo
+    (0, 2..=5, 0) => :verde
+    (0, 0, 2..=5) => :azul
+    (4..=5, 4..=5, 0) => :amarillo
+    (2..=3, 1, 0) => :marron
+    else => none
+  }
+}
+
+test "each color is painted as its name says" {
+  color = each(Color.all)
+  expect name_of(art.ink(color)) == color
+}
+
 // Returns the escape sequence that shows this color on such a terminal.
 fn as_shown(color: tui.Color, palette: ColorSupport) -> Text {
   tui.format_runs([tui.Run { text: "█", style: Style { color } }], palette)

@@ -79,6 +79,10 @@ test "removing, and undoing it" {
   expect text_after(" uu").contains("There's nothing to undo.")
 }
 
+test "undo lets go of what she's carrying, which may be gone" {
+  expect things_after("{cat_on_table}\ru{right}\r") == [a(:mesa, 3)]
+}
+
 test "a small window says how large it has to be" {
   expect after("", (70, 24)).1.contains("at least 80 columns")
 }
