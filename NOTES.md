@@ -4,6 +4,10 @@
 - **Can a teacher add words?** The spec says "a word list". It's built in, since each word needs a drawing as well as a gender and a plural.
 - **Does the program build the picture from the sentences, or does the student?** The student does, as the spec's second paragraph says.
 - **Do students get the whole word list?** They get just the objects in the teacher's picture. With a second cat, "el gato" would stop naming one.
+- **Must a student place every cat for "los gatos"?** No, two are enough, so a third can stay in the tray. It could wait for all of them instead.
+- **Does *al lado de* go by the level in a pile, or by the height that's drawn?** By the level. So a cat on one book is beside a dog on a stool, and a cat on two books isn't, though it's drawn nearer.
+- **Should closing the terminal keep unsaved work?** It's lost. The program could write a recovery file.
+- **Should it take more to replace a colleague's work?** A second s does it, even from a double tap that leaves no time to read the warning. It could have a key of its own.
 
 ## Rules that must always hold
 1. My picture is accepted if it makes all the sentences true, even if it isn't the teacher's, and never if one is false.

@@ -44,7 +44,8 @@ The proofs compare the code with three definitions that are written apart from i
 
 **Saving**
 - What a save writes opens again as the same exercise.
-- A save replaces a file only if that's unchanged since the program last saw it, or already has the same contents. Keeping track of what it last saw is only tested.
+- A save replaces a file only if that's unchanged since the program last saw it, or already has the same contents. Keeping track of what it last saw is only tested, and a change by some other program in the instant of the save can be missed.
+- Work counts as saved only if it's what the file held when it was last seen, and never after a save has failed. That quitting then asks first is only tested.
 - Only a save writes a file, and `play` never does.
 
 ## What's checked as it runs
@@ -56,10 +57,11 @@ The proofs compare the code with three definitions that are written apart from i
 - The word list: each noun with each color and article against a textbook's rules, and which things have tops.
 - When a color is named, which plurals are offered, and what each preposition's tab lists.
 - The keys, including that a student can rebuild the teacher's picture with them, and showing the marks and notices.
-- That each thing is drawn whole, in its own columns and resting on its base.
-- Saving with a full disk, a power cut and two teachers at once, and that nothing is saved until she asks.
+- That the sentences and marks on the screen are about the picture that's drawn, even while a thing is carried.
+- That each thing is drawn whole, in its own columns and resting on its base, in the color that it's called, and that it shows against what's behind it with 16 colors too.
+- Saving with a full disk, a power cut and two teachers at once, that she's shown a warning before someone else's work is replaced, and that nothing is saved until she asks.
 
-Nothing checks that a drawing looks like its noun, or that the English is right. No Spanish speaker has reviewed the wording.
+Nothing checks that a drawing looks like its noun, or that the English in the word list and the help is right. No Spanish speaker has reviewed the wording.
 
 ## Adding a word
 Add a row to the table in src/words.stet, and a drawing to src/art.stet. A feminine noun that begins with a stressed *a* also goes in `starts_with_stressed_a`.
