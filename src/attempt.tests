@@ -88,3 +88,40 @@ test "the teacher's picture can be rebuilt from the tray, and is accepted" (stam
   for thing in picture.things.sorted_by(each_one => each_one.level.abs()) { attempt.put(thing) }
   expect attempt.is_solved() and attempt.tray.is_empty()
 }
+
+// The teacher is offered "al lado de", and a student gets a tick for it, both ways round or not at
+// all.
+fn expect_beside(things: [Thing], first: Noun, second: Noun, is_beside: Bool) {
+  var attempt = with_every_sentence(room(things))
+  for thing in things { attempt.put(thing) }
+  for said in [is_at(the(first), :beside, the(second)), is_at(the(second), :beside, the(first))] {
+    expect attempt.sentences.has(said) == is_beside
+    expect attempt.mark(said) == if is_beside { :right } else { :wrong }
+  }
+}
+
+const dog_on_stool: List<Thing> = [a(:taburete, 1), a(:perro, 1, 1)]
+
+test "a cat on two books is beside a dog on a stool, and a cat on the floor isn't" {
+  on_books = [a(:libro, 2), a(:libro, 2, 1), a(:gato, 2, 2)]
+  expect_beside(dog_on_stool + on_books, :gato, :perro, true)
+  expect_beside(dog_on_stool + [a(:gato, 2)], :gato, :perro, false)
+}
+
+test "a turtle on a book is beside a dresser, unless there's a gap" {
+  turtle: List<Thing> = [a(:libro, 0), a(:tortuga, 0, 1)]
+  expect_beside(turtle + [a(:comoda, 1)], :tortuga, :comoda, true)
+  expect_beside(turtle + [a(:comoda, 2)], :tortuga, :comoda, false)
+}
+
+test "one pixel of shared height is enough to be beside" {
+  things = [a(:pelota, 0), a(:caja, 1), a(:gato, 1, 1), a(:perro, 2)]
+  expect_beside(things, :gato, :perro, true)
+  expect_beside(things, :gato, :pelota, false)
+}
+
+test "a chair's back doesn't count for beside, and the same level does" {
+  things = dog_on_stool + [a(:silla, 2), a(:libro, 0), a(:raton, 0, 1)]
+  expect_beside(things, :perro, :silla, false)
+  expect_beside(things, :raton, :perro, true)
+}
