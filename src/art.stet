@@ -5,8 +5,8 @@ import extra/tui
 import ./words { Color, Noun }
 
 // In `pixels`, # is the thing's color. + is a tint of it, for a part that other things stand in
-// front of, such as a sofa's back. `top` is the height at which things rest on it.
-pub data Drawing { pixels: Str, top: Size = 0 }
+// front of, such as a sofa's back.
+pub data Drawing { pixels: Str }
 
 pub fn Drawing.rows(self) -> List<Str> { @pixels.lines() }
 
@@ -37,13 +37,13 @@ pub table tint(palette: ColorSupport, color: Color) -> tui.Color {
 
 pub fn drawing(noun: Noun) -> Drawing {
   match noun {
-    :mesa => Drawing { pixels: mesa, top: 9 }
-    :silla => Drawing { pixels: silla, top: 9 }
-    :cama => Drawing { pixels: cama, top: 9 }
-    :taburete => Drawing { pixels: taburete, top: 9 }
-    :sofa => Drawing { pixels: sofa, top: 6 }
-    :sillon => Drawing { pixels: sillon, top: 6 }
-    :comoda => Drawing { pixels: comoda, top: 9 }
+    :mesa => Drawing { pixels: mesa }
+    :silla => Drawing { pixels: silla }
+    :cama => Drawing { pixels: cama }
+    :taburete => Drawing { pixels: taburete }
+    :sofa => Drawing { pixels: sofa }
+    :sillon => Drawing { pixels: sillon }
+    :comoda => Drawing { pixels: comoda }
     :gato => Drawing { pixels: gato }
     :perro => Drawing { pixels: perro }
     :raton => Drawing { pixels: raton }
@@ -56,8 +56,8 @@ pub fn drawing(noun: Noun) -> Drawing {
     :flor => Drawing { pixels: flor }
     :reloj => Drawing { pixels: reloj }
     :pelota => Drawing { pixels: pelota }
-    :caja => Drawing { pixels: caja, top: 6 }
-    :libro => Drawing { pixels: libro, top: 4 }
+    :caja => Drawing { pixels: caja }
+    :libro => Drawing { pixels: libro }
   }
 }
 

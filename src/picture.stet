@@ -48,12 +48,7 @@ fn draw_brackets(edit frame: Frame, around: Area) {
 }
 
 // Returns the y just below whatever stands at this spot.
-fn ground(spot: Spot, shown: Scene) -> Int {
-  pile = shown.things.filter(
-    thing => thing.covers(spot.column) and scene.floor <= thing.level < spot.level
-  )
-  floor_y - pile.sum(thing => art.drawing(thing.noun).top)
-}
+fn ground(spot: Spot, shown: Scene) -> Int { floor_y - spot.elevation(shown.things) }
 
 fn area_of(thing: Thing, shown: Scene) -> Area {
   lines = art.drawing(thing.noun).rows()

@@ -11,8 +11,7 @@ test "each drawing fills its columns, or fits under a table" {
     expect lines.all(line => line.size == small_width) and lines.size <= small_height
   }
 
-  expect (art.drawing(noun).top > 0) == noun.shape.has_top
-  expect not noun.shape.has_legs or art.drawing(noun).top > small_height
+  expect not noun.shape.has_legs or noun.height > small_height
 }
 
 test "the tallest pile fits in the picture" {
@@ -102,6 +101,22 @@ test "everything is drawn whole, on and under everything that it can be" {
 test "any picture is drawn as it is" (stamps: List<Stamp>) {
   on_the_left = stamps.filter(stamp => stamp.column < 5)
   expect_drawn_where_they_are(stamped(on_the_left.first_items(Color.all.size)).things)
+}
+
+// Returns the y of each row of pixels that a thing is drawn in. Furniture begins at its surface,
+// which is the first row that it mostly fills.
+fn heights_in(frame: Frame, thing: Thing) -> Set<Int> {
+  ys = pixels_in(frame, thing.color).map(((_, y)) => y)
+  if not thing.noun.shape.is_furniture { return Set.of(ys) }
+  surface = ys.first_where(y => ys.count(other => other == y) > column_width / 2)
+    else panic("it has no surface")
+  Set.of(ys.filter(y => y >= surface))
+}
+
+test "each noun is drawn as tall as the word list says" {
+  thing = a(each(Noun.all), 0)
+  expect heights_in(painted([thing]), thing)
+    == Set.of(List.filled_by(thing.noun.height, up => floor_y - 1 - up))
 }
 
 test "no two nouns or colors look alike" {

@@ -37,6 +37,15 @@ pub fn Thing.is_on(self, other: Thing) -> Bool {
   @shares_column(other) and floor <= other.level < @level
 }
 
+// Returns how many pixels above the floor a thing at this spot stands.
+pub fn Spot.elevation(self, things: [Thing]) -> Int {
+  things.sum(base => if base.covers(@column) and floor <= base.level < @level {
+    base.noun.height
+  } else {
+    0
+  })
+}
+
 fn Thing.collides(self, other: Thing) -> Bool { @level == other.level and @shares_column(other) }
 
 fn Thing.is_supported(self, things: [Thing]) -> Bool {

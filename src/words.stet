@@ -18,28 +18,33 @@ pub table Shape | width: Width | is_furniture: Bool | has_top: Bool | has_legs: 
 
 pub type Width = Int where 1 <= it <= 2
 
-pub table Noun | singular: Str | plural: Str | gender: Gender | english: Str | shape: Shape {
-  mesa         | "mesa"        | "mesas"     | :feminine      | "table"      | :wide_on_legs
-  silla        | "silla"       | "sillas"    | :feminine      | "chair"      | :on_legs
-  cama         | "cama"        | "camas"     | :feminine      | "bed"        | :wide_on_legs
-  taburete     | "taburete"    | "taburetes" | :masculine     | "stool"      | :on_legs
-  sofa         | "sofá"        | "sofás"     | :masculine     | "sofa"       | :wide_solid
-  sillon       | "sillón"      | "sillones"  | :masculine     | "armchair"   | :solid
-  comoda       | "cómoda"      | "cómodas"   | :feminine      | "dresser"    | :solid
-  gato         | "gato"        | "gatos"     | :masculine     | "cat"        | :small
-  perro        | "perro"       | "perros"    | :masculine     | "dog"        | :small
-  raton        | "ratón"       | "ratones"   | :masculine     | "mouse"      | :small
-  conejo       | "conejo"      | "conejos"   | :masculine     | "rabbit"     | :small
-  tortuga      | "tortuga"     | "tortugas"  | :feminine      | "turtle"     | :small
-  pez          | "pez"         | "peces"     | :masculine     | "fish"       | :small
-  pato         | "pato"        | "patos"     | :masculine     | "duck"       | :small
-  aguila       | "águila"      | "águilas"   | :feminine      | "eagle"      | :small
-  lampara      | "lámpara"     | "lámparas"  | :feminine      | "lamp"       | :small
-  flor         | "flor"        | "flores"    | :feminine      | "flower"     | :small
-  reloj        | "reloj"       | "relojes"   | :masculine     | "clock"      | :small
-  pelota       | "pelota"      | "pelotas"   | :feminine      | "ball"       | :small
-  caja         | "caja"        | "cajas"     | :feminine      | "box"        | :stackable
-  libro        | "libro"       | "libros"    | :masculine     | "book"       | :stackable
+// How tall a thing is drawn, in pixels. Furniture counts up to the surface that things rest on,
+// without its back, arms or headboard.
+pub type Height = Int where 1 <= it <= 9
+
+pub table Noun | singular: Str | plural: Str | gender: Gender | english: Str | shape: Shape
+    | height: Height {
+  mesa     | "mesa"     | "mesas"     | :feminine  | "table"    | :wide_on_legs | 9
+  silla    | "silla"    | "sillas"    | :feminine  | "chair"    | :on_legs      | 9
+  cama     | "cama"     | "camas"     | :feminine  | "bed"      | :wide_on_legs | 9
+  taburete | "taburete" | "taburetes" | :masculine | "stool"    | :on_legs      | 9
+  sofa     | "sofá"     | "sofás"     | :masculine | "sofa"     | :wide_solid   | 6
+  sillon   | "sillón"   | "sillones"  | :masculine | "armchair" | :solid        | 6
+  comoda   | "cómoda"   | "cómodas"   | :feminine  | "dresser"  | :solid        | 9
+  gato     | "gato"     | "gatos"     | :masculine | "cat"      | :small        | 7
+  perro    | "perro"    | "perros"    | :masculine | "dog"      | :small        | 7
+  raton    | "ratón"    | "ratones"   | :masculine | "mouse"    | :small        | 4
+  conejo   | "conejo"   | "conejos"   | :masculine | "rabbit"   | :small        | 7
+  tortuga  | "tortuga"  | "tortugas"  | :feminine  | "turtle"   | :small        | 5
+  pez      | "pez"      | "peces"     | :masculine | "fish"     | :small        | 6
+  pato     | "pato"     | "patos"     | :masculine | "duck"     | :small        | 7
+  aguila   | "águila"   | "águilas"   | :feminine  | "eagle"    | :small        | 7
+  lampara  | "lámpara"  | "lámparas"  | :feminine  | "lamp"     | :small        | 7
+  flor     | "flor"     | "flores"    | :feminine  | "flower"   | :small        | 7
+  reloj    | "reloj"    | "relojes"   | :masculine | "clock"    | :small        | 7
+  pelota   | "pelota"   | "pelotas"   | :feminine  | "ball"     | :small        | 6
+  caja     | "caja"     | "cajas"     | :feminine  | "box"      | :stackable    | 6
+  libro    | "libro"    | "libros"    | :masculine | "book"     | :stackable    | 4
 }
 
 // Such a feminine noun takes "el" and "un" in the singular, but its adjectives stay feminine.
