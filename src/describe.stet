@@ -30,7 +30,7 @@ spec fn tells_every_relation(offered: [Sentence], things: [Thing]) -> Bool {
   every thing in things {
     every other in things {
       every relation: Relation {
-        if meaning.relates(thing, relation, other) {
+        if meaning.relates(thing, relation, other, things) {
           any said in offered { tells(said, thing, relation, other) }
         }
       }
@@ -42,7 +42,7 @@ spec fn tells_every_between(offered: [Sentence], things: [Thing]) -> Bool {
   every thing in things {
     every left in things {
       every right in things {
-        if stands_between(thing, left, right) {
+        if stands_between(thing, left, right, things) {
           any said in offered { tells_between(said, thing, left, right) }
         }
       }
@@ -57,8 +57,8 @@ spec fn tells(said: Sentence, thing: Thing, relation: Relation, other: Thing) ->
     and meaning.describes(landmark, other)
 }
 
-spec fn stands_between(thing: Thing, left: Thing, right: Thing) -> Bool {
-  meaning.relates(thing, :right_of, left) and meaning.relates(thing, :left_of, right)
+spec fn stands_between(thing: Thing, left: Thing, right: Thing, things: [Thing]) -> Bool {
+  meaning.relates(thing, :right_of, left, things) and meaning.relates(thing, :left_of, right, things)
 }
 
 spec fn tells_between(said: Sentence, thing: Thing, left: Thing, right: Thing) -> Bool {

@@ -2,6 +2,7 @@
 // sentences, and calls none of it, so that a slip there can't change both.
 part proofs/meaning
 
+import ./layout
 import ./phrase { Phrase }
 import ./scene { Scene, Thing }
 import ./sentence { Place, Relation, Sentence }
@@ -102,7 +103,7 @@ spec fn is_at(thing: Thing, place: Place, things: [Thing]) -> Bool {
   match place {
     :at(relation, landmark) => if landmark.article is :all_of {
       every other in things {
-        if describes(landmark, other) { relates(thing, relation, other) }
+        if describes(landmark, other) { relates(thing, relation, other, things) }
       }
     } else {
       has_landmark(thing, relation, landmark, things)
@@ -116,11 +117,11 @@ spec fn is_at(thing: Thing, place: Place, things: [Thing]) -> Bool {
 
 spec fn has_landmark(thing: Thing, relation: Relation, landmark: Phrase, things: [Thing]) -> Bool {
   any other in things {
-    describes(landmark, other) and relates(thing, relation, other)
+    describes(landmark, other) and relates(thing, relation, other, things)
   }
 }
 
-pub spec fn relates(thing: Thing, relation: Relation, other: Thing) -> Bool {
+pub spec fn relates(thing: Thing, relation: Relation, other: Thing, things: [Thing]) -> Bool {
   is_left = last_column(thing) < other.column
   is_right = thing.column > last_column(other)
   match relation {
@@ -130,30 +131,47 @@ pub spec fn relates(thing: Thing, relation: Relation, other: Thing) -> Bool {
     :on => not is_left and not is_right and thing.level > other.level and other.level != -1
     :under => not is_left and not is_right and thing.level < other.level
     :beside => (other.column - last_column(thing) == 1 or thing.column - last_column(other) == 1)
-      and (thing.level == other.level or (thing.level <= 0 and other.level <= 0))
+      and (thing.level == other.level or (thing.level <= 0 and other.level <= 0) or shared_height(thing, other, things) >= 1)
   }
 }
 
+// How many rows of pixels both are drawn in. It's negative if there are rows between them.
+spec fn shared_height(thing: Thing, other: Thing, things: [Thing]) -> Int {
+  min(top(thing, things), top(other, things)) - max(bottom(thing, things), bottom(other, things))
+}
+
+spec fn bottom(thing: Thing, things: [Thing]) -> Int {
+  things.sum(base => if layout.rides_on(thing, base) { base.noun.height } else { 0 })
+}
+
+spec fn top(thing: Thing, things: [Thing]) -> Int { bottom(thing, things) + thing.noun.height }
+
 // These check the definitions above, by what would mislead a student whatever the rules are.
-pub proof fn prepositions_agree(thing: Thing, other: Thing) {
-  claim relates(thing, :left_of, other) == relates(other, :right_of, thing)
-  claim relates(thing, :beside, other) == relates(other, :beside, thing)
-  claim if relates(thing, :on, other) { relates(other, :under, thing) }
-  claim if relates(thing, :beside, other) {
-    relates(thing, :left_of, other) or relates(thing, :right_of, other)
+pub proof fn prepositions_agree(thing: Thing, other: Thing, things: [Thing]) {
+  claim relates(thing, :left_of, other, things) == relates(other, :right_of, thing, things)
+  claim relates(thing, :beside, other, things) == relates(other, :beside, thing, things)
+  claim if relates(thing, :on, other, things) { relates(other, :under, thing, things) }
+  claim if relates(thing, :beside, other, things) {
+    relates(thing, :left_of, other, things) or relates(thing, :right_of, other, things)
   }
 
   // A thing is in at most one direction from another, and in none from itself.
-  claim Int(relates(thing, :on, other))
-      + Int(relates(thing, :under, other))
-      + Int(relates(thing, :left_of, other))
-      + Int(relates(thing, :right_of, other))
+  claim Int(relates(thing, :on, other, things))
+      + Int(relates(thing, :under, other, things))
+      + Int(relates(thing, :left_of, other, things))
+      + Int(relates(thing, :right_of, other, things))
     <= Int(thing != other)
+}
+
+// Saved exercises count on this, and wouldn't open without it.
+pub proof fn neighbors_at_one_level_are_beside(left: Thing, right: Thing, things: [Thing]) {
+  require left.end() == right.column, max(left.level, 0) == max(right.level, 0)
+  claim relates(left, :beside, right, things) and relates(right, :beside, left, things)
 }
 
 pub proof fn only_tops_have_things_on_them(picture: Scene, thing: Thing, other: Thing) {
   require picture.things.has(thing), picture.things.has(other)
-  claim if relates(thing, :on, other) {
+  claim if relates(thing, :on, other, picture.things) {
     other.noun.shape.has_top and not thing.noun.shape.is_furniture
   }
 }

@@ -1,5 +1,5 @@
 import colors { ColorSupport }
-import ./rooms { Stamp, a, room, stamped, two_cats }
+import ./rooms { Stamp, a, is_at, room, stamped, the, two_cats }
 import ./words { Color, Noun }
 
 test "each drawing fills its columns, or fits under a table" {
@@ -60,10 +60,14 @@ fn pixels_in(frame: Frame, color: Color) -> List<(Int, Int)> {
 // The cursor is out of the way, so that its brackets hide nothing.
 fn painted(things: [Thing]) -> Frame { paint(room(things), Spot { column: 7, level: 0 }, :ansi256) }
 
-// A student judges by what's drawn. This gives each thing a color of its own, to find it by.
-fn expect_drawn_where_they_are(placed: [Thing]) {
-  things = List.filled_by(placed.size, i => Thing { ..placed[i], color: Color.all[i] })
+// Gives each thing a color of its own, to find it by.
+fn told_apart(things: [Thing]) -> List<Thing> {
+  List.filled_by(things.size, i => Thing { ..things[i], color: Color.all[i] })
+}
 
+// A student judges by what's drawn.
+fn expect_drawn_where_they_are(placed: [Thing]) {
+  things = told_apart(placed)
   frame = painted(things)
   drawn = things.map(thing => pixels_in(frame, thing.color))
 
@@ -117,6 +121,31 @@ test "each noun is drawn as tall as the word list says" {
   thing = a(each(Noun.all), 0)
   expect heights_in(painted([thing]), thing)
     == Set.of(List.filled_by(thing.noun.height, up => floor_y - 1 - up))
+}
+
+// Packs things into the first columns, with extra boxes and books so that there are piles.
+fn crowded(stamps: [Stamp]) -> List<Thing> {
+  nouns = Noun.all.flat_map(noun => List.filled(if noun.shape is :stackable { 5 } else { 1 }, noun))
+  packed =
+    stamps.first_items(Color.all.size).map(stamp => Stamp { ..stamp, column: stamp.column % 3 })
+  stamped(packed, nouns).things
+}
+
+test "neighbors are beside just if they're at one level, or are drawn at any one height" (
+  stamps: List<Stamp>,
+) {
+  things = told_apart(crowded(stamps))
+  frame = painted(things)
+  heights = things.map(thing => heights_in(frame, thing))
+  for i, thing in things {
+    for j, other in things {
+      are_neighbors = thing.end() == other.column or other.end() == thing.column
+      at_one_level = max(thing.level, 0) == max(other.level, 0)
+      said = is_at(the(thing.noun, thing.color), :beside, the(other.noun, other.color))
+      expect said.is_true_of(things)
+        == (are_neighbors and (at_one_level or heights[i].has_any(heights[j])))
+    }
+  }
 }
 
 test "no two nouns or colors look alike" {

@@ -23,10 +23,10 @@ pub data Stamp { noun: u8, is_black: Bool, column: Column, level: u8 }
 const common_nouns: List<Noun> = [:gato, :mesa, :caja, :silla, :aguila, :sofa]
 
 // Each stamp goes on one of the levels where it fits, if there are any.
-pub fn stamped(stamps: [Stamp]) -> Scene {
+pub fn stamped(stamps: [Stamp], nouns: [Noun] = common_nouns) -> Scene {
   var built = Scene.empty()
   for stamp in stamps {
-    noun = common_nouns[stamp.noun % common_nouns.size]
+    noun = nouns[stamp.noun % nouns.size]
     color: Color = if stamp.is_black { :negro } else { :blanco }
     var choices = List<Scene>()
     for level in scene.under_furniture..=scene.top_level {

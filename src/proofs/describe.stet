@@ -41,7 +41,7 @@ proof fn nothing_goes_unsaid(
   prove every thing in things {
     every other in things {
       every relation: Relation {
-        if meaning.relates(thing, relation, other) {
+        if meaning.relates(thing, relation, other, things) {
           any said in offered { tells(said, thing, relation, other) }
         }
       }
@@ -53,7 +53,7 @@ proof fn nothing_goes_unsaid(
   prove every thing in things {
     every left in things {
       every right in things {
-        if stands_between(thing, left, right) {
+        if stands_between(thing, left, right, things) {
           any said in offered { tells_between(said, thing, left, right) }
         }
       }
@@ -73,7 +73,7 @@ proof fn relation_is_told(
   other: Thing,
 ) {
   require is_thorough(things, names, all, offered), things.has(thing), things.has(other)
-  require meaning.relates(thing, relation, other)
+  require meaning.relates(thing, relation, other, things)
   claim any said in offered { tells(said, thing, relation, other) }
 
   subject = names.first_where(named => is_name_for(named, thing, things)) else return
@@ -95,7 +95,7 @@ proof fn between_is_told(
     things.has(thing),
     things.has(left),
     things.has(right)
-  require stands_between(thing, left, right)
+  require stands_between(thing, left, right, things)
   claim any said in offered { tells_between(said, thing, left, right) }
 
   subject = names.first_where(named => is_name_for(named, thing, things)) else return
