@@ -5,17 +5,16 @@
 - **Does the program build the picture from the sentences, or does the student?** The student does, as the spec's second paragraph says.
 - **Do students get the whole word list?** They get just the objects in the teacher's picture. With a second cat, "el gato" would stop naming one.
 - **Must a student place every cat for "los gatos"?** No, two are enough, so a third can stay in the tray. It could wait for all of them instead.
-- **Does *al lado de* go by the level in a pile, or by the height that's drawn?** By the level. So a cat on one book is beside a dog on a stool, and a cat on two books isn't, though it's drawn nearer.
 - **Should closing the terminal keep unsaved work?** It's lost. The program could write a recovery file.
 - **Should it take more to replace a colleague's work?** A second s does it, even from a double tap that leaves no time to read the warning. It could have a key of its own.
 
 ## Rules that must always hold
-1. My picture is accepted if it makes all the sentences true, even if it isn't the teacher's, and never if one is false.
+1. My picture is accepted if it makes all the sentences true, even if it isn't the teacher's, and never if one is false. *Al lado de* goes by the heights that are really drawn.
 2. A sentence never says "the cat" when two cats fit the description.
 3. The Spanish is right: articles, adjectives and verbs agree with their nouns, and "de el" is always "del".
 4. Every sentence that I'm offered is true of my picture, so every exercise that I save can be solved.
 5. The picture makes sense: nothing floats, and no two things are in one place.
-6. My saved exercise is never damaged, or changed by a student.
+6. My saved exercise is never damaged, or changed by a student. A sentence that's true of a picture stays true of it in later versions, so my exercise still opens and can be solved.
 
 ## Other rules
 - The room is 8 columns wide, and a pile is at most 3 things high, not counting what's under it. Furniture stays on the floor. Only furniture, boxes and books can have things on them.
@@ -23,7 +22,7 @@
 - Left and right are the viewer's. They hold at any distance and height, if the two things share no column. *Entre* needs one on each side, in either order.
 - *Encima de* holds for a whole pile, so a cat on a box on a table is on the table. Nothing is *encima de* a thing that's under furniture.
 - *Debajo de* is anything lower in the same column.
-- *Al lado de* needs neighboring columns and the same level. What's under furniture counts as on the floor.
+- *Al lado de* needs neighboring columns, and either the same level in a pile or drawings that share some height, even one pixel. Furniture counts from the floor up to the surface that things rest on, without its back, arms or headboard. What's under furniture counts as on the floor.
 - A color is named only if it tells two things apart, unless the teacher asks for every color. Identical things are "un gato" (with *hay*), "otro gato", "dos gatos" or "los gatos".
 - "Los gatos" means all the cats in the picture, and needs at least two. "Entre los gatos" needs one of them on each side.
 - A plural that could be read in two ways isn't offered, such as "Los gatos están encima de las sillas" or "al lado de la mesa".

@@ -58,7 +58,8 @@ spec fn tells(said: Sentence, thing: Thing, relation: Relation, other: Thing) ->
 }
 
 spec fn stands_between(thing: Thing, left: Thing, right: Thing, things: [Thing]) -> Bool {
-  meaning.relates(thing, :right_of, left, things) and meaning.relates(thing, :left_of, right, things)
+  meaning.relates(thing, :right_of, left, things)
+    and meaning.relates(thing, :left_of, right, things)
 }
 
 spec fn tells_between(said: Sentence, thing: Thing, left: Thing, right: Thing) -> Bool {

@@ -131,7 +131,9 @@ pub spec fn relates(thing: Thing, relation: Relation, other: Thing, things: [Thi
     :on => not is_left and not is_right and thing.level > other.level and other.level != -1
     :under => not is_left and not is_right and thing.level < other.level
     :beside => (other.column - last_column(thing) == 1 or thing.column - last_column(other) == 1)
-      and (thing.level == other.level or (thing.level <= 0 and other.level <= 0) or shared_height(thing, other, things) >= 1)
+      and (thing.level == other.level
+        or (thing.level <= 0 and other.level <= 0)
+        or shared_height(thing, other, things) >= 1)
   }
 }
 

@@ -46,6 +46,16 @@ pub fn Spot.elevation(self, things: [Thing]) -> Int {
   })
 }
 
+// What's under furniture is on the floor too.
+pub fn Thing.shares_level(self, other: Thing) -> Bool {
+  max(@level, floor) == max(other.level, floor)
+}
+
+pub fn Thing.shares_height(self, other: Thing, things: [Thing]) -> Bool {
+  (mine, theirs) = (@spot().elevation(things), other.spot().elevation(things))
+  mine < theirs + other.noun.height and theirs < mine + @noun.height
+}
+
 fn Thing.collides(self, other: Thing) -> Bool { @level == other.level and @shares_column(other) }
 
 fn Thing.is_supported(self, things: [Thing]) -> Bool {

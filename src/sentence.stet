@@ -63,25 +63,27 @@ pub fn Sentence.is_true_of(self, things: [Thing]) -> Bool {
 fn Place.contains(self, thing: Thing, things: [Thing]) -> Bool {
   match self {
     :at(relation, landmark) if landmark.is_plural() =>
-      things.all(other => not landmark.fits(other) or relation.holds(thing, other))
+      things.all(other => not landmark.fits(other) or relation.holds(thing, other, things))
     :at(relation, landmark) =>
-      things.any(other => landmark.fits(other) and relation.holds(thing, other))
+      things.any(other => landmark.fits(other) and relation.holds(thing, other, things))
     :between(first, second) =>
       is_flanked(thing, first, second, things) or is_flanked(thing, second, first, things)
   }
 }
 
 fn is_flanked(thing: Thing, left: Phrase, right: Phrase, things: [Thing]) -> Bool {
-  things.any(other => left.fits(other) and Relation.left_of.holds(other, thing))
-    and things.any(other => right.fits(other) and Relation.right_of.holds(other, thing))
+  things.any(other => left.fits(other) and Relation.left_of.holds(other, thing, things))
+    and things.any(other => right.fits(other) and Relation.right_of.holds(other, thing, things))
 }
 
-fn Relation.holds(self, thing: Thing, landmark: Thing) -> Bool {
+fn Relation.holds(self, thing: Thing, landmark: Thing, things: [Thing]) -> Bool {
+  claim result == meaning.relates(thing, self, landmark, things)
+
   match self {
     :on => thing.is_on(landmark)
     :under => thing.shares_column(landmark) and thing.level < landmark.level
     :beside => (thing.end() == landmark.column or landmark.end() == thing.column)
-      and max(thing.level, scene.floor) == max(landmark.level, scene.floor)
+      and (thing.shares_level(landmark) or thing.shares_height(landmark, things))
     :left_of => thing.end() <= landmark.column
     :right_of => landmark.end() <= thing.column
   }

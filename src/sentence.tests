@@ -27,7 +27,7 @@ test "on goes through a pile, but not through a table" {
   expect not is_at(the(:mesa), :on, the(:caja)).is_true_of(things)
 }
 
-test "beside needs one level" {
+test "what's under a table is beside what's on the floor, and not what's on top" {
   things = [a(:mesa, 0), a(:gato, 0, 1), a(:perro, 1, -1), a(:silla, 2)]
   expect not is_at(the(:gato), :beside, the(:perro)).is_true_of(things)
   expect is_at(the(:perro), :beside, the(:silla)).is_true_of(things)

@@ -138,7 +138,9 @@ const picture_keys = """
 const prepositions = """
   encima de          on it, or on a pile that's on it
   debajo de          anywhere directly below it
-  al lado de         next to it with no gap, at the same level
+  al lado de         next to it with no gap: at the same level in a
+                     pile, or at least partly at the same height.
+                     Backs, arms and headboards don't count
   a la izquierda de  anywhere to the left of it, as you see it
   a la derecha de    anywhere to the right of it
   entre              with one to the left and the other to the right

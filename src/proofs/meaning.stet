@@ -19,8 +19,10 @@ proof fn enough_for_one_subject(kind: Phrase, said: Sentence, things: [Thing], s
           + things.count(thing => describes(landmark, thing) and thing != subject)
     }
     :between(_, _) => {
-      left = things.count(thing => describes(kind, thing) and relates(subject, :right_of, thing, things))
-      right = things.count(thing => describes(kind, thing) and relates(subject, :left_of, thing, things))
+      left =
+        things.count(thing => describes(kind, thing) and relates(subject, :right_of, thing, things))
+      right =
+        things.count(thing => describes(kind, thing) and relates(subject, :left_of, thing, things))
       prove left + right >= how_many_named(kind, said) - share(kind, said.subject)
       prove how_many(kind, things)
         >= things.count(thing => describes(kind, thing) and thing == subject) + left + right
