@@ -276,3 +276,20 @@ test "whatever screen she's on, she's warned before a colleague's work is replac
     if text.contains("someone else has changed the file") { is_warned = true }
   }
 }
+
+const question = "someone else has changed the file"
+
+// She has picked a sentence, and a colleague has replaced the file.
+fn desk_in_conflict() -> Desk {
+  var desk = Desk.new()
+  _ = desk.press("{cat_on_table}s\t \t")
+  io.save("room.json", "a colleague's work")
+  desk
+}
+
+test "a double tap of s leaves a colleague's work alone" {
+  var desk = desk_in_conflict()
+  text = desk.press(each("ss", "ss\r s", "qss"))
+  expect io.read_text("room.json") == "a colleague's work"
+  expect text.contains(question)
+}
