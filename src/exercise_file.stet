@@ -51,6 +51,9 @@ pub fn ExerciseFile.save(edit self, exercise: Exercise) {
   claim @holds(exercise) == succeeds
   claim never uses files except [io.update]
 
+  // Being refused never lets a later save replace more.
+  claim if fails { @last_seen == old @last_seen }
+
   bytes = exercise.to_json().into_bytes()
 
   // What's written will open as this exercise.

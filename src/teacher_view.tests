@@ -293,3 +293,55 @@ test "a double tap of s leaves a colleague's work alone" {
   expect io.read_text("room.json") == "a colleague's work"
   expect text.contains(question)
 }
+
+// The keys of one burst all arrive before the screen is drawn again.
+type Turn = burst(List<u8>) | key(u8) | colleague_saves
+
+const saving_keys: List<Str> = [
+  "s",
+  "s",
+  "s",
+  "r",
+  "r",
+  "r",
+  escape,
+  " ",
+  "\r",
+  "q",
+  "\x03",
+  "t",
+  "w",
+  "?",
+]
+
+test "a colleague's work is replaced only by r, after the question about it was shown" (
+  turns: List<Turn>,
+) {
+  var desk = desk_in_conflict(), theirs: Text? = "a colleague's work"
+
+  // A question that's showing may be about an earlier version than theirs.
+  var is_showing = false, is_stale = false
+  for at, turn in turns.first_items(30) {
+    keys: Text = match turn {
+      :burst(choices) =>
+        choices.first_items(5).map(choice => saving_keys[choice % saving_keys.size]).join("")
+      :key(choice) => saving_keys[choice % saving_keys.size]
+      :colleague_saves => {
+        io.save("room.json", "version {at}")
+        theirs = "version {at}"
+        is_stale = is_showing
+        continue
+      }
+    }
+
+    text = desk.press(keys)
+    if theirs is some(version) and io.read_text("room.json") != version {
+      expect keys.contains("r") and is_showing and not is_stale
+      theirs = none
+    }
+
+    if desk.session.has_quit() { return }
+    is_showing = text.contains(question)
+    if ["r", escape, "\x03"].any(answer => keys.contains(answer)) { is_stale = false }
+  }
+}
