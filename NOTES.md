@@ -6,7 +6,6 @@
 - **Do students get the whole word list?** They get just the objects in the teacher's picture. With a second cat, "el gato" would stop naming one.
 - **Must a student place every cat for "los gatos"?** No, two are enough, so a third can stay in the tray. It could wait for all of them instead.
 - **Should closing the terminal keep unsaved work?** It's lost. The program could write a recovery file.
-- **Should it take more to replace a colleague's work?** A second s does it, even from a double tap that leaves no time to read the warning. It could have a key of its own.
 
 ## Rules that must always hold
 1. My picture is accepted if it makes all the sentences true, even if it isn't the teacher's, and never if one is false. *Al lado de* goes by the heights that are really drawn.
@@ -15,6 +14,7 @@
 4. Every sentence that I'm offered is true of my picture, so every exercise that I save can be solved.
 5. The picture makes sense: nothing floats, and no two things are in one place.
 6. My saved exercise is never damaged, or changed by a student. A sentence that's true of a picture stays true of it in later versions, so my exercise still opens and can be solved.
+7. Someone else's work is replaced only by r, pressed after the question about that very version was shown.
 
 ## Other rules
 - The room is 8 columns wide, and a pile is at most 3 things high, not counting what's under it. Furniture stays on the floor. Only furniture, boxes and books can have things on them.
@@ -33,5 +33,7 @@
 - A student may leave objects unplaced. Their attempt isn't saved.
 - An exercise with no sentences can be saved, but not played. Its file holds the teacher's picture, unhidden.
 - The teacher's work is saved only when she asks. Quitting asks first, but closing the terminal doesn't.
-- If someone else has changed the file since she opened it, a save is refused once, and the next replaces it.
+- If someone else has changed the file since she opened or saved it, each save asks, in a question that stays until it's answered. r replaces the file, and Esc goes back with her work not saved. If the file has changed once more by then, r replaces nothing, and she's asked again. When she's saving on the way out, she quits once r has succeeded.
+- Keys that are typed before that question is drawn are dropped, and r does nothing in a window that's too small to show it. Ctrl-C there asks about quitting, as in any dialog.
+- A file that has been deleted, or already holds just what she's saving, is saved without a question.
 - After any save that fails, her work counts as not saved until one succeeds. If she was trying the exercise, she's taken back to the editor to see why.

@@ -83,8 +83,23 @@ test "of two teachers who save at once, one is warned" with scenarios {
     late = if screen(teachers[0]).contains("Saved.") { 1 } else { 0 }
     nouns = ["mesa", "silla"]
     expect read_file("room.json") is some(kept) and kept.contains(nouns[1 - late])
-    press(teachers[late], "s", "Saved.")
+    press(teachers[late], "r", "Saved.")
     expect read_file("room.json") is some(replaced) and replaced.contains(nouns[late])
+  })
+}
+
+test "an r that's typed ahead of the question doesn't answer it" with scenarios {
+  scenarios.run(main.main, autostart: false, () => {
+    teacher = start("make room.json")
+    write_file("room.json", "a colleague's work")
+    press(teacher, " qssr", "someone else has changed the file.")
+    expect read_file("room.json") == "a colleague's work"
+
+    write_file("room.json", "a third version")
+    press(teacher, "rr", "someone else has changed the file again.")
+    expect read_file("room.json") == "a third version"
+    expect quit(teacher, "r") == 0
+    expect read_file("room.json") is some(hers) and hers.contains("mesa")
   })
 }
 

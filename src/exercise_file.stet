@@ -6,7 +6,7 @@ pub type ExerciseFile {
   pub readonly path: Path,
   // What was last opened or saved.
   pub readonly saved: Exercise,
-  // What the file held when it was last seen, or none if it was missing.
+  // What the file held when it was last opened or saved, or none if it was missing.
   last_seen: List<u8>?,
   // After a save has failed, the file may not hold `saved` any more.
   has_failed: Bool = false,
@@ -37,10 +37,12 @@ pub fn ExerciseFile.open(path: Path) -> ExerciseFile {
   ExerciseFile { path, saved: Exercise.from_json(bytes), last_seen: bytes }
 }
 
-pub data ChangedElsewhere {}
+// `theirs` is what the file holds now.
+pub data ChangedElsewhere { theirs: List<u8> }
 
-// If someone else has saved the file meanwhile, this fails once, and the next call replaces theirs.
-pub fn ExerciseFile.save(edit self, exercise: Exercise) {
+// If someone else has saved the file meanwhile, this fails with their version. Pass that back as
+// `replacing` to write over it, and over no other.
+pub fn ExerciseFile.save(edit self, exercise: Exercise, replacing: List<u8>? = none) {
   // It counts as saved only once the file has been replaced, which happens in one step.
   claim if succeeds {
     @saved == exercise and any io.update(path, _, _, _) returned _ { path == @path }
@@ -61,24 +63,25 @@ pub fn ExerciseFile.save(edit self, exercise: Exercise) {
 
   // This stays set unless the update succeeds.
   @has_failed = true
-  var found: List<u8>? = none
   io.update(@path, wait: 2s, contents => {
-    // It writes those bytes, and never over something that wasn't there at the last open or save.
+    // It writes those bytes, and only over the version that it was told to replace. With none, it's
+    // only over what was there at the last open or save.
     claim if succeeds {
       result == bytes
-        and if contents is some(theirs) { theirs == result or @last_seen == theirs } else { true }
+        and if contents is some(theirs) {
+          theirs == result or replacing == theirs or (replacing is none and @last_seen == theirs)
+        } else {
+          true
+        }
     }
 
-    if contents is some(theirs) and theirs != bytes and @last_seen != copy theirs {
-      found = copy theirs
-      fail ChangedElsewhere {}
+    expected = replacing else @last_seen
+    if contents is some(theirs) and theirs != bytes and expected != copy theirs {
+      fail ChangedElsewhere { theirs }
     }
 
     copy bytes
-  }) catch ChangedElsewhere(conflict) {
-    @last_seen = found
-    fail conflict
-  }
+  })
 
   @saved = exercise
   @last_seen = bytes

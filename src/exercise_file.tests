@@ -41,7 +41,7 @@ test "a power cut leaves the old exercise or the new one" {
 
 type Who = ana | ben
 type Version = Int where 0 <= it < 3
-type Step = open(Who) | save(Who, Version) | delete
+type Step = open(Who) | save(Who, Version) | replace(Who, Version, Version) | delete
 
 test "a save is refused just when it would replace unseen work" (steps: List<Step>) {
   versions = [first, second, Exercise.empty()]
@@ -56,12 +56,21 @@ test "a save is refused just when it would replace unseen work" (steps: List<Ste
       :save(who, version) => {
         if stored is none or stored == version or stored == seen[Int(who)] {
           files[Int(who)].save(versions[version])
-          stored = version
+          (stored, seen[Int(who)]) = (version, version)
         } else {
-          expect files[Int(who)].save(versions[version]) fails ChangedElsewhere {}
+          expect files[Int(who)].save(versions[version]) fails ChangedElsewhere { .. }
         }
-
-        seen[Int(who)] = stored
+      }
+      :replace(who, version, replaced) => {
+        theirs = versions[replaced].to_json().into_bytes()
+        if stored is none or stored == version or stored == replaced {
+          files[Int(who)].save(versions[version], replacing: theirs)
+          (stored, seen[Int(who)]) = (version, version)
+        } else {
+          expect files[Int(who)].save(versions[version], replacing: theirs) fails ChangedElsewhere {
+            ..,
+          }
+        }
       }
       :delete => {
         io.remove("room.json")

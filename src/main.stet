@@ -39,7 +39,8 @@ fn on_screen<S: Copy + Owned>(
   // No key uses Alt, so a key that's typed right after Esc is a key of its own.
   options = ui.Options { uses_mouse: false, uses_alt: false }
   (ending, received) = terminal.full_screen(time_to_stop, screen => with ScreenIo = screen.io() {
-    ui.run(edit state, options, view)
+    // A view hands over just to drop the keys that were typed ahead, so there's nothing to run.
+    ui.run_with_hand_over(edit state, options, view, on_hand_over: _ => {})
   }) catch e {
     fail NoTerminal { reason: "{e}" }
   }

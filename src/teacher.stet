@@ -10,7 +10,11 @@ import ./sentence { Relation, Sentence }
 import ./student { Student }
 import ./words { Color, Noun }
 
-pub type Dialog = words | help | unsaved
+pub type Dialog = words | help | unsaved | replace(Conflict)
+
+// A save that found someone else's work in the file, and is waiting for her answer. `times` counts
+// the versions that it has found, so that the question about each one looks new.
+pub data Conflict { theirs: List<u8>, times: Int, then_quits: Bool }
 
 // Which sentences are listed.
 pub type Filter = all | only(Relation) | between | picked

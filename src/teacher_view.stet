@@ -5,7 +5,7 @@ import extra/term_ui as ui
 import extra/tui { Style }
 import ./exercise_file { ChangedElsewhere, ExerciseFile }
 import ./student_view
-import ./teacher { Filter, Teacher }
+import ./teacher { Conflict, Filter, Teacher }
 import ./widgets
 import ./words { Noun }
 
@@ -26,13 +26,21 @@ const more_help = """
   a names every color, to practice adjectives.
   """
 
+// The smallest window that shows all of the question about replacing a file.
+const question_columns = 30
+const question_rows = 10
+
 pub fn show(edit teacher: Teacher, edit file: ExerciseFile, palette: ColorSupport) {
   is_saved = file.holds(teacher.exercise)
-  if edit teacher.trial is some(student) {
-    if student_view.show(edit student, palette, q_does: "back") { teacher.trial = none }
-  } else {
-    editor(edit teacher, edit file, is_saved, palette)
-  }
+  var question_fits = false
+  ui.with_size((columns, rows) => {
+    question_fits = columns >= question_columns and rows >= question_rows
+    if edit teacher.trial is some(student) {
+      if student_view.show(edit student, palette, q_does: "back") { teacher.trial = none }
+    } else {
+      editor(edit teacher, edit file, is_saved, palette)
+    }
+  })
 
   // Ctrl-C asks first too, even in another dialog. A second one quits.
   ui.intercept_keys(event => {
@@ -45,6 +53,7 @@ pub fn show(edit teacher: Teacher, edit file: ExerciseFile, palette: ColorSuppor
     some(:words) => word_list(edit teacher)
     some(:help) => if widgets.help_dialog(more_help) { teacher.dialog = none }
     some(:unsaved) => unsaved_dialog(edit teacher, edit file)
+    some(:replace(conflict)) => replace_dialog(edit teacher, edit file, conflict, question_fits)
     none => {}
   }
 }
@@ -66,7 +75,7 @@ fn editor(edit teacher: Teacher, edit file: ExerciseFile, is_saved: Bool, palett
     widgets.footer(edit teacher.notice)
   })
 
-  if ui.is_pressed(:char('s')) { _ = save(edit teacher, edit file) }
+  if ui.is_pressed(:char('s')) { save(edit teacher, edit file, then_quits: false) }
   if ui.is_pressed(:char('t')) { teacher.start_trial() }
   if ui.is_pressed(:char('?')) { teacher.dialog = :help }
   if ui.is_pressed(:char('u')) { teacher.undo() }
@@ -75,18 +84,31 @@ fn editor(edit teacher: Teacher, edit file: ExerciseFile, is_saved: Bool, palett
   }
 }
 
-// Returns whether it was saved.
-fn save(edit teacher: Teacher, edit file: ExerciseFile) -> Bool {
+fn save(
+  edit teacher: Teacher,
+  edit file: ExerciseFile,
+  then_quits: Bool,
+  answered: Conflict? = none,
+) {
   // What she's carrying goes back, so that the screen shows the picture that's saved.
   teacher.hand.let_go(teacher.exercise.picture)
-  file.save(teacher.exercise) catch e {
-    teacher.notice = match e {
-      ChangedElsewhere(_) =>
-        "Not saved: someone else has changed the file. Save again to replace it."
-      io.Error(reason) => "Not saved: {reason}"
+  file.save(teacher.exercise, replacing: answered?.theirs) catch e {
+    match e {
+      ChangedElsewhere(found) => {
+        teacher.notice = "Not saved."
+        teacher.dialog = :replace(Conflict {
+          theirs: found.theirs,
+          times: (answered?.times else 0) + 1,
+          then_quits,
+        })
+
+        // This drops the keys that were typed ahead, so that none of them answers the question.
+        ui.hand_over()
+      }
+      io.Error(reason) => teacher.notice = "Not saved: {reason}"
     }
 
-    return false
+    return
   }
 
   teacher.notice = if teacher.exercise.sentences.is_empty() {
@@ -95,7 +117,33 @@ fn save(edit teacher: Teacher, edit file: ExerciseFile) -> Bool {
     "Saved {file.path.display()}."
   }
 
-  true
+  if then_quits { ui.quit() }
+}
+
+fn replace_dialog(edit teacher: Teacher, edit file: ExerciseFile, conflict: Conflict, fits: Bool) {
+  ui.dialog("replace", "Replace their work?", width: :fixed(68), () => {
+    if fits {
+      again = match conflict.times {
+        1 => ""
+        2 => " again"
+        else => " again ({conflict.times} times)"
+      }
+
+      ui.text("Not saved: someone else has changed the file{again}.")
+      if ui.is_pressed(
+        :char('r'),
+        help: if conflict.then_quits { "replace and quit" } else { "replace" },
+      ) {
+        teacher.dialog = none
+        save(edit teacher, edit file, conflict.then_quits, answered: conflict)
+      }
+    } else {
+      ui.text("Make this window larger.")
+    }
+
+    if ui.is_pressed(:escape, help: "go back") { teacher.dialog = none }
+    ui.key_help()
+  })
 }
 
 fn unsaved_dialog(edit teacher: Teacher, edit file: ExerciseFile) {
@@ -103,7 +151,7 @@ fn unsaved_dialog(edit teacher: Teacher, edit file: ExerciseFile) {
     if ui.is_pressed(:char('s'), help: "save and quit") {
       // If it fails, she goes back to the editor, which says why.
       (teacher.dialog, teacher.trial) = (none, none)
-      if save(edit teacher, edit file) { ui.quit() }
+      save(edit teacher, edit file, then_quits: true)
     }
 
     if ui.is_pressed(:char('d'), help: "discard") { ui.quit() }

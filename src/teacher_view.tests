@@ -23,7 +23,8 @@ fn Desk.press(edit self, keys: Str) -> Text {
     show(edit @teacher, edit @file, :ansi256)
   })
 
-  frame.text()
+  // As in the real program, the screen is drawn again after a hand-over.
+  if @session.take_hand_over() { @press("") } else { frame.text() }
 }
 
 // Returns the state and the text on the screen after these keys are typed.
@@ -36,6 +37,8 @@ fn after(keys: Str, size: (Int, Int) = (80, 24)) -> (Teacher, Text) {
 
 fn things_after(keys: Str) -> List<Thing> { after(keys).0.exercise.picture.things }
 fn text_after(keys: Str) -> Text { after(keys).1 }
+
+const question = "someone else has changed the file"
 
 // Stamps a table, and then a black cat on it.
 const cat_on_table = " w{down.repeat(7)}\rc{up} "
@@ -151,15 +154,15 @@ test "a refused save is shown while she tries the exercise, or has a small windo
   _ = desk.press("{cat_on_table}\t ")
   io.save("room.json", "a colleague's work")
   desk.session.resize((columns, 24))
-  expect desk.press(keys).contains("someone else has changed the file")
+  expect desk.press(keys).contains(question)
 }
 
 test "quitting asks first once she's been told that her saved work was replaced" {
   var desk = Desk.new()
   _ = desk.press("{cat_on_table}s")
   io.save("room.json", "a colleague's work")
-  expect desk.press("s").contains("someone else has changed the file")
-  expect desk.press("q").contains("Save your changes?") and not desk.session.has_quit()
+  expect desk.press("s").contains(question)
+  expect desk.press("{escape}q").contains("Save your changes?") and not desk.session.has_quit()
 }
 
 test "the list can show one relation, or what's picked" {
@@ -270,14 +273,12 @@ test "whatever screen she's on, she's warned before a colleague's work is replac
   desk.session.resize(each((80, 24), (60, 20)))
 
   var is_warned = false
-  for key in ["s", "\x03", "s", "\x03", "s"] {
+  for key in ["r", "s", "\x03", "s", "\x03", "s", "r"] {
     text = desk.press(key)
     expect is_warned or io.read_text("room.json") == "a colleague's work"
-    if text.contains("someone else has changed the file") { is_warned = true }
+    if text.contains(question) { is_warned = true }
   }
 }
-
-const question = "someone else has changed the file"
 
 // She has picked a sentence, and a colleague has replaced the file.
 fn desk_in_conflict() -> Desk {
@@ -292,6 +293,71 @@ test "a double tap of s leaves a colleague's work alone" {
   text = desk.press(each("ss", "ss\r s", "qss"))
   expect io.read_text("room.json") == "a colleague's work"
   expect text.contains(question)
+}
+
+fn Desk.is_on_disk(self) -> Bool { io.read_text("room.json") == @teacher.exercise.to_json() }
+
+test "the question stays until it's answered, each save asks again, and r replaces the file" {
+  var desk = desk_in_conflict()
+  for keys in ["ss\r s", "s", "\r", " ", "q", "t"] { expect desk.press(keys).contains(question) }
+  back = desk.press(escape)
+  expect back.contains("1 picked, not saved") and not back.contains(question)
+  expect desk.press("rs").contains("{question}.")
+  expect io.read_text("room.json") == "a colleague's work"
+
+  expect desk.press("r").contains("Saved room.json.")
+  expect desk.is_on_disk() and not desk.session.has_quit()
+  _ = desk.press("q")
+  expect desk.session.has_quit()
+}
+
+test "a third version is asked about too, and on the way out she quits once r has succeeded" {
+  var desk = desk_in_conflict()
+  (keys, quits) = each(("s", false), ("qs", true), ("t\x03s", true))
+  _ = desk.press(keys)
+  io.save("room.json", "a third version")
+  expect desk.press(each("r", "rr")).contains("{question} again.")
+  expect io.read_text("room.json") == "a third version" and not desk.session.has_quit()
+
+  io.save("room.json", "a fourth version")
+  expect desk.press("r").contains("{question} again (3 times).")
+
+  _ = desk.press("r")
+  expect desk.is_on_disk() and desk.session.has_quit() == quits
+}
+
+test "Esc on the way out goes back to work" {
+  var desk = desk_in_conflict()
+  for keys in ["qs", escape, "s", "r"] { _ = desk.press(keys) }
+  expect desk.is_on_disk() and not desk.session.has_quit()
+}
+
+test "if r fails she's told why and doesn't quit, and the next save asks again" {
+  var desk = desk_in_conflict()
+  _ = desk.press("qs")
+  Fs.free_bytes = 0
+  failed = desk.press("r")
+  expect failed.contains("Not saved: \"room.json\"") and not desk.session.has_quit()
+
+  Fs.free_bytes = 1 << 20
+  expect desk.press("s").contains(question) and io.read_text("room.json") == "a colleague's work"
+}
+
+test "r replaces the file just if the window shows the whole question" {
+  var desk = desk_in_conflict()
+  _ = desk.press("qs")
+  io.save("room.json", "a third version")
+  desk.session.resize(
+    (
+      each(1, question_columns - 1, question_columns, 80),
+      each(1, question_rows - 1, question_rows, 24),
+    )
+  )
+  text = desk.press("r")
+  is_whole = "Replace their work? {question} again. replace and quit".words()
+    .all(word => text.contains(word))
+  _ = desk.press("r")
+  expect desk.is_on_disk() == is_whole
 }
 
 // The keys of one burst all arrive before the screen is drawn again.
