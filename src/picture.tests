@@ -38,27 +38,44 @@ test "furniture that's carried off the edge is cut off" {
   expect frame.text().lines()[7] == "{" ".repeat(70)}█▀▀▀▀▀▀▀▀▀"
 }
 
-// Returns the pixels of the frame that show this color, as (x, y).
-fn pixels_in(frame: Frame, color: Color) -> List<(Int, Int)> {
-  var found = List<(Int, Int)>()
+// Returns the color of each pixel of the frame, by its (x, y).
+fn shades_of(frame: Frame) -> Map<(Int, Int), tui.Color> {
+  var shades = Map<(Int, Int), tui.Color>()
   for row, runs in frame.runs()[..rows - 1] {
     var x = 0
     for run in runs {
       for glyph in run.text.chars {
-        upper = if glyph is '▀' | '█' { run.style.color } else { run.style.background }
-        lower = if glyph is '▄' | '█' { run.style.color } else { run.style.background }
-        if upper == art.ink(color) { found.push((x, row * 2)) }
-        if lower == art.ink(color) { found.push((x, row * 2 + 1)) }
+        shades[(x, row * 2)] = if glyph is '▀' | '█' {
+          run.style.color
+        } else {
+          run.style.background
+        }
+
+        shades[(x, row * 2 + 1)] = if glyph is '▄' | '█' {
+          run.style.color
+        } else {
+          run.style.background
+        }
+
         x += 1
       }
     }
   }
 
-  found
+  shades
+}
+
+// Returns the pixels of the frame that show this color, as (x, y), from the top down.
+fn pixels_in(frame: Frame, color: Color) -> List<(Int, Int)> {
+  shades_of(frame)
+    .filter_map((at, shade) => if shade == art.ink(color) { at } else { none })
+    .sorted_by(((_, y)) => y)
 }
 
 // The cursor is out of the way, so that its brackets hide nothing.
-fn painted(things: [Thing]) -> Frame { paint(room(things), Spot { column: 7, level: 0 }, :ansi256) }
+fn painted(things: [Thing], palette: ColorSupport = :ansi256) -> Frame {
+  paint(room(things), Spot { column: 7, level: 0 }, palette)
+}
 
 // Gives each thing a color of its own, to find it by.
 fn told_apart(things: [Thing]) -> List<Thing> {
@@ -190,5 +207,35 @@ test "on any terminal with colors, a thing's color is unlike the others and all 
   for color in Color.all {
     ink = as_shown(art.ink(color), palette)
     expect in_use.count(other => as_shown(other, palette) == ink) == 1
+  }
+}
+
+// Returns what the terminal shows on the two sides of each place where two drawings touch.
+fn contacts(
+  frame: Frame,
+  palette: ColorSupport,
+  first: [(Int, Int)],
+  second: [(Int, Int)],
+) -> List<(Text, Text)> {
+  shades = shades_of(frame)
+  var found = List<(Text, Text)>()
+  for (x, y) in first {
+    for next in second.filter(
+      ((other_x, other_y)) => (other_x - x).abs() + (other_y - y).abs() == 1
+    ) {
+      found.push((as_shown(shades[(x, y)], palette), as_shown(shades[next], palette)))
+    }
+  }
+
+  found
+}
+
+test "a brown dog, box and book stand out from their brown furniture" {
+  palette = each(ColorSupport.ansi16, :ansi256)
+  things = [a(:taburete, 0), a(:perro, 0, -1), a(:silla, 2), a(:caja, 2, -1), a(:libro, 2, 1)]
+  drawn = Color.all.map(color => pixels_in(painted(told_apart(things)), color))
+  for (furniture, thing) in [(0, 1), (2, 3), (2, 4)] {
+    touching = contacts(painted(things, palette), palette, drawn[furniture], drawn[thing])
+    expect not touching.is_empty() and touching.all(((one, other)) => one != other)
   }
 }
