@@ -239,3 +239,60 @@ test "a brown dog, box and book stand out from their brown furniture" {
     expect not touching.is_empty() and touching.all(((one, other)) => one != other)
   }
 }
+
+fn expect_edges_to_show(things: [Thing], palette: ColorSupport) {
+  (frame, apart) = (painted(things, palette), painted(told_apart(things)))
+  shades = shades_of(frame)
+  drawn = told_apart(things).map(thing => pixels_in(apart, thing.color))
+  for i, thing in things {
+    ink = as_shown(art.ink(thing.color), palette)
+    for earlier in drawn[..i] {
+      touching = contacts(frame, palette, drawn[i], earlier)
+      expect not touching.has((ink, ink))
+      expect touching.is_empty() or touching.any(((one, other)) => one != other)
+    }
+
+    // None of it is lost against the wall, or has a color with another name.
+    others = Color.all.filter(color => color != thing.color).map(art.ink) + [wall, lit_wall]
+    misleading = others.map(color => as_shown(color, palette))
+    expect not drawn[i].any(at => misleading.has(as_shown(shades[at], palette)))
+
+    // Leaving aside a back or arms, at least half of it is in its own color.
+    heights = heights_in(apart, told_apart(things)[i])
+    body = drawn[i].filter(((_, y)) => heights.has(y))
+    expect 2 * body.count(at => shades[at] == art.ink(thing.color)) >= body.size
+  }
+}
+
+test "in any picture, edges show and each thing keeps its color" (
+  stamps: List<Stamp>,
+  color: Color,
+  has_16_colors: Bool,
+  is_one_color: Bool,
+) {
+  things = crowded(stamps).map(thing => if is_one_color or thing.color is :negro {
+    Thing { ..thing, color }
+  } else {
+    thing
+  })
+
+  expect_edges_to_show(things, if has_16_colors { :ansi16 } else { :ansi256 })
+}
+
+test "edges show in every color, on furniture that's touched from every side" {
+  color = each(Color.all)
+  things = [
+    a(:comoda, 0),
+    a(:silla, 1),
+    a(:caja, 1, -1),
+    a(:caja, 1, 1),
+    a(:taburete, 2),
+    a(:libro, 2, 1),
+    a(:libro, 2, 2),
+    a(:mesa, 3),
+  ]
+  expect_edges_to_show(
+    things.map(thing => Thing { ..thing, color }),
+    each(ColorSupport.ansi16, :ansi256, :true_color),
+  )
+}
