@@ -30,6 +30,7 @@
 - A sentence is marked · until the picture has a different thing for each one that it names, so "otro gato" waits for a second cat. A plural waits for two, even if there are more in the tray.
 - While a student carries a thing, the marks follow it, and there are none where it can't go. While the teacher carries one, her sentences are hidden, and a save puts it back first.
 - With only 16 colors, the backs of sofas and armchairs, and the covers of beds, are light gray, so that what's on them can be seen.
+- Where two things of one color touch, the edge between them is drawn in another shade of that color, on the lower thing, or else on the left one. With only 16 colors it's light gray, unless they're red, green or blue. With no colors there's no edge.
 - A student may leave objects unplaced. Their attempt isn't saved.
 - An exercise with no sentences can be saved, but not played. Its file holds the teacher's picture, unhidden.
 - The teacher's work is saved only when she asks. Quitting asks first, but closing the terminal doesn't.

@@ -35,6 +35,24 @@ pub table tint(palette: ColorSupport, color: Color) -> tui.Color {
   _       | :azul     => :numbered(68)
 }
 
+// The line where two things of one color touch. It's another shade of that color, or light gray if
+// the terminal has none. With no colors it's left as it is, or it would make a hole in the shape.
+pub table edge(palette: ColorSupport, color: Color) -> tui.Color {
+  :plain or :no_color | _         => ink(color)
+  :ansi16             | :rojo     => :red
+  :ansi16             | :verde    => :numbered(10)
+  :ansi16             | :azul     => :blue
+  :ansi16             | _         => :white
+  _                   | :marron   => :numbered(179)
+  _                   | :negro    => :numbered(239)
+  _                   | :blanco   => :numbered(250)
+  _                   | :gris     => :numbered(237)
+  _                   | :rojo     => :numbered(88)
+  _                   | :amarillo => :numbered(142)
+  _                   | :verde    => :numbered(40)
+  _                   | :azul     => :numbered(33)
+}
+
 pub fn drawing(noun: Noun) -> Drawing {
   match noun {
     :mesa => Drawing { pixels: mesa }

@@ -19,8 +19,8 @@ const floorboards = Style { color: :numbered(94), background: :numbered(180) }
 const bracket = Style { color: :numbered(16), background: :numbered(226), bold: true }
 
 // Ink is drawn with block characters, and paper as their background. So a terminal without colors
-// still shows the shapes.
-data Pixel { ink: tui.Color? = none, paper: tui.Color = wall }
+// still shows the shapes. `layer` says whose ink it is, counting things as they're drawn.
+data Pixel { ink: tui.Color? = none, layer: Int = 0, paper: tui.Color = wall }
 data Area { x: Int, y: Int, width: Int, height: Int }
 
 type Bitmap { pixels: List<Pixel> = List.filled(width * floor_y, Pixel {}) }
@@ -30,10 +30,17 @@ pub fn paint(shown: Scene, cursor: Spot, palette: ColorSupport, carried: Thing? 
   at_cursor = carried else shown.thing_at(cursor)
   lit = if at_cursor is some(thing) { area_of(thing, shown) } else { empty_area(cursor, shown) }
 
+  var layers = shown.things
+    .sorted_by(thing => (thing.level, thing.column))
+    .map(thing => (thing, area_of(thing, shown)))
+  if carried is some(thing) { layers.push((thing, lit)) }
+
   var bitmap = Bitmap {}
   bitmap.light(lit)
-  for thing in shown.things { bitmap.stamp(thing, area_of(thing, shown), palette) }
-  if carried is some(thing) { bitmap.stamp(thing, lit, palette) }
+  for layer, (thing, area) in layers { bitmap.stamp(thing, area, layer, palette) }
+
+  // Going backward, a leg that has become an edge doesn't get a second edge beside it.
+  for layer, (thing, area) in reverse layers { bitmap.outline(thing, area, layer, palette) }
 
   var frame = bitmap.to_frame()
   frame.put(0, rows - 1, "▔".repeat(width), floorboards)
@@ -82,13 +89,30 @@ fn Bitmap.light(edit self, area: Area) {
   }
 }
 
-fn Bitmap.stamp(edit self, thing: Thing, area: Area, palette: ColorSupport) {
+fn Bitmap.stamp(edit self, thing: Thing, area: Area, layer: Int, palette: ColorSupport) {
   for dy, line in art.drawing(thing.noun).rows() {
     for dx, mark in line.bytes {
       @change(area.x + dx, area.y + dy, pixel => {
-        if mark == '#' { pixel.ink = art.ink(thing.color) }
+        if mark == '#' { (pixel.ink, pixel.layer) = (art.ink(thing.color), layer) }
         if mark == '+' { pixel.paper = art.tint(palette, thing.color) }
       })
+    }
+  }
+}
+
+// Draws an edge on each earlier thing of the same color, where this one touches it. So the edge
+// goes on a table, and not on the mouse that's on it, which has few pixels to spare.
+fn Bitmap.outline(edit self, thing: Thing, area: Area, layer: Int, palette: ColorSupport) {
+  ink = art.ink(thing.color)
+  for y in max(area.y, 0)..area.y + area.height {
+    for x in area.x..min(area.x + area.width, width) {
+      own = @pixels[y * width + x]
+      if own.layer != layer or own.ink != ink { continue }
+      for (dx, dy) in [(-1, 0), (1, 0), (0, -1), (0, 1)] {
+        @change(x + dx, y + dy, next => {
+          if next.layer < layer and next.ink == ink { next.ink = art.edge(palette, thing.color) }
+        })
+      }
     }
   }
 }

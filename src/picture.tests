@@ -296,3 +296,19 @@ test "edges show in every color, on furniture that's touched from every side" {
     each(ColorSupport.ansi16, :ansi256, :true_color),
   )
 }
+
+test "a mouse that's held in front of a box of its color can be seen" {
+  spot = Spot { column: 0, level: 0 }
+  mouse = pixels_in(painted([a(:raton, 0)]), :marron)
+  box = pixels_in(painted([a(:caja, 0)]), :marron).filter(at => not mouse.has(at))
+  palette = each(ColorSupport.ansi16, :ansi256)
+  frame = paint(room([a(:caja, 0)]), spot, palette, carried: a(:raton, 0))
+  expect Set.of(pixels_in(frame, :marron)).has_all(Set.of(mouse))
+  expect contacts(frame, palette, mouse, box).all(((one, other)) => one != other)
+}
+
+test "with no colors, an edge takes nothing from a shape" {
+  things = [a(:silla, 0), a(:caja, 0, 1)]
+  expect pixels_in(painted(things, :no_color), :marron).size
+    == things.sum(thing => art.drawing(thing.noun).pixels.count("#"))
+}
