@@ -166,9 +166,9 @@ fn picture(edit teacher: Teacher, palette: ColorSupport) {
       teacher.apply(change)
     }
 
-    if ui.is_pressed(:char('w'), help: "words") { teacher.dialog = :words }
-    if ui.is_pressed(:char('n')) { teacher.step_noun(1) }
+    if ui.is_pressed(:char('n'), help: "next") { teacher.step_noun(1) }
     if ui.is_pressed(:char('p')) { teacher.step_noun(-1) }
+    if ui.is_pressed(:char('w'), help: "words") { teacher.dialog = :words }
     if ui.is_pressed(:char('c'), help: "color") { teacher.next_color() }
     if teacher.hand.carried is none and ui.is_pressed(:tab, help: "sentences") {
       ui.focus("sentences")

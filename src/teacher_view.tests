@@ -47,6 +47,11 @@ test "the word list gives genders and plurals" {
   expect text_after("w").contains("el ratón     los ratones    m.  mouse")
 }
 
+test "the footer mentions n, and still has room for the other keys" {
+  expect text_after(" ")
+    .contains("enter move  x remove  space place  n next  w words  c color  tab sentences")
+}
+
 test "stamping on and under a table" {
   expect things_after("{cat_on_table}{down}{down}{right}n ")
     == [a(:mesa, 3), a(:gato, 3, 1, :negro), a(:perro, 4, -1, :negro)]
