@@ -64,4 +64,4 @@ The proofs compare the code with three definitions that are written apart from i
 Nothing checks that a drawing looks like its noun, or that the English in the word list and the help is right. No Spanish speaker has reviewed the wording.
 
 ## Adding a word
-Add a drawing to src/art.stet, and a row with its height to the table in src/words.stet. A feminine noun that begins with a stressed *a* also goes in `starts_with_stressed_a`.
+Add a drawing to src/art.stet, and a row with its height to the table in src/words.stet. The tests then ask for its entry in src/dictionary.tests. A feminine noun that begins with a stressed *a* also goes in `starts_with_stressed_a`.

@@ -1,4 +1,5 @@
 import system { FakeDisk }
+import ./dictionary
 import ./exercise { Exercise }
 import ./keys { down, escape, left, right, up }
 import ./picture as painter
@@ -45,6 +46,29 @@ const cat_on_table = " w{down.repeat(7)}\rc{up} "
 
 test "the word list gives genders and plurals" {
   expect text_after("w").contains("el ratón     los ratones    m.  mouse")
+}
+
+test "each noun is stamped as itself" {
+  noun = each(Noun.all)
+  keys = "{"n".repeat(Int(noun))}{left.repeat(3)} "
+  here = text_after(keys).cut_text("Here: ").1 else panic("nothing was stamped")
+  expect here.words().get(1) == dictionary.entry(noun).spanish
+
+  // The cursor moves away, and its brackets are left out.
+  margin = if noun.shape.is_furniture { "" } else { " " }
+  lines = text_after(keys + right.repeat(7))
+    .lines()[1..painter.rows]
+    .map(line => line.cut('[').0.trim_prefix(margin).trim_end())
+  expect lines.filter(line => not line.is_empty()).join("\n") == dictionary.entry(noun).looks
+}
+
+test "each noun's row in the word list has its English" {
+  noun = each(Noun.all)
+  entry = dictionary.entry(noun)
+  text = text_after("w{down.repeat(Int(noun))}")
+  rows = text.lines().filter_map(line => line.split_text("│").get(1))
+  row = rows.first_where(line => line.words().get(1) == entry.spanish) else panic("it isn't listed")
+  expect row.replace("┃", "").trim().ends_with(".  {entry.english}")
 }
 
 test "the footer mentions n, and still has room for the other keys" {
