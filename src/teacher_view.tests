@@ -230,6 +230,7 @@ test "trying the exercise leaves the teacher's picture alone" {
 
 test "help says what the prepositions mean" {
   expect text_after("?").contains("next to it with no gap")
+  expect after("?", (80, 22)).1.contains("│ escape close")
   expect not text_after("??").contains("next to it with no gap")
 }
 
