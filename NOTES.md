@@ -1,11 +1,7 @@
 # Notes
 
 ## Open questions
-- **Can a teacher add words?** The spec says "a word list". It's built in, since each word needs a drawing as well as a gender and a plural.
-- **Does the program build the picture from the sentences, or does the student?** The student does, as the spec's second paragraph says.
-- **Do students get the whole word list?** They get just the objects in the teacher's picture. With a second cat, "el gato" would stop naming one.
-- **Must a student place every cat for "los gatos"?** No, two are enough, so a third can stay in the tray. It could wait for all of them instead.
-- **Should closing the terminal keep unsaved work?** It's lost. The program could write a recovery file.
+- **Should r wait until the question has been on the screen for a moment?** It counts as soon as the question is drawn. So if the file has changed again, the second press of a double tap of r can answer the new question before she has read it.
 
 ## Rules that must always hold
 1. My picture is accepted if it makes all the sentences true, even if it isn't the teacher's, and never if one is false. *Al lado de* goes by the heights that are really drawn.
@@ -17,6 +13,8 @@
 7. Someone else's work is replaced only by r, pressed after the question about that very version was shown.
 
 ## Other rules
+- The word list is built in.
+- The student builds the picture, from just the objects in the teacher's.
 - The room is 8 columns wide, and a pile is at most 3 things high, not counting what's under it. Furniture stays on the floor. Only furniture, boxes and books can have things on them.
 - Furniture with legs can be put over a small thing on the floor, but not over a pile. When it's moved or removed, what was under it stays on the floor.
 - Left and right are the viewer's. They hold at any distance and height, if the two things share no column. *Entre* needs one on each side, in either order.
@@ -24,7 +22,7 @@
 - *Debajo de* is anything lower in the same column.
 - *Al lado de* needs neighboring columns, and either the same level in a pile or drawings that share some height, even one pixel. Furniture counts from the floor up to the surface that things rest on, without its back, arms or headboard. What's under furniture counts as on the floor.
 - A color is named only if it tells two things apart, unless the teacher asks for every color. Identical things are "un gato" (with *hay*), "otro gato", "dos gatos" or "los gatos".
-- "Los gatos" means all the cats in the picture, and needs at least two. "Entre los gatos" needs one of them on each side.
+- "Los gatos" means all the cats in the picture, and needs at least two. For a student that's their own picture, even with a third cat in the tray. "Entre los gatos" needs one of them on each side.
 - A plural that could be read in two ways isn't offered, such as "Los gatos están encima de las sillas" or "al lado de la mesa".
 - A change to the picture unpicks the sentences that it makes false or ambiguous, and says so.
 - A sentence is marked · until the picture has a different thing for each one that it names, so "otro gato" waits for a second cat. A plural waits for two, even if there are more in the tray.
@@ -33,7 +31,7 @@
 - Where two things of one color touch, the edge between them is drawn in another shade of that color, on the lower thing, or else on the left one. With only 16 colors it's light gray, unless they're red, green or blue. With no colors there's no edge.
 - A student may leave objects unplaced. Their attempt isn't saved.
 - An exercise with no sentences can be saved, but not played. Its file holds the teacher's picture, unhidden.
-- The teacher's work is saved only when she asks. Quitting asks first, but closing the terminal doesn't.
+- The teacher's work is saved only when she asks. Quitting asks first, but closing the terminal doesn't, and writes no recovery file.
 - If someone else has changed the file since she opened or saved it, each save asks, in a question that stays until it's answered. r replaces the file, and Esc goes back with her work not saved. If the file has changed once more by then, r replaces nothing, and she's asked again. When she's saving on the way out, she quits once r has succeeded.
 - Keys that are typed before that question is drawn are dropped, and r does nothing in a window that's too small to show it. Ctrl-C there asks about quitting, as in any dialog.
 - A file that has been deleted, or already holds just what she's saving, is saved without a question.

@@ -62,6 +62,12 @@ test "a sentence waits for each of the cats that it names" {
     == [:waiting, :waiting, :wrong, :right]
 }
 
+test "two cats are enough for los gatos, with a third in the tray" {
+  things = [a(:flor, 4), a(:gato, 0), a(:gato, 1), a(:gato, 2)]
+  expect marks_while_placing(is_at(all(:gato), :left_of, the(:flor)), things)
+    == [:waiting, :waiting, :right, :right]
+}
+
 test "the wrong cat doesn't count" {
   var attempt = cat_and_lamp()
   for thing in [a(:mesa, 0), a(:gato, 0, 1, :blanco), a(:gato, 0, -1, :negro)] {
