@@ -21,6 +21,8 @@ It needs a terminal of at least 80 columns by 22 rows, and looks best with 256 c
 
 The teacher also has c to change the color, s to save, u to undo, and t to try the exercise as a student. In the sentences, Space picks one, Left and Right show one preposition at a time, and a names every color, to practice adjectives.
 
+If someone else has changed the file, a save asks first: r replaces their work, and Esc goes back without saving.
+
 A student sees ✓ by a true sentence, ✗ by a false one, and · by one that names something still to be placed.
 
 ## What's proved
@@ -29,6 +31,7 @@ The proofs compare the code with three definitions that are written apart from i
 **Marks**
 - A student's picture counts as solved exactly when every sentence is true of it, wherever the teacher put things.
 - A sentence gets ✓ exactly when it's true. Otherwise it gets ✗ if the picture has a different thing for each one that it names, and · if not. A · always means that the tray has something that the sentence names.
+- Neighbors are *al lado de* each other exactly when they're at one level or share some height, by the heights in the word list. That those are the heights on the screen is only tested.
 - A student's picture and tray always add up to the teacher's objects.
 
 **Sentences**
@@ -44,8 +47,8 @@ The proofs compare the code with three definitions that are written apart from i
 
 **Saving**
 - What a save writes opens again as the same exercise.
-- A save replaces a file only if that's unchanged since the program last saw it, or already has the same contents. Keeping track of what it last saw is only tested, and a change by some other program in the instant of the save can be missed.
-- Work counts as saved only if it's what the file held when it was last seen, and never after a save has failed. That quitting then asks first is only tested.
+- An ordinary save replaces a file only if that's what the program last opened or saved, or already has the same contents, and being refused doesn't change that. A save that's told to replace one version replaces no different one. That only r tells it to is only tested, as is keeping track of what was opened. A change by some other program in the instant of the save can be missed.
+- Work counts as saved only if it's what the file held when it was last opened or saved, and never after a save has failed. That quitting then asks first is only tested.
 - Only a save writes a file, and `play` never does.
 
 ## What's checked as it runs
@@ -59,9 +62,12 @@ The proofs compare the code with three definitions that are written apart from i
 - The keys, including that a student can rebuild the teacher's picture with them, and showing the marks and notices.
 - That the sentences and marks on the screen are about the picture that's drawn, even while a thing is carried.
 - That each thing is drawn whole, in its own columns and resting on its base, in the color that it's called, and that it shows against what's behind it with 16 colors too.
-- Saving with a full disk, a power cut and two teachers at once, that she's shown a warning before someone else's work is replaced, and that nothing is saved until she asks.
+- That *al lado de* goes by the heights that are drawn, and that an edge shows where two things of one color touch.
+- Each noun's drawing and English, against a picture dictionary (src/dictionary.tests), and the help for each preposition, with examples of what's marked.
+- Saving with a full disk, a power cut and two teachers at once, and that nothing is saved until she asks.
+- That someone else's work is replaced only by r, after the question about that version was shown.
 
-Nothing checks that a drawing looks like its noun, or that the English in the word list and the help is right. No Spanish speaker has reviewed the wording.
+The dictionary, and the English that the tests expect of the help, were checked by eye. No Spanish speaker has reviewed the wording.
 
 ## Adding a word
 Add a drawing to src/art.stet, and a row with its height to the table in src/words.stet. The tests then ask for its entry in src/dictionary.tests. A feminine noun that begins with a stressed *a* also goes in `starts_with_stressed_a`.
