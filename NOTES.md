@@ -33,6 +33,6 @@
 - An exercise with no sentences can be saved, but not played. Its file holds the teacher's picture, unhidden.
 - The teacher's work is saved only when she asks. Quitting asks first, but closing the terminal doesn't, and writes no recovery file.
 - If someone else has changed the file since she opened or saved it, each save asks, in a question that stays until it's answered. r replaces the file, and Esc goes back with her work not saved. If the file has changed once more by then, r replaces nothing, and she's asked again. When she's saving on the way out, she quits once r has succeeded.
-- Keys that are typed before that question is drawn are dropped, and r does nothing in a window that's too small to show it. Ctrl-C there asks about quitting, as in any dialog.
+- That question is drawn once her typing pauses, and the keys that came before it are dropped. r does nothing in a window that's too small to show it. Ctrl-C there asks about quitting, as in any dialog.
 - A file that has been deleted, or already holds just what she's saving, is saved without a question.
 - After any save that fails, her work counts as not saved until one succeeds. If she was trying the exercise, she's taken back to the editor to see why.
