@@ -1,7 +1,8 @@
 # Notes
 
 ## Open questions
-- **Should r wait until the question has been on the screen for a moment?** It counts as soon as the question is drawn. So if the file has changed again, the second press of a double tap of r can answer the new question before she has read it.
+- **Should `grade` check a sheet's name against its file's?** It goes by the name inside, and the first sheet with that name counts. So if Beto's file says "Ana" and is given first, it's graded as hers, and her own is left out and named on standard error.
+- **Should a quiz reorder the two sides of *entre*?** A sheet has my sentences word for word, and `make` offers "entre el sillón y la lámpara" with my left one first. Either order is marked right.
 
 ## Rules that must always hold
 1. My picture is accepted if it makes all the sentences true, even if it isn't the teacher's, and never if one is false. *Al lado de* goes by the heights that are really drawn.
@@ -11,6 +12,9 @@
 5. The picture makes sense: nothing floats, and no two things are in one place.
 6. My saved exercise is never damaged, or changed by a student. A sentence that's true of a picture stays true of it in later versions, so my exercise still opens and can be solved.
 7. Someone else's work is replaced only by r, pressed after the question about that very version was shown.
+8. A quiz gives nothing away. A sheet depends only on the name, my objects and my sentences, never on where or in what order I placed things. Nothing on its screen depends on whether a sentence is true.
+9. A score is exactly how many of my sentences are true of the student's saved picture, whatever else is written in their file. Nobody is graded on a sentence that isn't on their sheet.
+10. Neither `handout` nor `quiz` ever changes an exercise, or leaves a half-written sheet.
 
 ## Other rules
 - The word list is built in.
@@ -26,13 +30,21 @@
 - A plural that could be read in two ways isn't offered, such as "Los gatos están encima de las sillas" or "al lado de la mesa".
 - A change to the picture unpicks the sentences that it makes false or ambiguous, and says so.
 - A sentence is marked · until the picture has a different thing for each one that it names, so "otro gato" waits for a second cat. A plural waits for two, even if there are more in the tray.
-- While a student carries a thing, the marks follow it, and there are none where it can't go. While the teacher carries one, her sentences are hidden, and a save puts it back first.
-- With only 16 colors, the backs of sofas and armchairs, and the covers of beds, are light gray, so that what's on them can be seen.
+- While a student carries a thing in `play`, the marks follow it, and there are none where it can't go. While the teacher carries one, her sentences are hidden, and a save puts it back first.
+- With only 16 colors, the backs of sofas and armchairs, and the covers of beds, are light gray, so that what's on them can be seen. The floor is gray too.
 - Where two things of one color touch, the edge between them is drawn in another shade of that color, on the lower thing, or else on the left one. With only 16 colors it's light gray, unless they're red, green or blue. With no colors there's no edge.
-- A student may leave objects unplaced. Their attempt isn't saved.
+- A student may leave objects unplaced. In `play`, their attempt isn't saved.
 - An exercise with no sentences can be saved, but not played. Its file holds the teacher's picture, unhidden.
 - The teacher's work is saved only when she asks. Quitting asks first, but closing the terminal doesn't, and writes no recovery file.
 - If someone else has changed the file since she opened or saved it, each save asks, in a question that stays until it's answered. r replaces the file, and Esc goes back with her work not saved. If the file has changed once more by then, r replaces nothing, and she's asked again. When she's saving on the way out, she quits once r has succeeded.
-- That question is drawn once her typing pauses, and the keys that came before it are dropped. r does nothing in a window that's too small to show it. Ctrl-C there asks about quitting, as in any dialog.
+- That question is drawn once her typing pauses, and the keys that came before it are dropped. r counts as soon as it's drawn, but does nothing in a window that's too small to show it. Ctrl-C there asks about quitting, as in any dialog.
 - A file that has been deleted, or already holds just what she's saving, is saved without a question.
 - After any save that fails, her work counts as not saved until one succeeds. If she was trying the exercise, she's taken back to the editor to see why.
+- A name's letters and digits may be of any script, and its apostrophes straight or curly. An accent counts with its letter, however it was typed. Invisible characters are refused.
+- Two names are the same if they differ only in case, in how an accent was typed, or in spaces at the end. "Jose" and "José" are different.
+- `handout` stops at the first write that fails, and the sheets before it stay. It doesn't look inside a file that it keeps, which may be from another exercise.
+- The order of a sheet's objects doesn't matter. Fields that a student adds are ignored, and a save drops them. `grade` and `play` also ignore the order of its sentences, and any that the exercise doesn't have.
+- A sheet that's left out doesn't use up its name.
+- To `quiz`, a sheet is damaged if it can't be read, has a bad name or a picture that couldn't be built, or has no sentences. So is one with a sentence that names something that isn't among its objects, or is ambiguous.
+- A quiz can replace its own sheet after asking, even if the picture there is damaged, but not if its sentences are in another order.
+- While a thing is held where it can't go, a quiz says so in place of the count.
