@@ -15,8 +15,15 @@ pub const rows = floor_y / 2 + 1
 
 const wall: tui.Color = :numbered(109)
 const lit_wall: tui.Color = :numbered(116)
-const floorboards = Style { color: :numbered(94), background: :numbered(180) }
 const bracket = Style { color: :numbered(16), background: :numbered(226), bold: true }
+
+// With 16 colors the floor's tan would come out bright red, so it's the terminal's light gray.
+fn floorboards(palette: ColorSupport) -> Style {
+  Style {
+    color: :numbered(94),
+    background: if palette is :ansi16 { :white } else { :numbered(180) },
+  }
+}
 
 // Ink is drawn with block characters, and paper as their background. So a terminal without colors
 // still shows the shapes. `layer` says whose ink it is, counting things as they're drawn.
@@ -43,7 +50,7 @@ pub fn paint(shown: Scene, cursor: Spot, palette: ColorSupport, carried: Thing? 
   for layer, (thing, area) in reverse layers { bitmap.outline(thing, area, layer, palette) }
 
   var frame = bitmap.to_frame()
-  frame.put(0, rows - 1, "▔".repeat(width), floorboards)
+  frame.put(0, rows - 1, "▔".repeat(width), floorboards(palette))
   draw_brackets(edit frame, lit)
   frame
 }

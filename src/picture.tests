@@ -210,6 +210,17 @@ test "on any terminal with colors, a thing's color is unlike the others and all 
   }
 }
 
+test "the floor is tan, or light gray with 16 colors, and never a thing's color" {
+  (palette, color) = each(
+    (ColorSupport.ansi16, tui.Color.white),
+    (:ansi256, :numbered(180)),
+    (:true_color, :numbered(180)),
+  )
+
+  expect painted([], palette).runs()[rows - 1].map(run => run.style.background) == [color]
+  expect Color.all.all(other => as_shown(art.ink(other), palette) != as_shown(color, palette))
+}
+
 // Returns what the terminal shows on the two sides of each place where two drawings touch.
 fn contacts(
   frame: Frame,
