@@ -55,6 +55,11 @@ spec fn in_tray(named: Phrase, tray: [Item]) -> Int {
 
 fn item_of(thing: Thing) -> Item { Item { noun: thing.noun, color: thing.color } }
 
+// They're in the word list's order, so that they give nothing away.
+pub fn items_in(picture: Scene) -> List<Item> {
+  picture.things.map(item_of).sorted_by(item => (Int(item.noun), Int(item.color)))
+}
+
 pub fn Attempt.new(exercise: Exercise) -> Attempt {
   claim result.sentences == exercise.sentences and result.original == exercise.picture.things
 
@@ -64,12 +69,10 @@ pub fn Attempt.new(exercise: Exercise) -> Attempt {
     meaning.truth_takes_its_things(said, exercise.picture.things)
   }
 
-  // The tray is in the word list's order, so that it gives nothing away.
-  tray = exercise.picture.things.map(item_of).sorted_by(item => (Int(item.noun), Int(item.color)))
   Attempt {
     sentences: exercise.sentences,
     picture: Scene.empty(),
-    tray,
+    tray: items_in(exercise.picture),
     original: proof_only(exercise.picture.things),
   }
 }

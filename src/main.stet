@@ -1,5 +1,6 @@
 // escena make FILE
 // escena play FILE
+// escena handout EXERCISE FOLDER NAME...
 //
 // Spanish sentences about where things are in a picture.
 import cli
@@ -9,6 +10,8 @@ import terminal
 import extra/term_ui as ui
 import ./exercise { Exercise, Unreadable }
 import ./exercise_file { ExerciseFile }
+import ./names
+import ./sheet { Sheet }
 import ./student { Student }
 import ./student_view
 import ./teacher { Teacher }
@@ -18,22 +21,28 @@ import ./teacher_view
 type Command =
   | make(file: cli.File)  // make or change an exercise, as a teacher
   | play(file: cli.File)  // build the picture from an exercise's sentences, as a student
+  // write a quiz sheet for each student
+  | handout(exercise: cli.File, folder: cli.File, name: Names)
+
+// A name that begins with a dash is a bad name, and not an unknown option.
+type Names = List<cli.AnyText> where it.size > 0
 
 Command is cli.Cli
 
-// Nothing but a teacher's save ever writes a file.
-claim never uses files except [files.read, ExerciseFile.save]
+// Nothing but a save or a handout ever writes a file.
+claim never uses files except [files.read, ExerciseFile.save, handout]
 
 // How long the program has to finish after a signal such as SIGTERM.
 const time_to_stop = 5s
 
 data NoTerminal { reason: LogLine }
 
-// Takes over the terminal, runs the view until it ends, and then puts the terminal back.
+// Takes over the terminal, runs the view until it ends, and then puts the terminal back. Returns
+// the exit code.
 fn on_screen<S: Copy + Owned>(
   take initial: S,
   view: concurrent fn(edit S, edit ui.ViewProvider),
-) -> ui.Ending {
+) -> u8 {
   var state = initial
 
   // No key uses Alt, so a key that's typed right after Esc is a key of its own.
@@ -47,12 +56,15 @@ fn on_screen<S: Copy + Owned>(
 
   // If a signal stopped the program, it exits by that signal once main has returned.
   if received is some(signal) { Signals.exit_with_signal(signal) }
-  ending
+  match ending {
+    :quit => 0
+    :interrupted => 130  // as a shell reports Ctrl-C
+  }
 }
 
 data Making { teacher: Teacher, file: ExerciseFile }
 
-fn make(path: Path) -> ui.Ending {
+fn make(path: Path) -> u8 {
   file = ExerciseFile.open(path)
   making = Making { teacher: Teacher.new(file.saved), file }
   palette = terminal.palette(:output)
@@ -63,34 +75,68 @@ fn make(path: Path) -> ui.Ending {
 
 data NoSentences {}
 
-fn play(path: Path) -> ui.Ending {
+fn read_exercise(path: Path) -> Exercise {
+  exercise = Exercise.from_json(io.read(path))
+  if exercise.sentences.is_empty() { fail NoSentences {} }
+  exercise
+}
+
+fn play(path: Path) -> u8 {
   // A student can't change the exercise.
   claim never uses files except [files.read]
 
-  exercise = Exercise.from_json(io.read(path))
-  if exercise.sentences.is_empty() { fail NoSentences {} }
+  exercise = read_exercise(path)
   palette = terminal.palette(:output)
   on_screen(Student.new(exercise), (edit draft, edit provider) => with ui.View = edit provider {
     if student_view.show(edit draft, palette) { ui.quit() }
   })
 }
 
+data BadName { name: Text, reason: LogLine }
+
+fn handout(path: Path, folder: Path, students: [Text]) -> u8 {
+  // It only adds files, each in one step, and never replaces one.
+  claim never uses files except [files.read, io.make_folders, io.save_new, io.sync]
+
+  exercise = read_exercise(path)
+  var seen = Set<Text>()
+  for name in students {
+    if not names.is_valid(name) { fail BadName { name, reason: names.rule() } }
+    if not seen.add(names.key(name)) { fail BadName { name, reason: "that name is repeated" } }
+  }
+
+  io.make_folders(folder)
+  for name in students {
+    file: Path = "{folder}/{name}.json"
+    shown = "{folder.display().trim_suffix("/")}/{name}.json"
+    blank = Sheet.blank(name, exercise)
+    io.save_new(file, blank.to_json()) catch io.Error { reason: :exists, .. } {
+      Console.print("Kept {shown}")
+      continue
+    }
+
+    Console.print("Wrote {shown}")
+  }
+
+  // A sheet that was kept may be from a run that failed before its name had reached the disk.
+  io.sync(folder)
+  0
+}
+
 fn main() -> u8 {
   command = cli.read<Command>("escena") catch e { return cli.report(e) }
-  ending = match command {
+  match command {
     :make(file) => make(file.path())
     :play(file) => play(file.path())
+    :handout(file, folder, students) =>
+      handout(file.path(), folder.path(), students.map(name => name.text()))
   } catch e {
     return match e {
       io.Error(error) => io.report(1, "escena: {error}")
       Unreadable(error) => io.report(1, "escena: that file isn't an exercise: {error.reason}")
       NoSentences(_) => io.report(1, "escena: that exercise has no sentences picked yet")
+      BadName(error) => io.report(1, "escena: {error.name}: {error.reason}")
       NoTerminal(error) => io.report(1, "escena: can't use the terminal: {error.reason}")
     }
-  }
-
-  match ending {
-    :quit => 0
-    :interrupted => 130  // as a shell reports Ctrl-C
   }
 }

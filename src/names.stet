@@ -3,7 +3,9 @@ import unicode
 
 const max_length = 40
 
-pub const rule = "a name is 1 to {max_length} letters, digits, spaces, hyphens, apostrophes or periods, beginning with a letter"
+pub fn rule() -> LogLine {
+  "a name is 1 to {max_length} letters, digits, spaces, hyphens, apostrophes or periods, beginning with a letter"
+}
 
 pub fn is_valid(name: Str) -> Bool {
   var length = 0, is_after_letter = false

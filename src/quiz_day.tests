@@ -1,0 +1,95 @@
+// These tests hand out, take and grade quizzes, with whole copies of the program on one simulated
+// machine.
+import server/scenarios {
+  CommandResult, check_all_or_nothing, check_concurrent, main_host, read_file, run_command,
+  write_file,
+}
+import ./exercise { Exercise }
+import ./main
+import ./rooms { a, room }
+import ./scene { Spot }
+
+const example: [u8] = embed "../examples/two-cats.json"
+
+// Runs the scene on a machine that has the example as e.json.
+fn in_class(scene: fn()) {
+  scenarios.run(main.main, autostart: false, files: [("e.json", example)], scene: scene)
+}
+
+fn text_of(path: Str) -> Text { read_file(path) else panic("{path} is missing") }
+
+fn hand_out() {
+  expect run_command(`handout e.json class Ana Luis "María José"`) == CommandResult {
+    stdout: "Wrote class/Ana.json\nWrote class/Luis.json\nWrote class/María José.json\n",
+  }
+}
+
+fn expect_refusal(command: Str, reason: Str) {
+  refused = run_command(command)
+  expect refused.exit_code == 1 and refused.stdout.is_empty()
+  expect refused.stderr.starts_with("escena: ") and refused.stderr.contains(reason)
+}
+
+fn with_lamp_moved() -> Exercise {
+  made = Exercise.from_json(example)
+  made.with_picture(made.picture.moving(a(:lampara, 6, 0, :rojo), Spot { column: 7, level: 0 }))
+}
+
+test "the same objects and sentences give the very same sheets" with scenarios {
+  in_class(() => {
+    hand_out()
+    other = with_lamp_moved()
+    write_file("other.json", other.with_picture(room(other.picture.things.reversed())).to_json())
+    expect run_command(`handout other.json other Ana Luis "María José"`).exit_code == 0
+    for name in ["Ana", "Luis", "María José"] {
+      expect text_of("other/{name}.json") == text_of("class/{name}.json")
+    }
+  })
+}
+
+test "a bad or repeated name is refused before anything is written" with scenarios {
+  in_class(() => {
+    expect_refusal("handout e.json other Ana ana", "ana: that name is repeated")
+    for name in ["../e", "-Luis", "''"] {
+      expect_refusal("handout e.json other Ana {name}", "a name is 1 to 40 letters")
+    }
+
+    expect_refusal("play other", "no such file or folder")
+  })
+}
+
+test "a handout keeps any file that's already there" with scenarios {
+  in_class(() => {
+    hand_out()
+    write_file("class/Ana.json", "her work")
+    expect run_command("handout e.json class Ana Zoe")
+      == CommandResult { stdout: "Kept class/Ana.json\nWrote class/Zoe.json\n" }
+    expect run_command("handout e.json class/ Zoe").stdout == "Kept class/Zoe.json\n"
+    expect run_command("handout e.json . e") == CommandResult { stdout: "Kept ./e.json\n" }
+    expect text_of("class/Ana.json") == "her work" and text_of("e.json").bytes == example
+  })
+}
+
+test "a handout needs sentences, a folder and room on the disk" with scenarios {
+  in_class(() => {
+    write_file("empty.json", Exercise.empty().to_json())
+    expect_refusal("handout empty.json class Ana", "no sentences")
+    expect_refusal("handout e.json e.json Ana", "e.json")
+    main_host().edit_disk(disk => disk.free_bytes = 100)
+    expect_refusal("handout e.json class Ana", "class/Ana.json")
+    expect read_file("class/Ana.json") is none and text_of("e.json").bytes == example
+  })
+}
+
+test "a handout that's cut short leaves a whole sheet or none" with scenarios {
+  in_class(() => check_all_or_nothing("handout e.json class Ana"))
+}
+
+test "of two handouts at once, one writes the sheet and the other keeps it" with scenarios {
+  in_class(() => {
+    var other = Exercise.from_json(example)
+    other.toggle(other.sentences[0])
+    write_file("other.json", other.to_json())
+    check_concurrent("handout e.json class Ana", "handout other.json class Ana")
+  })
+}
