@@ -55,9 +55,11 @@ spec fn in_tray(named: Phrase, tray: [Item]) -> Int {
 
 fn item_of(thing: Thing) -> Item { Item { noun: thing.noun, color: thing.color } }
 
-// They're in the word list's order, so that they give nothing away.
-pub fn items_in(picture: Scene) -> List<Item> {
-  picture.things.map(item_of).sorted_by(item => (Int(item.noun), Int(item.color)))
+pub fn items_in(picture: Scene) -> List<Item> { in_order(picture.things.map(item_of)) }
+
+// This is the word list's order, which gives nothing away.
+pub fn in_order(items: [Item]) -> List<Item> {
+  items.sorted_by(item => (Int(item.noun), Int(item.color)))
 }
 
 pub fn Attempt.new(exercise: Exercise) -> Attempt {
@@ -89,6 +91,30 @@ pub fn Attempt.place(edit self, index: Size, spot: Spot) {
   })
 
   _ = @tray.remove(index)
+}
+
+pub data NotInTray {}
+
+// Places a whole picture at once.
+pub fn Attempt.restore(edit self, picture: Scene) {
+  require @picture.things.is_empty()
+  claim succeeds == is_made_from(picture.things, old @tray)
+  claim if succeeds { @picture == picture }
+
+  var left = @tray
+  for thing in picture.things {
+    _ = left.remove(left.find(item_of(thing)) else fail NotInTray {})
+  }
+
+  (@picture, @tray) = (picture, left)
+}
+
+// There's an item for each thing, with none used twice.
+pub spec fn is_made_from(things: [Thing], items: [Item]) -> Bool {
+  every item: Item {
+    things.count(thing => thing.noun == item.noun and thing.color == item.color)
+      <= items.count(other => other == item)
+  }
 }
 
 // Returns a thing to the tray, with whatever is on it.

@@ -1,35 +1,8 @@
 // These tests run whole copies of the program on one simulated machine.
-import extra/tui
-import server/scenarios {
-  HostProcess, becomes_true, read_file, run_command, start_command, write_file,
-}
+import server/scenarios { becomes_true, read_file, run_command, write_file }
 import ./keys { down, escape, left, right, up }
 import ./main
-
-fn frame(app: HostProcess) -> tui.Frame {
-  var pane = tui.Pane.new(80, 24, 0)
-  _ = pane.push(app.terminal_output().bytes)
-  pane.frame(0)
-}
-
-fn screen(app: HostProcess) -> Text { frame(app).text() }
-
-// Types the keys, and waits for the screen to show the text.
-fn press(app: HostProcess, keys: Str, expected: Str) {
-  app.type_text(keys)
-  expect becomes_true(3s, () => screen(app).contains(expected))
-}
-
-fn start(arguments: Str) -> HostProcess {
-  app = start_command(arguments, has_terminal: true)
-  press(app, "", "Escena")
-  app
-}
-
-fn quit(app: HostProcess, keys: Str) -> Int? {
-  app.type_text(keys)
-  app.wait_for_exit(3s)
-}
+import ./terminals { frame, press, quit, screen, start }
 
 // Stamps a table with a black cat on it, and picks "El gato está encima de la mesa."
 const cat_on_table = " w{down.repeat(7)}\rc{up} \t "

@@ -4,6 +4,7 @@ import json { Json }
 import ./meaning
 import ./scene { Scene, Thing }
 import ./sentence { Sentence }
+import ./sheet { is_sheet }
 
 pub type Exercise { pub readonly picture: Scene, pub readonly sentences: List<Sentence> }
   // It can be solved, since the teacher's picture solves it.
@@ -67,7 +68,10 @@ pub fn Exercise.from_json(bytes: [u8]) -> Exercise {
 
   claim if succeeds { result.is_held_by(bytes) }
 
-  saved = json.decode_saved<SavedExercise>(bytes) catch e { fail Unreadable { reason: "{e}" } }
+  saved = json.decode_saved<SavedExercise>(bytes) catch e {
+    fail Unreadable { reason: if is_sheet(bytes) { "it's a student's sheet" } else { "{e}" } }
+  }
+
   picture = Scene.of(saved.things) catch _ {
     fail Unreadable { reason: "its things can't stand where it puts them" }
   }
@@ -77,4 +81,10 @@ pub fn Exercise.from_json(bytes: [u8]) -> Exercise {
   }
 
   Exercise { picture, sentences: saved.sentences }
+}
+
+// Returns whether the bytes are laid out as an exercise, even one that makes no sense.
+pub fn is_exercise(bytes: [u8]) -> Bool {
+  _ = json.decode_saved<SavedExercise>(bytes) catch _ { return false }
+  true
 }

@@ -1,5 +1,5 @@
 // escena make FILE
-// escena play FILE
+// escena play EXERCISE [SHEET]
 // escena handout EXERCISE FOLDER NAME...
 //
 // Spanish sentences about where things are in a picture.
@@ -11,7 +11,7 @@ import extra/term_ui as ui
 import ./exercise { Exercise, Unreadable }
 import ./exercise_file { ExerciseFile }
 import ./names
-import ./sheet { Sheet }
+import ./sheet { BadSheet, Sheet }
 import ./student { Student }
 import ./student_view
 import ./teacher { Teacher }
@@ -20,7 +20,8 @@ import ./teacher_view
 // Arranges things in a picture, while Spanish sentences say where they are.
 type Command =
   | make(file: cli.File)  // make or change an exercise, as a teacher
-  | play(file: cli.File)  // build the picture from an exercise's sentences, as a student
+  // build the picture from an exercise's sentences, as a student
+  | play(exercise: cli.File, sheet: cli.File?)
   // write a quiz sheet for each student
   | handout(exercise: cli.File, folder: cli.File, name: Names)
 
@@ -81,13 +82,19 @@ fn read_exercise(path: Path) -> Exercise {
   exercise
 }
 
-fn play(path: Path) -> u8 {
-  // A student can't change the exercise.
+fn play(path: Path, sheet: Path?) -> u8 {
+  // A student can't change the exercise, or their sheet.
   claim never uses files except [files.read]
 
   exercise = read_exercise(path)
+  student = if sheet is some(theirs) {
+    Student.resume(Sheet.from_json(io.read(theirs)).attempt_at(exercise))
+  } else {
+    Student.new(exercise)
+  }
+
   palette = terminal.palette(:output)
-  on_screen(Student.new(exercise), (edit draft, edit provider) => with ui.View = edit provider {
+  on_screen(student, (edit draft, edit provider) => with ui.View = edit provider {
     if student_view.show(edit draft, palette) { ui.quit() }
   })
 }
@@ -127,7 +134,7 @@ fn main() -> u8 {
   command = cli.read<Command>("escena") catch e { return cli.report(e) }
   match command {
     :make(file) => make(file.path())
-    :play(file) => play(file.path())
+    :play(file, sheet) => play(file.path(), sheet?.path())
     :handout(file, folder, students) =>
       handout(file.path(), folder.path(), students.map(name => name.text()))
   } catch e {
@@ -135,6 +142,7 @@ fn main() -> u8 {
       io.Error(error) => io.report(1, "escena: {error}")
       Unreadable(error) => io.report(1, "escena: that file isn't an exercise: {error.reason}")
       NoSentences(_) => io.report(1, "escena: that exercise has no sentences picked yet")
+      BadSheet(error) => io.report(1, "escena: can't use that sheet: {error.reason}")
       BadName(error) => io.report(1, "escena: {error.name}: {error.reason}")
       NoTerminal(error) => io.report(1, "escena: can't use the terminal: {error.reason}")
     }

@@ -5,9 +5,13 @@ import server/scenarios {
   write_file,
 }
 import ./exercise { Exercise }
+import ./keys { down, left, right, up }
 import ./main
+import ./reader { rows_on }
 import ./rooms { a, room }
-import ./scene { Spot }
+import ./scene { Spot, Thing }
+import ./sheet { Sheet }
+import ./terminals { press, quit, screen, start }
 
 const example: [u8] = embed "../examples/two-cats.json"
 
@@ -91,5 +95,63 @@ test "of two handouts at once, one writes the sheet and the other keeps it" with
     other.toggle(other.sentences[0])
     write_file("other.json", other.to_json())
     check_concurrent("handout e.json class Ana", "handout other.json class Ana")
+  })
+}
+
+const furniture_and_duck: List<Thing> = [
+  a(:sillon, 0, 0, :verde),
+  a(:pato, 0, 1, :amarillo),
+  a(:mesa, 2),
+]
+
+const anas_picture =
+  furniture_and_duck + [a(:gato, 3, 1, :negro), a(:gato, 2, -1, :blanco), a(:lampara, 7, 0, :rojo)]
+
+const luis_picture = furniture_and_duck + [a(:gato, 3, 1, :blanco), a(:gato, 2, -1, :negro)]
+
+fn write_picture(path: Str, picture: [Thing]) {
+  write_file(path, Sheet { ..Sheet.from_json(text_of(path)), picture }.to_json())
+}
+
+// Ana has it all right. Luis has swapped the cats, and left the lamp in the tray.
+fn after_the_quiz(scene: fn()) {
+  in_class(() => {
+    hand_out()
+    write_picture("class/Ana.json", anas_picture)
+    write_picture("class/Luis.json", luis_picture)
+    scene()
+  })
+}
+
+test "Luis goes over his mistakes, and his sheet stays as it was" with scenarios {
+  after_the_quiz(() => {
+    saved = text_of("class/Luis.json")
+    luis = start("play e.json class/Luis.json")
+    press(luis, "", "1 of 5 true")
+    expect screen(luis).contains("To place: una lámpara roja (1 of 1)")
+    expect rows_on(screen(luis), ["✓", "✗", "·"]).map(((mark, _)) => mark).join(" ") == "✓ ✗ ✗ · ·"
+
+    swap_cats = "{up}\r{down}{down}\r{left}\r{up}{up}\r"
+    press(luis, "{swap_cats}{right.repeat(5)} s", "¡Muy bien!")
+    expect quit(luis, "q") == 0 and text_of("class/Luis.json") == saved
+  })
+}
+
+test "a sheet isn't taken for an exercise, or an exercise for a sheet" with scenarios {
+  after_the_quiz(() => {
+    saved = text_of("class/Luis.json")
+    for command in [
+      "play class/Luis.json",
+      "make class/Luis.json",
+      "handout class/Luis.json other Ana",
+    ] {
+      expect_refusal(command, "that file isn't an exercise: it's a student's sheet")
+    }
+
+    for command in ["play e.json e.json"] {
+      expect_refusal(command, "it's an exercise, not a sheet")
+    }
+
+    expect text_of("class/Luis.json") == saved and text_of("e.json").bytes == example
   })
 }

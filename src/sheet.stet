@@ -1,8 +1,10 @@
-// A student's sheet for a quiz, as it's saved in JSON.
+// A student's sheet for a quiz, as it's saved in JSON. Students can edit their files, so nothing in
+// a sheet is trusted until it has been turned into an Attempt.
 import json { Json }
-import ./attempt { Item, items_in }
-import ./exercise { Exercise }
-import ./scene { Thing }
+import ./attempt { Attempt, Item, in_order, items_in }
+import ./exercise { Exercise, is_exercise }
+import ./names
+import ./scene { Scene, Thing }
 import ./sentence { Sentence }
 
 pub data Sheet { name: Text, objects: List<Item>, sentences: List<Sentence>, picture: List<Thing> }
@@ -15,4 +17,70 @@ pub fn Sheet.blank(name: Str, exercise: Exercise) -> Sheet {
   Sheet { name, objects: items_in(exercise.picture), sentences: exercise.sentences, picture: [] }
 }
 
-pub fn Sheet.to_json(self) -> Text { "{json.pretty(json.encode(self))}\n" }
+// The bytes are JSON that stands for this sheet, whatever other fields it has.
+pub spec fn Sheet.is_held_by(self, bytes: [u8]) -> Bool {
+  is_utf8(json.unmarked(bytes)) and json.means(json.unmarked(bytes), self)
+}
+
+pub fn Sheet.to_json(self) -> Text {
+  claim @is_held_by(result)
+
+  "{json.pretty(json.encode(self))}\n"
+}
+
+pub data BadSheet { reason: LogLine }
+
+pub fn Sheet.from_json(bytes: [u8]) -> Sheet {
+  claim every sheet: Sheet {
+    if sheet.is_held_by(bytes) { succeeds and result == sheet }
+  }
+
+  claim if succeeds { result.is_held_by(bytes) }
+
+  json.decode<Sheet>(bytes) catch e {
+    if is_exercise(bytes) { fail BadSheet { reason: "it's an exercise, not a sheet" } }
+    fail BadSheet { reason: "it can't be read as a sheet: {e}" }
+  }
+}
+
+// Returns whether the bytes are laid out as a sheet, even one that makes no sense.
+pub fn is_sheet(bytes: [u8]) -> Bool { json.find_read_error<Sheet>(bytes) is none }
+
+// Returns the student's picture with the exercise's sentences, to be marked.
+pub fn Sheet.attempt_at(self, exercise: Exercise) -> Attempt {
+  claim if succeeds {
+    result.sentences == exercise.sentences and result.picture.things == @picture
+  }
+
+  // Nobody is marked on a sentence that they never saw.
+  claim if succeeds {
+    every said in result.sentences { @sentences.has(said) }
+  }
+
+  if in_order(@objects) != items_in(exercise.picture) {
+    fail BadSheet { reason: "it doesn't fit the exercise: its objects are different" }
+  }
+
+  seen = Set.of(@sentences)
+  if exercise.sentences.find_where(said => not seen.has(said)) is some(at) {
+    fail BadSheet { reason: "it doesn't fit the exercise: it doesn't have sentence {at + 1}" }
+  }
+
+  @resume(Attempt.new(exercise))
+}
+
+fn Sheet.resume(self, take blank: Attempt) -> Attempt {
+  if not names.is_valid(@name) {
+    fail BadSheet { reason: "it has a bad name: {names.rule()}" }
+  }
+
+  picture = Scene.of(@picture) catch _ {
+    fail BadSheet { reason: "its things can't stand where it puts them" }
+  }
+
+  blank.restore(picture) catch _ {
+    fail BadSheet { reason: "its picture couldn't be built from its objects" }
+  }
+
+  blank
+}

@@ -1,5 +1,5 @@
 import ./describe
-import ./rooms { Stamp, room, stamped }
+import ./rooms { Stamp, a, is_at, room, stamped, the, two_cats }
 
 fn with_every_sentence(things: [Thing]) -> Exercise {
   var made = Exercise.empty().with_picture(room(things))
@@ -16,4 +16,62 @@ test "a sheet doesn't tell where things were placed, or in what order" (stamps: 
   first = with_every_sentence(things).with_picture(mirrored)
   second = first.with_picture(room(things))
   expect Sheet.blank("Ana", first).to_json() == Sheet.blank("Ana", second).to_json()
+}
+
+const cat_on_table = is_at(the(:gato, :negro), :on, the(:mesa))
+const lamp_by_table = is_at(the(:lampara), :right_of, the(:mesa))
+
+fn sample() -> Exercise {
+  var made = Exercise.empty().with_picture(two_cats())
+  made.toggle(cat_on_table)
+  made.toggle(lamp_by_table)
+  made
+}
+
+const anas = Sheet.blank("Ana", sample())
+
+fn reason(text: Str) -> Text {
+  _ = Sheet.from_json(text).attempt_at(sample()) catch e { return "{e.reason}" }
+  "it fits"
+}
+
+test "a sheet fits with the same objects and each sentence, in any order and among others" {
+  sentences = [lamp_by_table, is_at(the(:perro), :on, the(:gato)), cat_on_table, cat_on_table]
+  expect reason(Sheet { ..anas, objects: anas.objects.reversed(), sentences }.to_json())
+    == "it fits"
+}
+
+test "a sheet doesn't fit if it lacks a sentence" {
+  expect reason(Sheet { ..anas, sentences: [cat_on_table, cat_on_table] }.to_json())
+    .ends_with("it doesn't have sentence 2")
+}
+
+test "a sheet doesn't fit with an object more, less or in another color" {
+  objects = each(
+    anas.objects + [anas.objects[0]],
+    copy anas.objects[1..],
+    [Item { noun: :mesa, color: :azul }] + anas.objects[1..],
+  )
+  expect reason(Sheet { ..anas, objects }.to_json()).ends_with("its objects are different")
+}
+
+test "a picture has to be one that could be built from the objects" {
+  black_cat = a(:gato, 0, 0, :negro)
+  for extra in [a(:gato, 1, 0, :negro), a(:gato, 1, 0, :gris), a(:perro, 1)] {
+    expect reason(Sheet { ..anas, picture: [black_cat, extra] }.to_json())
+      == "its picture couldn't be built from its objects"
+  }
+
+  for misplaced in [a(:gato, 0, 0, :blanco), a(:gato, 1, 1, :blanco), a(:mesa, 7)] {
+    expect reason(Sheet { ..anas, picture: [black_cat, misplaced] }.to_json())
+      == "its things can't stand where it puts them"
+  }
+}
+
+test "a sheet with a bad name, or that isn't whole, is refused" {
+  expect reason(Sheet { ..anas, name: "Ana: 5/5\nLuis" }.to_json()).starts_with("it has a bad name")
+  good = anas.to_json()
+  for text in ["", "[]", "\{}", good[..good.size / 2], good.replace("picture", "things")] {
+    expect reason(text).starts_with("it can't be read as a sheet")
+  }
 }

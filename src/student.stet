@@ -23,6 +23,8 @@ pub fn Student.new(exercise: Exercise) -> Student {
   Student { attempt: Attempt.new(exercise) }
 }
 
+pub fn Student.resume(take attempt: Attempt) -> Student { Student { attempt } }
+
 // Returns the attempt as it's drawn, with what's being carried at the cursor. That's none if it
 // can't be put down there.
 pub fn Student.as_drawn(self) -> Attempt? {
