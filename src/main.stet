@@ -1,6 +1,7 @@
 // escena make FILE
 // escena play EXERCISE [SHEET]
 // escena handout EXERCISE FOLDER NAME...
+// escena grade EXERCISE SHEET...
 //
 // Spanish sentences about where things are in a picture.
 import cli
@@ -11,6 +12,7 @@ import extra/term_ui as ui
 import ./exercise { Exercise, Unreadable }
 import ./exercise_file { ExerciseFile }
 import ./names
+import ./report { Report }
 import ./sheet { BadSheet, Sheet }
 import ./student { Student }
 import ./student_view
@@ -24,9 +26,12 @@ type Command =
   | play(exercise: cli.File, sheet: cli.File?)
   // write a quiz sheet for each student
   | handout(exercise: cli.File, folder: cli.File, name: Names)
+  // print each student's score, and how the class did on each sentence
+  | grade(exercise: cli.File, sheet: Files)
 
 // A name that begins with a dash is a bad name, and not an unknown option.
 type Names = List<cli.AnyText> where it.size > 0
+type Files = List<cli.File> where it.size > 0
 
 Command is cli.Cli
 
@@ -130,6 +135,23 @@ fn handout(path: Path, folder: Path, students: [Text]) -> u8 {
   0
 }
 
+fn grade(path: Path, sheets: [Path]) -> u8 {
+  claim never uses files except [files.read]
+
+  var report = Report.new(read_exercise(path)), exit_code: u8 = 0
+  for sheet in sheets {
+    report.add(Sheet.from_json(io.read(sheet))) catch e {
+      exit_code = match e {
+        io.Error(error) => io.report(1, "escena: left out {error}")
+        BadSheet(error) => io.report(1, "escena: left out {sheet.display()}: {error.reason}")
+      }
+    }
+  }
+
+  for line in report.lines() { Console.print(line) }
+  exit_code
+}
+
 fn main() -> u8 {
   command = cli.read<Command>("escena") catch e { return cli.report(e) }
   match command {
@@ -137,6 +159,7 @@ fn main() -> u8 {
     :play(file, sheet) => play(file.path(), sheet?.path())
     :handout(file, folder, students) =>
       handout(file.path(), folder.path(), students.map(name => name.text()))
+    :grade(file, sheets) => grade(file.path(), sheets.map(sheet => sheet.path()))
   } catch e {
     return match e {
       io.Error(error) => io.report(1, "escena: {error}")

@@ -8,7 +8,7 @@ import ./exercise { Exercise }
 import ./keys { down, left, right, up }
 import ./main
 import ./reader { rows_on }
-import ./rooms { a, room }
+import ./rooms { a, is_at, room, the }
 import ./scene { Spot, Thing }
 import ./sheet { Sheet }
 import ./terminals { press, quit, screen, start }
@@ -144,14 +144,99 @@ test "a sheet isn't taken for an exercise, or an exercise for a sheet" with scen
       "play class/Luis.json",
       "make class/Luis.json",
       "handout class/Luis.json other Ana",
+      "grade class/Luis.json class/Ana.json",
     ] {
       expect_refusal(command, "that file isn't an exercise: it's a student's sheet")
     }
 
-    for command in ["play e.json e.json"] {
+    for command in ["play e.json e.json", "grade e.json e.json"] {
       expect_refusal(command, "it's an exercise, not a sheet")
     }
 
     expect text_of("class/Luis.json") == saved and text_of("e.json").bytes == example
+  })
+}
+
+const grade_all = `grade e.json class/Luis.json class/Ana.json "class/María José.json"`
+
+const class_report = """
+  Luis: 1/5, wrong 2 3, unplaced 4 5
+  Ana: 5/5
+  María José: not started
+
+  1. 2/2 El pato está encima del sillón.
+  2. 1/2 El gato negro está encima de la mesa.
+  3. 1/2 El gato blanco está debajo de la mesa.
+  4. 1/2 La lámpara está a la derecha de los gatos.
+  5. 1/2 La mesa está entre el sillón y la lámpara.
+
+  """
+
+test "the class is graded in the order given" with scenarios {
+  after_the_quiz(() => {
+    expect run_command(grade_all) == CommandResult { stdout: class_report }
+  })
+}
+
+// Returns the report on one student, which has the same count for each sentence.
+fn report_on_one(line: Str, count: Str) -> Text {
+  sentences = class_report.cut_text("\n\n").1 else panic("it has no blank line")
+  "{line}\n\n{sentences.replace("2/2", count).replace("1/2", count)}"
+}
+
+test "a student who joins late hasn't started, and Ana keeps her grade" with scenarios {
+  after_the_quiz(() => {
+    expect run_command("handout e.json class Ana Zoe").exit_code == 0
+    expect run_command(grade_all) == CommandResult { stdout: class_report }
+    expect run_command("grade e.json class/Zoe.json")
+      == CommandResult { stdout: report_on_one("Zoe: not started", "0/0") }
+  })
+}
+
+test "a sentence can be dropped afterwards, but not added" with scenarios {
+  after_the_quiz(() => {
+    var changed = with_lamp_moved()
+    changed.toggle(changed.sentences[1])
+    write_file("e.json", changed.to_json())
+    graded = run_command(grade_all)
+    expect graded.exit_code == 0
+      and graded.stdout.starts_with("Luis: 1/4, wrong 2, unplaced 3 4\nAna: 4/4\n")
+
+    changed.toggle(is_at(the(:sillon), :under, the(:pato)))
+    write_file("e.json", changed.to_json())
+    for name in ["Ana", "Luis", "María José"] { expect_refusal(grade_all, "class/{name}.json") }
+    expect_refusal("play e.json class/Ana.json", "it doesn't have sentence 5")
+
+    write_file("e.json", Exercise.empty().with_picture(changed.picture).to_json())
+    expect_refusal(grade_all, "no sentences")
+  })
+}
+
+fn damage_two_sheets() {
+  write_picture("class/Luis.json", luis_picture + [a(:gato, 6, 0, :negro)])
+  whole = text_of("class/María José.json")
+  write_file("class/María José.json", whole.first_bytes(whole.size / 2))
+}
+
+test "edited, copied and missing sheets are left out, and the rest are graded" with scenarios {
+  after_the_quiz(() => {
+    damage_two_sheets()
+    write_file("class/Beto.json", text_of("class/Ana.json"))
+    graded = run_command(
+      `grade e.json class/Ana.json class/Beto.json class/Luis.json "class/María José.json"`
+    )
+    expect graded.exit_code == 1 and graded.stdout == report_on_one("Ana: 5/5", "1/1")
+    [copied, edited, cut_off] = graded.stderr.lines() else panic("it said {graded.stderr}")
+    expect copied == "escena: left out class/Beto.json: a sheet for Ana is already graded"
+    expect edited
+      == "escena: left out class/Luis.json: its picture couldn't be built from its objects"
+    expect cut_off.starts_with(`escena: left out "class/María José.json": it can't be read`)
+    expect_refusal("play e.json class/Luis.json", "its picture couldn't be built")
+
+    expect run_command("grade e.json class/Zoe.json class/Ana.json") == CommandResult {
+      exit_code: 1,
+      stdout: graded.stdout,
+      stderr: "escena: left out \"class/Zoe.json\": no such file or folder\n",
+    }
   })
 }

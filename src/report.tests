@@ -1,0 +1,89 @@
+import ./describe
+import ./rooms { Stamp, a, is_at, stamped, the, two_cats }
+import ./scene { Spot }
+import ./student { Student }
+
+const cat_on_table = is_at(the(:gato, :negro), :on, the(:mesa))
+const lamp_by_table = is_at(the(:lampara), :right_of, the(:mesa))
+
+fn sample() -> Exercise {
+  var made = Exercise.empty().with_picture(two_cats())
+  made.toggle(cat_on_table)
+  made.toggle(lamp_by_table)
+  made
+}
+
+const anas = Sheet {
+  ..Sheet.blank("Ana", sample()),
+  picture: [a(:mesa, 0), a(:gato, 0, -1, :negro)],
+}
+
+test "nothing but the picture changes a grade" {
+  easy = is_at(the(:gato, :negro), :under, the(:mesa))
+  text = each(
+    anas.to_json(),
+    anas.to_json().replace(`"name"`, `"score": 2, "marks": ["right", "right"], "name"`),
+    Sheet { ..anas, sentences: [easy, easy, lamp_by_table, cat_on_table] }.to_json(),
+  )
+
+  var report = Report.new(sample())
+  report.add(Sheet.from_json(text))
+  expect report.lines() == [
+    "Ana: 0/2, wrong 1, unplaced 2",
+    "",
+    "1. 0/1 El gato negro está encima de la mesa.",
+    "2. 0/1 La lámpara está a la derecha de la mesa.",
+  ]
+}
+
+test "a name is graded once in any case, and a sheet that's left out doesn't use it up" {
+  var report = Report.new(sample())
+  expect report.add(Sheet { ..anas, sentences: [] }) fails BadSheet { .. }
+  expect report.lines().is_empty()
+
+  report.add(anas)
+  before = report.lines()
+  expect report.add(Sheet.blank("ANA", sample())) fails BadSheet { .. }
+  expect report.lines() == before
+}
+
+test "a class's report agrees with the marks in practice" (
+  stamps: List<Stamp>,
+  class: List<List<Spot>>,
+) {
+  var made = Exercise.empty().with_picture(stamped(stamps.first_items(5)))
+  for said in describe.sentences(made.picture, :as_needed) { made.toggle(said) }
+
+  var report = Report.new(made), expected = List<Text>()
+  var started = 0, right = List.filled(made.sentences.size, 0)
+  for number, spots in [[]] + class.first_items(4) {
+    var student = Student.new(made)
+    for spot in spots { student.apply(:place(spot)) }
+    picture = student.attempt.picture.things
+    report.add(Sheet.from_json(Sheet { ..Sheet.blank("S{number}", made), picture }.to_json()))
+    if picture.is_empty() {
+      expected.push("S{number}: not started")
+      continue
+    }
+
+    started += 1
+    var score = 0, wrong = ", wrong", unplaced = ", unplaced"
+    for at, said in made.sentences {
+      match student.attempt.mark(said) {
+        :right => (score, right[at]) = (score + 1, right[at] + 1)
+        :wrong => wrong.add(" {at + 1}")
+        :waiting => unplaced.add(" {at + 1}")
+      }
+    }
+
+    lists = "{wrong.trim_suffix(", wrong")}{unplaced.trim_suffix(", unplaced")}"
+    expected.push("S{number}: {score}/{made.sentences.size}{lists}")
+  }
+
+  expected.push("")
+  for at, said in made.sentences {
+    expected.push("{at + 1}. {right[at]}/{started} {said.spanish()}")
+  }
+
+  expect report.lines() == expected
+}
