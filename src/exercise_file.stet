@@ -1,6 +1,7 @@
 // The file that a teacher is working on.
 import io
 import ./exercise { Exercise }
+import ./saving
 
 pub type ExerciseFile {
   pub readonly path: Path,
@@ -37,11 +38,7 @@ pub fn ExerciseFile.open(path: Path) -> ExerciseFile {
   ExerciseFile { path, saved: Exercise.from_json(bytes), last_seen: bytes }
 }
 
-// `theirs` is what the file holds now.
-pub data ChangedElsewhere { theirs: List<u8> }
-
-// If someone else has saved the file meanwhile, this fails with their version. Pass that back as
-// `replacing` to write over it, and over no other.
+// Someone else's version is only written over if it's passed as `replacing` (see `saving.write`).
 pub fn ExerciseFile.save(edit self, exercise: Exercise, replacing: List<u8>? = none) {
   // It counts as saved only once the file has been replaced, which happens in one step.
   claim if succeeds {
@@ -51,7 +48,8 @@ pub fn ExerciseFile.save(edit self, exercise: Exercise, replacing: List<u8>? = n
   }
 
   claim @holds(exercise) == succeeds
-  claim never uses files except [io.update]
+  claim never uses files except [saving.write]
+  claim before saving.write(_, _, seen, told) { seen == old @last_seen and told == replacing }
 
   // Being refused never lets a later save replace more.
   claim if fails { @last_seen == old @last_seen }
@@ -63,26 +61,7 @@ pub fn ExerciseFile.save(edit self, exercise: Exercise, replacing: List<u8>? = n
 
   // This stays set unless the update succeeds.
   @has_failed = true
-  io.update(@path, wait: 2s, contents => {
-    // It writes those bytes, and only over the version that it was told to replace. With none, it's
-    // only over what was there at the last open or save.
-    claim if succeeds {
-      result == bytes
-        and if contents is some(theirs) {
-          theirs == result or replacing == theirs or (replacing is none and @last_seen == theirs)
-        } else {
-          true
-        }
-    }
-
-    expected = replacing else @last_seen
-    if contents is some(theirs) and theirs != bytes and expected != copy theirs {
-      fail ChangedElsewhere { theirs }
-    }
-
-    copy bytes
-  })
-
+  saving.write(@path, bytes, @last_seen, replacing)
   @saved = exercise
   @last_seen = bytes
   @has_failed = false

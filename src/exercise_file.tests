@@ -1,5 +1,6 @@
 import system { FakeDisk }
 import ./rooms { a, room, two_cats }
+import ./saving { ChangedElsewhere }
 
 with Fs, Disk, FileInfo, FileControl = FakeDisk.new()
 

@@ -5,16 +5,13 @@ import ./exercise { Exercise }
 import ./hand { Change, Hand }
 import ./layout
 import ./meaning
+import ./questions { Question }
 import ./scene { Thing }
 import ./sentence { Relation, Sentence }
 import ./student { Student }
 import ./words { Color, Noun }
 
-pub type Dialog = words | help | unsaved | replace(Conflict)
-
-// A save that found someone else's work in the file, and is waiting for her answer. `times` counts
-// the versions that it has found, so that the question about each one looks new.
-pub data Conflict { theirs: List<u8>, times: Int, then_quits: Bool }
+pub type Dialog = words | help
 
 // Which sentences are listed.
 pub type Filter = all | only(Relation) | between | picked
@@ -35,6 +32,7 @@ pub type Teacher {
   // She's trying the exercise as a student would see it.
   pub trial: Student? = none,
   pub dialog: Dialog? = none,
+  pub question: Question? = none,
   pub notice: Text = "",
 }
   // The list never lags behind the picture, the filter or her picks.

@@ -3,9 +3,11 @@ import colors { ColorSupport }
 import io
 import extra/term_ui as ui
 import extra/tui { Style }
-import ./exercise_file { ChangedElsewhere, ExerciseFile }
+import ./exercise_file { ExerciseFile }
+import ./questions { Save }
+import ./saving { ChangedElsewhere }
 import ./student_view
-import ./teacher { Conflict, Filter, Teacher }
+import ./teacher { Filter, Teacher }
 import ./widgets
 import ./words { Noun }
 
@@ -26,15 +28,9 @@ const more_help = """
   a names every color, to practice adjectives.
   """
 
-// The smallest window that shows all of the question about replacing a file.
-const question_columns = 30
-const question_rows = 10
-
 pub fn show(edit teacher: Teacher, edit file: ExerciseFile, palette: ColorSupport) {
   is_saved = file.holds(teacher.exercise)
-  var question_fits = false
-  ui.with_size((columns, rows) => {
-    question_fits = columns >= question_columns and rows >= question_rows
+  question_fits = questions.fit_over(() => {
     if edit teacher.trial is some(student) {
       if student_view.show(edit student, palette, q_does: "back") { teacher.trial = none }
     } else {
@@ -42,18 +38,16 @@ pub fn show(edit teacher: Teacher, edit file: ExerciseFile, palette: ColorSuppor
     }
   })
 
-  // Ctrl-C asks first too, even in another dialog. A second one quits.
-  ui.intercept_keys(event => {
-    asks = event is :key(:char('c'), :ctrl) and not is_saved and teacher.dialog != :unsaved
-    if asks { teacher.dialog = :unsaved }
-    asks
-  })
+  if questions.show(edit teacher.question, is_saved, question_fits) is some(asked) {
+    // If it fails, she goes back to the editor, which says why.
+    teacher.trial = none
+    save(edit teacher, edit file, asked)
+  }
 
+  if teacher.question is not none { teacher.dialog = none }
   match teacher.dialog {
     some(:words) => word_list(edit teacher)
     some(:help) => if widgets.help_dialog(more_help) { teacher.dialog = none }
-    some(:unsaved) => unsaved_dialog(edit teacher, edit file)
-    some(:replace(conflict)) => replace_dialog(edit teacher, edit file, conflict, question_fits)
     none => {}
   }
 }
@@ -75,35 +69,23 @@ fn editor(edit teacher: Teacher, edit file: ExerciseFile, is_saved: Bool, palett
     widgets.footer(edit teacher.notice)
   })
 
-  if ui.is_pressed(:char('s')) { save(edit teacher, edit file, then_quits: false) }
+  if ui.is_pressed(:char('s')) { save(edit teacher, edit file, Save {}) }
   if ui.is_pressed(:char('t')) { teacher.start_trial() }
   if ui.is_pressed(:char('?')) { teacher.dialog = :help }
   if ui.is_pressed(:char('u')) { teacher.undo() }
   if ui.is_pressed(:char('q')) {
-    if is_saved { ui.quit() } else { teacher.dialog = :unsaved }
+    if is_saved { ui.quit() } else { teacher.question = :unsaved }
   }
 }
 
-fn save(
-  edit teacher: Teacher,
-  edit file: ExerciseFile,
-  then_quits: Bool,
-  answered: Conflict? = none,
-) {
+fn save(edit teacher: Teacher, edit file: ExerciseFile, asked: Save) {
   // What she's carrying goes back, so that the screen shows the picture that's saved.
   teacher.hand.let_go(teacher.exercise.picture)
-  file.save(teacher.exercise, replacing: answered?.theirs) catch e {
+  file.save(teacher.exercise, replacing: asked.answered?.theirs) catch e {
     match e {
       ChangedElsewhere(found) => {
         teacher.notice = "Not saved."
-        teacher.dialog = :replace(Conflict {
-          theirs: found.theirs,
-          times: (answered?.times else 0) + 1,
-          then_quits,
-        })
-
-        // This drops the keys that were typed ahead, so that none of them answers the question.
-        ui.hand_over()
+        teacher.question = asked.ask_about(found.theirs)
       }
       io.Error(reason) => teacher.notice = "Not saved: {reason}"
     }
@@ -117,47 +99,7 @@ fn save(
     "Saved {file.path.display()}."
   }
 
-  if then_quits { ui.quit() }
-}
-
-fn replace_dialog(edit teacher: Teacher, edit file: ExerciseFile, conflict: Conflict, fits: Bool) {
-  ui.dialog("replace", "Replace their work?", width: :fixed(68), () => {
-    if fits {
-      again = match conflict.times {
-        1 => ""
-        2 => " again"
-        else => " again ({conflict.times} times)"
-      }
-
-      ui.text("Not saved: someone else has changed the file{again}.")
-      if ui.is_pressed(
-        :char('r'),
-        help: if conflict.then_quits { "replace and quit" } else { "replace" },
-      ) {
-        teacher.dialog = none
-        save(edit teacher, edit file, conflict.then_quits, answered: conflict)
-      }
-    } else {
-      ui.text("Make this window larger.")
-    }
-
-    if ui.is_pressed(:escape, help: "go back") { teacher.dialog = none }
-    ui.key_help()
-  })
-}
-
-fn unsaved_dialog(edit teacher: Teacher, edit file: ExerciseFile) {
-  ui.dialog("unsaved", "Save your changes?", () => {
-    if ui.is_pressed(:char('s'), help: "save and quit") {
-      // If it fails, she goes back to the editor, which says why.
-      (teacher.dialog, teacher.trial) = (none, none)
-      save(edit teacher, edit file, then_quits: true)
-    }
-
-    if ui.is_pressed(:char('d'), help: "discard") { ui.quit() }
-    if ui.is_pressed(:escape, help: "go back") { teacher.dialog = none }
-    ui.key_help()
-  })
+  if asked.then_quits { ui.quit() }
 }
 
 fn picture(edit teacher: Teacher, palette: ColorSupport) {

@@ -3,6 +3,7 @@ import ./dictionary
 import ./exercise { Exercise }
 import ./keys { down, escape, left, right, up }
 import ./picture as painter
+import ./questions { question_columns, question_rows }
 import ./reader { rows_on, understood }
 import ./rooms { a }
 import ./scene { Thing }
