@@ -46,6 +46,26 @@ pub fn Sheet.from_json(bytes: [u8]) -> Sheet {
 // Returns whether the bytes are laid out as a sheet, even one that makes no sense.
 pub fn is_sheet(bytes: [u8]) -> Bool { json.find_read_error<Sheet>(bytes) is none }
 
+// The bytes hold a sheet with the same name, objects and sentences.
+pub spec fn Sheet.has_version_in(self, bytes: [u8]) -> Bool {
+  any other: Sheet {
+    other.is_held_by(bytes)
+      and other.name == @name
+      and is_permutation(other.objects, @objects)
+      and other.sentences == @sentences
+  }
+}
+
+pub fn Sheet.check_version(self, bytes: [u8]) {
+  claim if succeeds { @has_version_in(bytes) }
+
+  other = Sheet.from_json(bytes)
+  if other.name != @name { fail BadSheet { reason: "it's another student's sheet" } }
+  if in_order(other.objects) != in_order(@objects) or other.sentences != @sentences {
+    fail BadSheet { reason: "it's a sheet for another quiz" }
+  }
+}
+
 // Returns the student's picture with the exercise's sentences, to be marked.
 pub fn Sheet.attempt_at(self, exercise: Exercise) -> Attempt {
   claim if succeeds {

@@ -1,0 +1,58 @@
+// The sheet that a student is filling in.
+import io
+import ./saving { ChangedElsewhere }
+import ./scene { Scene }
+import ./sheet { BadSheet, Sheet }
+
+pub type SheetFile {
+  pub readonly path: Path,
+  // What was last opened or saved, and what the file held then.
+  pub readonly saved: Sheet,
+  last_seen: List<u8>,
+  // After a save has failed, the file may not hold `saved` any more.
+  has_failed: Bool = false,
+}
+  claim @saved.is_held_by(@last_seen)
+  // Nothing but the picture ever changes.
+  claim every method { @saved == Sheet { ..old @saved, picture: @saved.picture } }
+
+pub fn SheetFile.open(path: Path) -> SheetFile {
+  bytes = io.read(path)
+  SheetFile { path, saved: Sheet.from_json(bytes), last_seen: bytes }
+}
+
+// Returns whether the student could quit now without losing this picture.
+pub fn SheetFile.holds(self, picture: Scene) -> Bool {
+  not @has_failed and picture.things == @saved.picture
+}
+
+// Another version is only written over if it's passed as `replacing` (see `saving.write`). Anything
+// that isn't a version of this sheet fails with BadSheet.
+pub fn SheetFile.save(edit self, picture: Scene, replacing: List<u8>? = none) {
+  claim @holds(picture) == succeeds
+  claim if succeeds { saving.write returned _ } else { @last_seen == old @last_seen }
+  claim never uses files except [saving.write]
+
+  // It writes this sheet with this picture, and permits nothing to be replaced but a version of it.
+  claim before saving.write(path, written, seen, told) {
+    path == old @path
+      and Sheet { ..old @saved, picture: picture.things }.is_held_by(written)
+      and seen == old @last_seen
+      and told == replacing
+      and if told is some(theirs) { (old @saved).has_version_in(theirs) } else { true }
+  }
+
+  // This stays set unless the write succeeds.
+  @has_failed = true
+  if replacing is some(theirs) { @saved.check_version(theirs) }
+
+  filled = Sheet { ..@saved, picture: picture.things }
+  bytes = filled.to_json().into_bytes()
+  saving.write(@path, bytes, @last_seen, replacing) catch ChangedElsewhere(found) {
+    // The student isn't asked about a file that they may not replace.
+    @saved.check_version(found.theirs)
+    fail found
+  }
+
+  (@saved, @last_seen, @has_failed) = (filled, bytes, false)
+}
