@@ -47,4 +47,4 @@
 - A sheet that's left out doesn't use up its name.
 - To `quiz`, a sheet is damaged if it can't be read, has a bad name or a picture that couldn't be built, or has no sentences. So is one with a sentence that names something that isn't among its objects, or is ambiguous.
 - A quiz can replace its own sheet after asking, even if the picture there is damaged, but not if its sentences are in another order.
-- While a thing is held where it can't go, a quiz says so in place of the count.
+- While a thing is held where it can't go, a quiz says so beside the count.

@@ -79,6 +79,25 @@ pub fn Attempt.new(exercise: Exercise) -> Attempt {
   }
 }
 
+// Starts from the objects alone. This is none if a sentence names something that isn't among them,
+// or is ambiguous.
+pub fn Attempt.of(objects: [Item], sentences: [Sentence]) -> Attempt? {
+  claim if result is some(made) {
+    made.sentences == sentences and made.picture.things.is_empty()
+  }
+
+  // These things are only counted, so any spot will do.
+  tray = in_order(objects)
+  things = tray.map(item => Thing { noun: item.noun, color: item.color, column: 0, level: 0 })
+  if not sentences.all(
+    said => said.has_one_reading() and said.refers_in(things) and said.has_enough_in(things)
+  ) {
+    return none
+  }
+
+  Attempt { sentences, picture: Scene.empty(), tray, original: proof_only(things) }
+}
+
 pub fn Attempt.place(edit self, index: Size, spot: Spot) {
   require index < @tray.size
 

@@ -1,6 +1,7 @@
 // escena make FILE
 // escena play EXERCISE [SHEET]
 // escena handout EXERCISE FOLDER NAME...
+// escena quiz SHEET
 // escena grade EXERCISE SHEET...
 //
 // Spanish sentences about where things are in a picture.
@@ -12,8 +13,11 @@ import extra/term_ui as ui
 import ./exercise { Exercise, Unreadable }
 import ./exercise_file { ExerciseFile }
 import ./names
+import ./quiz_view { Quiz }
 import ./report { Report }
+import ./sentence { Sentence }
 import ./sheet { BadSheet, Sheet }
+import ./sheet_file { SheetFile }
 import ./student { Student }
 import ./student_view
 import ./teacher { Teacher }
@@ -21,11 +25,14 @@ import ./teacher_view
 
 // Arranges things in a picture, while Spanish sentences say where they are.
 type Command =
-  | make(file: cli.File)  // make or change an exercise, as a teacher
+  // make or change an exercise, as a teacher
+  | make(file: cli.File)
   // build the picture from an exercise's sentences, as a student
   | play(exercise: cli.File, sheet: cli.File?)
   // write a quiz sheet for each student
   | handout(exercise: cli.File, folder: cli.File, name: Names)
+  // fill in a sheet, as a student
+  | quiz(sheet: cli.File)
   // print each student's score, and how the class did on each sentence
   | grade(exercise: cli.File, sheet: Files)
 
@@ -36,7 +43,7 @@ type Files = List<cli.File> where it.size > 0
 Command is cli.Cli
 
 // Nothing but a save or a handout ever writes a file.
-claim never uses files except [files.read, ExerciseFile.save, handout]
+claim never uses files except [files.read, ExerciseFile.save, SheetFile.save, handout]
 
 // How long the program has to finish after a signal such as SIGTERM.
 const time_to_stop = 5s
@@ -135,6 +142,17 @@ fn handout(path: Path, folder: Path, students: [Text]) -> u8 {
   0
 }
 
+fn quiz(path: Path) -> u8 {
+  // It can't show whether a sentence is true, since it never works that out.
+  claim never uses Sentence.is_true_of
+  claim never uses files except [files.read, SheetFile.save]
+
+  palette = terminal.palette(:output)
+  on_screen(Quiz.open(path), (edit draft, edit provider) => with ui.View = edit provider {
+    quiz_view.show(edit draft, palette)
+  })
+}
+
 fn grade(path: Path, sheets: [Path]) -> u8 {
   claim never uses files except [files.read]
 
@@ -159,6 +177,7 @@ fn main() -> u8 {
     :play(file, sheet) => play(file.path(), sheet?.path())
     :handout(file, folder, students) =>
       handout(file.path(), folder.path(), students.map(name => name.text()))
+    :quiz(sheet) => quiz(sheet.path())
     :grade(file, sheets) => grade(file.path(), sheets.map(sheet => sheet.path()))
   } catch e {
     return match e {

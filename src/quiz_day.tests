@@ -1,11 +1,11 @@
 // These tests hand out, take and grade quizzes, with whole copies of the program on one simulated
 // machine.
 import server/scenarios {
-  CommandResult, check_all_or_nothing, check_concurrent, main_host, read_file, run_command,
-  write_file,
+  CommandResult, becomes_true, check_all_or_nothing, check_concurrent, main_host, read_file,
+  run_command, write_file,
 }
 import ./exercise { Exercise }
-import ./keys { down, left, right, up }
+import ./keys { down, escape, left, right, up }
 import ./main
 import ./reader { rows_on }
 import ./rooms { a, is_at, room, the }
@@ -149,7 +149,7 @@ test "a sheet isn't taken for an exercise, or an exercise for a sheet" with scen
       expect_refusal(command, "that file isn't an exercise: it's a student's sheet")
     }
 
-    for command in ["play e.json e.json", "grade e.json e.json"] {
+    for command in ["quiz e.json", "play e.json e.json", "grade e.json e.json"] {
       expect_refusal(command, "it's an exercise, not a sheet")
     }
 
@@ -238,5 +238,76 @@ test "edited, copied and missing sheets are left out, and the rest are graded" w
       stdout: graded.stdout,
       stderr: "escena: left out \"class/Zoe.json\": no such file or folder\n",
     }
+  })
+}
+
+const armchair_and_duck = "{left.repeat(3)}n {up}nn "
+
+test "Ana takes the quiz in two sittings while Luis takes his, and both are graded" with scenarios {
+  in_class(() => {
+    hand_out()
+    (ana, luis) = (start("quiz class/Ana.json"), start("quiz class/Luis.json"))
+    press(ana, armchair_and_duck, "2 of 6 placed")
+    expect screen(ana).starts_with("Escena  Ana ")
+    press(luis, "{armchair_and_duck}{right}{right}n {down} {right}{up}{up} ", "5 of 6 placed")
+    press(ana, "q", "Save your changes?")
+    expect quit(ana, "s") == 0
+
+    again = start("quiz class/Ana.json")
+    press(again, "", "2 of 6 placed")
+    expect screen(again).contains("To place: una mesa marrón (1 of 4)")
+    press(again, "{left} {right}{up} {left}{down}{down} {right.repeat(5)} ", "6 of 6 placed")
+    expect not screen(again).contains("Muy bien")
+    press(again, "s", "Saved class/Ana.json.")
+    expect quit(again, "q") == 0 and quit(luis, "sq") == 0
+
+    expect Sheet.from_json(text_of("class/Ana.json")).picture == anas_picture
+    expect run_command(grade_all) == CommandResult { stdout: class_report }
+  })
+}
+
+test "a quiz refuses a damaged or missing sheet, and leaves it as it is" with scenarios {
+  after_the_quiz(() => {
+    damage_two_sheets()
+    for (name, reason) in [
+      ("Luis", "couldn't be built"),
+      ("María José", "can't be read"),
+      ("Zoe", "no such file"),
+    ] {
+      before = read_file("class/{name}.json")
+      expect_refusal("quiz 'class/{name}.json'", reason)
+      expect read_file("class/{name}.json") == before
+    }
+  })
+}
+
+test "Luis can replace his own sheet from a second terminal, but not an exercise" with scenarios {
+  after_the_quiz(() => {
+    (first, second) = (start("quiz class/Luis.json"), start("quiz class/Luis.json"))
+    press(first, "{right.repeat(4)} s", "Saved class/Luis.json.")
+    press(second, "{right.repeat(2)} sr", "someone else has changed the file.")
+    expect Sheet.from_json(text_of("class/Luis.json")).picture.has(a(:lampara, 7, 0, :rojo))
+    press(second, "r", "Saved class/Luis.json.")
+    expect Sheet.from_json(text_of("class/Luis.json")).picture.has(a(:lampara, 5, 0, :rojo))
+
+    write_file("class/Luis.json", example)
+    for keys in ["\r{right}\rs", "r{escape}s", "rqs"] {
+      press(second, keys, "Not saved: the file has changed, and now it's an exercise, not a sheet.")
+      press(second, "r", "tab sentences")
+    }
+
+    expect quit(second, "qd") == 0 and text_of("class/Luis.json").bytes == example
+  })
+}
+
+test "of two saves of one sheet at once, one is asked about" with scenarios {
+  after_the_quiz(() => {
+    apps = [start("quiz class/Luis.json"), start("quiz class/Luis.json")]
+    for at, app in apps { app.type_text("{right.repeat(at + 1)} s") }
+    expect becomes_true(3s, () => apps.any(app => screen(app).contains("Saved class")))
+    early = if screen(apps[0]).contains("Saved class") { 0 } else { 1 }
+    press(apps[1 - early], "", "someone else has changed the file.")
+    expect Sheet.from_json(text_of("class/Luis.json")).picture
+      == luis_picture + [a(:lampara, 4 + early, 0, :rojo)]
   })
 }

@@ -41,7 +41,7 @@ fn Sentence.fewest_of(self, kind: Phrase) -> Int {
   }
 }
 
-fn Sentence.refers_in(self, things: [Thing]) -> Bool {
+pub fn Sentence.refers_in(self, things: [Thing]) -> Bool {
   @subject.refers_in(things) and match @place {
     :at(_, landmark) => landmark.refers_in(things)
     :between(first, second) => first.refers_in(things) and second.refers_in(things)

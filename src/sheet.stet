@@ -66,6 +66,18 @@ pub fn Sheet.check_version(self, bytes: [u8]) {
   }
 }
 
+// Returns the student's picture with the sheet's own objects and sentences, to go on with.
+pub fn Sheet.attempt(self) -> Attempt {
+  claim if succeeds {
+    result.sentences == @sentences and result.picture.things == @picture
+  }
+
+  if @sentences.is_empty() { fail BadSheet { reason: "it has no sentences" } }
+  blank = Attempt.of(@objects, @sentences)
+    else fail BadSheet { reason: "its sentences don't go with its objects" }
+  @resume(blank)
+}
+
 // Returns the student's picture with the exercise's sentences, to be marked.
 pub fn Sheet.attempt_at(self, exercise: Exercise) -> Attempt {
   claim if succeeds {

@@ -75,3 +75,24 @@ test "a sheet with a bad name, or that isn't whole, is refused" {
     expect reason(text).starts_with("it can't be read as a sheet")
   }
 }
+
+test "any sheet that's handed out opens as a quiz, blank or filled in" (stamps: List<Stamp>) {
+  made = with_every_sentence(stamped(stamps.first_items(8)).things)
+  if made.sentences.is_empty() { return }
+  blank = Sheet.from_json(Sheet.blank("Ana", made).to_json())
+  expect blank.attempt().tray == Attempt.new(made).tray
+
+  filled = Sheet { ..blank, picture: made.picture.things }.attempt()
+  expect filled.tray.is_empty() and filled.is_solved()
+}
+
+test "a quiz needs sentences, and they have to go with its objects" {
+  edited = each(
+    Sheet { ..anas, sentences: [] },
+    Sheet { ..anas, sentences: [is_at(the(:gato), :on, the(:mesa))] },
+    Sheet { ..anas, objects: anas.objects + [Item { noun: :gato, color: :negro }] },
+    Sheet { ..anas, objects: anas.objects[1..] },
+  )
+
+  expect edited.attempt() fails BadSheet { .. }
+}

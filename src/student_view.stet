@@ -4,6 +4,7 @@ import unicode
 import extra/term_ui as ui
 import extra/tui { Style }
 import ./attempt { Attempt, Mark }
+import ./sentence { Sentence }
 import ./student { Student }
 import ./widgets
 
@@ -19,30 +20,39 @@ table style(mark: Mark) -> Style {
   :waiting => Style {}
 }
 
-const more_help = "✓ true   ✗ false   · it names something that isn't placed yet"
+pub const instructions = "Build the picture that the sentences describe."
+const marks_help = "✓ true   ✗ false   · it names something that isn't placed yet"
 
 // Returns true when q is pressed. `q_does` says what that will do.
 pub fn show(edit student: Student, palette: ColorSupport, q_does: Str = "quit") -> Bool {
   widgets.page(copy student.notice, () => {
-    widgets.title("Build the picture that the sentences describe.", "? help  q {q_does}")
+    widgets.title(instructions, "? help  q {q_does}")
     picture(edit student, palette)
     drawn = student.as_drawn()
     score(drawn)
-    sentence_list(edit student, drawn)
+    sentence_list(edit student, said => {
+      mark = drawn?.mark(said) else return widgets.sentence_row(" ", said, Style {})
+      widgets.sentence_row(symbol(mark), said, style(mark))
+    })
+
     widgets.footer(edit student.notice)
   })
 
+  dialogs(edit student, marks_help, has_english: true)
+  ui.is_pressed(:char('q'))
+}
+
+pub fn dialogs(edit student: Student, more_help: Str, has_english: Bool) {
   match student.dialog {
-    some(:tray) => tray_list(edit student)
-    some(:help) => if widgets.help_dialog(more_help) { student.dialog = none }
+    some(:tray) => tray_list(edit student, has_english)
+    some(:help) => if widgets.help_dialog(more_help, has_english) { student.dialog = none }
     none => {}
   }
 
   if ui.is_pressed(:char('?')) { student.dialog = :help }
-  ui.is_pressed(:char('q'))
 }
 
-fn picture(edit student: Student, palette: ColorSupport) {
+pub fn picture(edit student: Student, palette: ColorSupport) {
   ui.component("placing", () => {
     if widgets.room(student.attempt.picture, edit student.hand, palette) is some(change) {
       student.apply(change)
@@ -75,30 +85,22 @@ fn score(drawn: Attempt?) {
   ui.label("{right} of {attempt.sentences.size} true", style: Style { bold: true })
 }
 
-fn sentence_list(edit student: Student, drawn: Attempt?) {
+pub fn sentence_list(edit student: Student, row: fn(Sentence)) {
   ui.component("reading", () => {
     sentences = student.attempt.sentences
-    student.selected_sentence = ui.list(
-      "sentences",
-      sentences.size,
-      student.selected_sentence,
-      i => {
-        said = sentences[i]
-        mark = drawn?.mark(said) else return widgets.sentence_row(" ", said, Style {})
-        widgets.sentence_row(symbol(mark), said, style(mark))
-      },
-    )
+    student.selected_sentence =
+      ui.list("sentences", sentences.size, student.selected_sentence, i => row(sentences[i]))
 
     if ui.is_pressed(:tab, help: "picture") { ui.focus("picture") }
   })
 }
 
-fn tray_list(edit student: Student) {
+fn tray_list(edit student: Student, has_english: Bool) {
   ui.dialog("tray", "Left to place", width: :fixed(72), height: :percent(60), () => {
     tray = student.attempt.tray
     student.chosen = ui.list("tray", tray.size, student.chosen, i => {
       name = widgets.name(tray[i].noun, tray[i].color)
-      ui.label("{unicode.pad_end(name, 24)}{widgets.word_entry(tray[i].noun)}")
+      ui.label("{unicode.pad_end(name, 24)}{widgets.word_entry(tray[i].noun, has_english)}")
     })
 
     if ui.is_pressed(:enter, help: "choose") or ui.is_pressed(:escape) { student.dialog = none }

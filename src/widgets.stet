@@ -111,10 +111,11 @@ pub fn sentence_row(mark: Str, said: Sentence, style: Style) {
 }
 
 // A line of the word list.
-pub fn word_entry(noun: Noun) -> Text {
+pub fn word_entry(noun: Noun, has_english: Bool = true) -> Text {
   singular = Phrase { article: :the_only, noun }.spanish()
   plural = Phrase { article: :all_of, noun }.spanish()
-  "{unicode.pad_end(singular, 13)}{unicode.pad_end(plural, 15)}{noun.gender.abbreviation}  {noun.english}"
+  english = if has_english { "  {noun.english}" } else { "" }
+  "{unicode.pad_end(singular, 13)}{unicode.pad_end(plural, 15)}{noun.gender.abbreviation}{english}"
 }
 
 // The last rows, which have the keys, or a notice until the next key is pressed.
@@ -147,11 +148,11 @@ const prepositions = """
   """
 
 // Returns true when it's closed.
-pub fn help_dialog(more_keys: Str) -> Bool {
+pub fn help_dialog(more_keys: Str, has_english: Bool = true) -> Bool {
   var is_closed = false
   ui.dialog("help", "Help", width: :fixed(74), gap: 1, () => {
     ui.text("{picture_keys}\n{more_keys}")
-    ui.text(prepositions)
+    if has_english { ui.text(prepositions) }
     is_closed =
       ui.is_pressed(:escape, help: "close") or ui.is_pressed(:enter) or ui.is_pressed(:char('?'))
     ui.key_help()

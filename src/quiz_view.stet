@@ -1,0 +1,82 @@
+// The student's screen in a quiz, which has no marks and translates nothing.
+import colors { ColorSupport }
+import io
+import extra/term_ui as ui
+import extra/tui { Style }
+import ./questions { Question, Save }
+import ./saving { ChangedElsewhere }
+import ./sheet { BadSheet }
+import ./sheet_file { SheetFile }
+import ./student { Student }
+import ./student_view
+import ./widgets
+
+pub type Quiz { student: Student, file: SheetFile, question: Question? = none }
+
+pub fn Quiz.open(path: Path) -> Quiz {
+  file = SheetFile.open(path)
+  Quiz { student: Student.resume(file.saved.attempt()), file }
+}
+
+const more_help = "s        save your picture, for your teacher to grade"
+
+pub fn show(edit quiz: Quiz, palette: ColorSupport) {
+  is_saved = quiz.file.holds(quiz.student.attempt.picture)
+  question_fits = questions.fit_over(() => widgets.page(copy quiz.student.notice, () => {
+    widgets.title(quiz.file.saved.name, "s save  ? help  q quit")
+    student_view.picture(edit quiz.student, palette)
+    progress(quiz.student, is_saved)
+    student_view.sentence_list(edit quiz.student, said => widgets.sentence_row(" ", said, Style {}))
+    widgets.footer(edit quiz.student.notice)
+  }))
+
+  if ui.is_pressed(:char('s')) { save(edit quiz, Save {}) }
+  if ui.is_pressed(:char('q')) {
+    if is_saved { ui.quit() } else { quiz.question = :unsaved }
+  }
+
+  if questions.show(edit quiz.question, is_saved, question_fits) is some(asked) {
+    save(edit quiz, asked)
+  }
+
+  if quiz.question is not none { quiz.student.dialog = none }
+  student_view.dialogs(edit quiz.student, more_help, has_english: false)
+}
+
+fn progress(student: Student, is_saved: Bool) {
+  placed = student.attempt.picture.things.size
+  count = "{placed} of {placed + student.attempt.tray.size} placed"
+  ui.row(gap: 2, () => {
+    ui.label(
+      "{count}{if is_saved { "" } else { ", not saved" }}",
+      style: Style { bold: true },
+      width: :fill,
+    )
+    if student.as_drawn() is none {
+      ui.label("It can't go there.", style: Style { bold: true })
+    } else {
+      ui.label(student_view.instructions, style: Style { dim: true })
+    }
+  })
+}
+
+fn save(edit quiz: Quiz, asked: Save) {
+  // What's being carried goes back, so that the screen shows the picture that's saved.
+  edit student = quiz.student
+  student.hand.let_go(student.attempt.picture)
+  quiz.file.save(student.attempt.picture, replacing: asked.answered?.theirs) catch e {
+    match e {
+      ChangedElsewhere(found) => {
+        student.notice = "Not saved."
+        quiz.question = asked.ask_about(found.theirs)
+      }
+      BadSheet(other) => student.notice = "Not saved: the file has changed, and now {other.reason}."
+      io.Error(reason) => student.notice = "Not saved: {reason}"
+    }
+
+    return
+  }
+
+  student.notice = "Saved {quiz.file.path.display()}."
+  if asked.then_quits { ui.quit() }
+}
