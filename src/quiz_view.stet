@@ -3,6 +3,7 @@ import colors { ColorSupport }
 import io
 import extra/term_ui as ui
 import extra/tui { Style }
+import ./picture
 import ./questions { Question, Save }
 import ./saving { ChangedElsewhere }
 import ./sheet { BadSheet }
@@ -24,7 +25,12 @@ pub fn show(edit quiz: Quiz, palette: ColorSupport) {
   is_saved = quiz.file.holds(quiz.student.attempt.picture)
   question_fits = questions.fit_over(() => widgets.page(copy quiz.student.notice, () => {
     widgets.title(quiz.file.saved.name, "s save  ? help  q quit")
-    student_view.picture(edit quiz.student, palette)
+
+    // The caption keeps its row even when it's empty, so that the sentences don't jump.
+    ui.column(height: :fixed(picture.rows + 1), () => {
+      student_view.picture(edit quiz.student, palette)
+    })
+
     progress(quiz.student, is_saved)
     student_view.sentence_list(edit quiz.student, said => widgets.sentence_row(" ", said, Style {}))
     widgets.footer(edit quiz.student.notice)

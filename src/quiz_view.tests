@@ -1,0 +1,168 @@
+import system { FakeDisk }
+import ./dictionary
+import ./exercise { Exercise }
+import ./keys { down, escape, left, right, up }
+import ./picture as painter
+import ./rooms { a, is_at, room, the }
+import ./scene { Thing }
+import ./sheet { Sheet }
+import ./words { Noun }
+
+with Fs, Disk, FileInfo, FileControl = FakeDisk.new()
+
+const example: [u8] = embed "../examples/two-cats.json"
+
+fn sheet_with(picture: [Thing]) -> Sheet {
+  Sheet { ..Sheet.blank("Ana", Exercise.from_json(example)), picture }
+}
+
+// A student at their screen.
+type Desk { quiz: Quiz, session: ui.Session = ui.Session.new((80, 22)) }
+
+fn Desk.new(sheet: Sheet) -> Desk {
+  io.save("Ana.json", sheet.to_json())
+  Desk { quiz: Quiz.open("Ana.json") }
+}
+
+fn Desk.frame_after(edit self, keys: Str) -> tui.Frame {
+  @session.send_keys(keys, uses_alt: false)
+  frame =
+    @session.render((edit provider) => with ui.View = edit provider { show(edit @quiz, :ansi256) })
+
+  // As in the real program, the screen is drawn again after a hand-over.
+  if @session.take_hand_over() { @frame_after("") } else { frame }
+}
+
+fn Desk.press(edit self, keys: Str) -> Text { @frame_after(keys).text() }
+
+fn on_disk() -> Sheet { Sheet.from_json(io.read("Ana.json")) }
+
+const building_keys: List<Str> = ["\r", left, right, up, down, " ", "n", "x"]
+
+test "the sentences look the same whatever is true, and the count is of what's placed" (
+  choices: List<u8>,
+) {
+  count_row = painter.rows + 2
+  var empty = Desk.new(sheet_with([]))
+  unanswered = empty.frame_after("").runs()
+
+  // It starts with every sentence true, and the cursor on the table.
+  var desk = Desk.new(sheet_with(Exercise.from_json(example).picture.things))
+  for key in [""]
+      + choices.first_items(20).map(choice => building_keys[choice % building_keys.size]) {
+    frame = desk.frame_after(key)
+    expect frame.runs()[0] == unanswered[0]
+    expect frame.runs()[count_row + 1..21] == unanswered[count_row + 1..21]
+
+    placed = desk.quiz.student.attempt.picture.things.size
+    rest = frame.text()
+      .lines()[count_row]
+      .trim_prefix("{placed} of 6 placed")
+      .trim_prefix(", not saved")
+      .trim()
+    expect rest == student_view.instructions or rest == "It can't go there."
+  }
+}
+
+test "the word list has each noun's gender and plural, and not its English" {
+  noun = each(Noun.all)
+  var made = Exercise.empty().with_picture(room([a(noun, 0), a(noun, 4, 0, :azul)]))
+  made.toggle(is_at(the(noun, :marron), :left_of, the(noun, :azul)))
+  var desk = Desk.new(Sheet.blank("Ana", made))
+  text = desk.press("w")
+  expect text.contains(noun.plural) and text.contains(" {noun.gender.abbreviation} ")
+  for shown in [text, desk.press("\r "), desk.press("\r"), desk.press("?")] {
+    expect not shown.contains(dictionary.entry(noun).english)
+  }
+}
+
+test "the help has the keys, and no prepositions or marks" {
+  var desk = Desk.new(sheet_with([]))
+  help = desk.press("?").lines().filter_map(line => line.split_text("│").get(1)).join("\n")
+  expect help.contains("place a thing") and help.contains("save your picture")
+  for word in ["encima", "debajo", "al lado", "izquierda", "derecha", "entre", "✓", "✗", "·"] {
+    expect not help.contains(word)
+  }
+
+  expect not desk.press("?").contains("place a thing")
+}
+
+test "the longest name is shown whole" {
+  var desk = Desk.new(Sheet { ..sheet_with([]), name: "Á".repeat(40) })
+  expect desk.press(" ").contains("Á".repeat(40))
+}
+
+test "quitting asks first from any screen, and only s saves" {
+  var desk = Desk.new(sheet_with([]))
+  expect desk.press(each(" q", " \tq", " \x03", " w\x03", " ?\x03")).contains("Save your changes?")
+  answer = each("s", "d", escape)
+  expect not desk.press(answer).contains("Help")
+  expect desk.session.has_quit() == (answer != escape)
+  expect on_disk() == if answer == "s" { sheet_with([a(:mesa, 3)]) } else { sheet_with([]) }
+}
+
+test "a save puts back what's being carried" {
+  var desk = Desk.new(sheet_with([]))
+  text = desk.press(" \r{right}s")
+  expect text.contains("Saved Ana.json.") and not text.contains("Moving")
+  expect on_disk() == sheet_with([a(:mesa, 3)])
+}
+
+test "a save that fails says why and doesn't quit, even in a small window" {
+  var desk = Desk.new(sheet_with([]))
+  _ = desk.press(" ")
+  desk.session.resize(each((80, 22), (60, 20)))
+  Fs.free_bytes = 0
+  expect desk.press("qs").contains("Not saved: \"Ana.json\"") and not desk.session.has_quit()
+}
+
+const question = "someone else has changed the file"
+
+test "r doesn't replace an exercise that arrives while the question is showing" {
+  var desk = Desk.new(sheet_with([]))
+  io.save("Ana.json", sheet_with([a(:mesa, 0)]).to_json())
+  expect desk.press(" qs").contains(question)
+  io.save("Ana.json", example)
+  expect desk.press("r").contains("now it's an exercise") and not desk.session.has_quit()
+  expect io.read("Ana.json") == example
+}
+
+type Turn = key(u8) | save | replace | another_version | another_student | exercise
+
+const other_keys: List<Str> = [escape, " ", "x", "q", "\x03", "w", "sr"]
+
+test "whatever is pressed, only a version of the sheet is replaced, and only by r after the question" (
+  turns: List<Turn>,
+) {
+  var desk = Desk.new(sheet_with([])), is_showing = false
+  version = sheet_with([a(:lampara, 7, 0, :rojo)]).to_json()
+  others = [
+    Sheet { ..sheet_with([]), name: "Luis" }.to_json(),
+    Exercise.from_json(example).to_json(),
+  ]
+  for turn in turns.first_items(30) {
+    keys = match turn {
+      :key(choice) => other_keys[choice % other_keys.size]
+      :save => "s"
+      :replace => "r"
+      :another_version | :another_student | :exercise => {
+        io.save(
+          "Ana.json",
+          if turn is :another_version { version } else { others[Int(turn is :exercise)] },
+        )
+        continue
+      }
+    }
+
+    before = io.read_text("Ana.json")
+    text = desk.press(keys)
+    if io.read_text("Ana.json") != before {
+      expect not others.has(before)
+      expect before != version or (keys.contains("r") and is_showing)
+      expect on_disk() == sheet_with(desk.quiz.student.attempt.picture.things)
+    }
+
+    if desk.session.has_quit() { return }
+    is_showing = text.contains(question)
+  }
+}
