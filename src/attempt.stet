@@ -53,13 +53,32 @@ spec fn in_tray(named: Phrase, tray: [Item]) -> Int {
   tray.count(item => item.noun == named.noun and (named.color is none or named.color == item.color))
 }
 
-fn item_of(thing: Thing) -> Item { Item { noun: thing.noun, color: thing.color } }
+pub fn item_of(thing: Thing) -> Item { Item { noun: thing.noun, color: thing.color } }
 
-pub fn items_in(picture: Scene) -> List<Item> { in_order(picture.things.map(item_of)) }
+pub fn items_in(picture: Scene) -> List<Item> {
+  claim every item: Item { copies(item, result) == placed(item, picture.things) }
+
+  in_order(picture.things.map(item_of))
+}
 
 // This is the word list's order, which gives nothing away.
 pub fn in_order(items: [Item]) -> List<Item> {
+  claim every item: Item { copies(item, result) == copies(item, items) }
+
   items.sorted_by(item => (Int(item.noun), Int(item.color)))
+}
+
+pub proof fn order_is_forgotten(first: List<Item>, second: List<Item>) {
+  claim (in_order(first) == in_order(second))
+    == every item: Item { copies(item, first) == copies(item, second) }
+
+  if every item: Item { copies(item, first) == copies(item, second) } {
+    permutation_sorted(
+      in_order(first),
+      in_order(second),
+      (a, b) => (Int(a.noun), Int(a.color)) < (Int(b.noun), Int(b.color)),
+    )
+  }
 }
 
 pub fn Attempt.new(exercise: Exercise) -> Attempt {
@@ -121,7 +140,12 @@ pub fn Attempt.restore(edit self, picture: Scene) {
   claim if succeeds { @picture == picture }
 
   var left = @tray
-  for thing in picture.things {
+  for at, thing in picture.things {
+    invariant every item: Item {
+      placed(item, picture.things[..at]) + copies(item, left) == copies(item, @tray)
+    }
+
+    prove placed(item_of(thing), picture.things[..at]) < placed(item_of(thing), picture.things)
     _ = left.remove(left.find(item_of(thing)) else fail NotInTray {})
   }
 
@@ -130,11 +154,14 @@ pub fn Attempt.restore(edit self, picture: Scene) {
 
 // There's an item for each thing, with none used twice.
 pub spec fn is_made_from(things: [Thing], items: [Item]) -> Bool {
-  every item: Item {
-    things.count(thing => thing.noun == item.noun and thing.color == item.color)
-      <= items.count(other => other == item)
-  }
+  every item: Item { placed(item, things) <= copies(item, items) }
 }
+
+pub spec fn placed(item: Item, things: [Thing]) -> Int {
+  things.count(thing => thing.noun == item.noun and thing.color == item.color)
+}
+
+pub spec fn copies(item: Item, items: [Item]) -> Int { items.count(other => other == item) }
 
 // Returns a thing to the tray, with whatever is on it.
 pub fn Attempt.take_back(edit self, thing: Thing) {

@@ -20,6 +20,15 @@ fn Grade.of(sheet: Sheet, exercise: Exercise) -> Grade {
     result.name == sheet.name and result.has_started == (sheet.picture.size > 0)
   }
 
+  // Each mark is the one that its sentence gets in practice.
+  claim if succeeds {
+    result.marks.size == exercise.sentences.size and every at, said in exercise.sentences {
+      (result.marks[at] is :right) == meaning.is_true(said, sheet.picture)
+        and (result.marks[at] is :right
+          or (result.marks[at] is :wrong) == meaning.has_its_things(said, sheet.picture))
+    }
+  }
+
   attempt = sheet.attempt_at(exercise)
   Grade {
     name: sheet.name,
@@ -43,6 +52,7 @@ fn Grade.listing(self, title: Str, wanted: Mark) -> Text {
 }
 
 pub type Report { exercise: Exercise, grades: Map<Text, Grade> = Map() }
+  claim every method { @exercise == old @exercise }
 
 pub fn Report.new(exercise: Exercise) -> Report { Report { exercise } }
 
@@ -50,6 +60,10 @@ pub fn Report.add(edit self, sheet: Sheet) {
   // A sheet can't change anyone else's grade, and one that's left out changes nothing.
   claim every key, grade in old @grades { @grades.get(key) == grade }
   claim if fails { identical(self, old self) }
+  claim if succeeds {
+    @grades.get(names.key(sheet.name)) is some(added)
+      and added.score() == @exercise.sentences.count(said => meaning.is_true(said, sheet.picture))
+  }
 
   grade = Grade.of(sheet, @exercise)
   key = names.key(sheet.name)
