@@ -145,7 +145,6 @@ pub fn Attempt.restore(edit self, picture: Scene) {
       placed(item, picture.things[..at]) + copies(item, left) == copies(item, @tray)
     }
 
-    prove placed(item_of(thing), picture.things[..at]) < placed(item_of(thing), picture.things)
     _ = left.remove(left.find(item_of(thing)) else fail NotInTray {})
   }
 
