@@ -44,7 +44,7 @@
 - Two names are the same if they differ only in case, in how an accent was typed, or in spaces at the end. "Jose" and "José" are different.
 - `handout` stops at the first write that fails, and the sheets before it stay. It doesn't look inside a file that it keeps, which may be from another exercise.
 - The order of a sheet's objects doesn't matter. Fields that a student adds are ignored, and a save drops them. `grade` and `play` also ignore the order of its sentences, and any that the exercise doesn't have.
-- A sheet that's left out doesn't use up its name.
+- A sheet that's left out doesn't use up its name. A pipe or a device counts as a sheet that can't be read.
 - To `quiz`, a sheet is damaged if it can't be read, has a bad name or a picture that couldn't be built, or has no sentences. So is one with a sentence that names something that isn't among its objects, or is ambiguous.
 - A quiz can replace its own sheet after asking, even if the picture there is damaged, but not if its sentences are in another order.
 - While a thing is held where it can't go, a quiz says so beside the count.

@@ -94,13 +94,19 @@ fn read_exercise(path: Path) -> Exercise {
   exercise
 }
 
+fn read_sheet(path: Path) -> Sheet {
+  // A pipe or a device that a student left in its place might never end.
+  if io.stat(path) is some(found) and found.kind is not :file { fail io.error(path, :not_file) }
+  Sheet.from_json(io.read(path))
+}
+
 fn play(path: Path, sheet: Path?) -> u8 {
   // A student can't change the exercise, or their sheet.
   claim never uses files except [files.read]
 
   exercise = read_exercise(path)
   student = if sheet is some(theirs) {
-    Student.resume(Sheet.from_json(io.read(theirs)).attempt_at(exercise))
+    Student.resume(read_sheet(theirs).attempt_at(exercise))
   } else {
     Student.new(exercise)
   }
@@ -158,7 +164,7 @@ fn grade(path: Path, sheets: [Path]) -> u8 {
 
   var report = Report.new(read_exercise(path)), exit_code: u8 = 0
   for sheet in sheets {
-    report.add(Sheet.from_json(io.read(sheet))) catch e {
+    report.add(read_sheet(sheet)) catch e {
       exit_code = match e {
         io.Error(error) => io.report(1, "escena: left out {error}")
         BadSheet(error) => io.report(1, "escena: left out {sheet.display()}: {error.reason}")

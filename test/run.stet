@@ -84,4 +84,21 @@ fn main() {
   ])
 
   session("{program} play full.json", [("", "0 of 3585 true"), (" ", "Here: un taburete marrón")])
+
+  _ = exec.output("{program} handout full.json class Ana Luis")
+  session("{program} quiz class/Ana.json", [
+    ("", "0 of 32 placed"),
+    (" \x1b[C \x1b[C ", "3 of 32 placed"),
+    ("s", "Saved class/Ana.json."),
+  ])
+
+  // A sheet that never ends doesn't hold up the others.
+  graded =
+    exec.run("{program} grade full.json class/Ana.json /dev/zero class/Luis.json", timeout: 10s)
+  report = graded.unchecked_output.utf8_lossy()
+  if graded.status is not :exited(1)
+      or not report.starts_with("Ana: 1/3585, unplaced 1 2 ")
+      or report.lines().size != 3 + 3585 {
+    panic("the report is wrong: {report.first_bytes(200)}")
+  }
 }
