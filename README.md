@@ -25,6 +25,28 @@ If someone else has changed the file, a save asks first: r replaces their work, 
 
 A student sees ✓ by a true sentence, ✗ by a false one, and · by one that names something still to be placed.
 
+## Quizzes
+    tmp/main handout my-room.json class Ana Luis "María José"   # a sheet for each, as class/NAME.json
+    tmp/main quiz class/Luis.json                               # as a student
+    tmp/main grade my-room.json class/*.json                    # the report
+    tmp/main play my-room.json class/Luis.json                  # go over his picture, with marks
+
+Give students their sheets, and keep the exercise, which holds your picture. `handout` never replaces a file, so it can be run again for a student who joins late. A name is 1 to 40 letters, digits, spaces, hyphens, apostrophes or periods, beginning with a letter.
+
+A quiz has no marks, and no English for nouns or prepositions. s saves the picture into the sheet, and quitting asks first. If the file has changed, a save asks as the teacher's does, but it replaces only a sheet with the same name, objects and sentences.
+
+The report has a line for each student, and then says how many got each sentence right, out of those who started:
+
+    Luis: 1/5, wrong 2 3, unplaced 4 5
+    Ana: 5/5
+    María José: not started
+
+    1. 2/2 El pato está encima del sillón.
+    2. 1/2 El gato negro está encima de la mesa.
+    ...
+
+A sheet fits if it has exactly the exercise's objects and each of its sentences, so you can drop an unfair sentence afterwards, but not add one. `grade` leaves out a sheet that can't be read, doesn't fit, has a bad name or one already graded, or has a picture that couldn't be built. It says why on standard error, grades the rest, and exits with 1.
+
 ## What's proved
 The proofs compare the code with three definitions that are written apart from it: what a sentence means (src/meaning.stet), how it's worded (src/grammar.stet), and where things can be (src/layout.stet). They all take the word list on trust. They stop short of the keys and the screen, and say nothing of a call that panics.
 
@@ -32,7 +54,7 @@ The proofs compare the code with three definitions that are written apart from i
 - A student's picture counts as solved exactly when every sentence is true of it, wherever the teacher put things.
 - A sentence gets ✓ exactly when it's true. Otherwise it gets ✗ if the picture has a different thing for each one that it names, and · if not. A · always means that the tray has something that the sentence names.
 - Neighbors are *al lado de* each other exactly when they're at one level or share some height, by the heights in the word list. That those are the heights on the screen is only tested.
-- A student's picture and tray always add up to the teacher's objects.
+- A student's picture and tray always add up to the teacher's objects, or in a quiz to the sheet's.
 
 **Sentences**
 - Every sentence is worded as the grammar says: articles, adjectives and verbs agree, *de el* is *del*, and *otro* comes only after a subject of that same kind. That those words mean what's marked is only tested.
@@ -49,11 +71,19 @@ The proofs compare the code with three definitions that are written apart from i
 - What a save writes opens again as the same exercise.
 - An ordinary save replaces a file only if that's what the program last opened or saved, or already has the same contents, and being refused doesn't change that. A save that's told to replace one version replaces no different one. That only r tells it to is only tested, as is keeping track of what was opened. A change by some other program in the instant of the save can be missed.
 - Work counts as saved only if it's what the file held when it was last opened or saved, and never after a save has failed. That quitting then asks first is only tested.
-- Only a save writes a file, and `play` never does.
+- Only a save or `handout` writes a file, and `play` and `grade` never do.
+
+**Quizzes**
+- Exercises with the same objects and sentences give a student the very same sheet, wherever things were placed and in whatever order.
+- `quiz` never runs the code that works out whether a sentence is true. What its screen shows is only tested.
+- A score is exactly how many of the exercise's sentences are true of the sheet's picture, and each sentence gets the mark that it would in practice. A later sheet never changes an earlier one's grade. The report's lines, with the count for each sentence, are only tested.
+- A sheet that has been read can be marked exactly when it fits, has a valid name, and has a sensible picture made from its objects. Which names are valid, or count as repeats, is only tested.
+- `handout` writes files only by a call that never replaces one.
+- A quiz's save writes the same sheet with the new picture, and replaces only a sheet with the same name, objects and sentences. Here too, a change by some other program in the instant of the save can be missed.
 
 ## What's checked as it runs
 - Nothing floats, overlaps or sticks out of the room. That's checked on every change, and the check is proved to accept exactly the pictures that src/layout.stet allows.
-- A file is checked as it's read, for a sensible picture and for sentences that describe it.
+- An exercise is checked as it's read, for a sensible picture and for sentences that describe it. `quiz` checks that a sheet's sentences name just its objects, with no ambiguity.
 
 ## What's only tested
 - That the Spanish means what's marked. A strict reader (src/reader.tests) turns the words back into a sentence, for every form of sentence, for every phrase, and for the rows on both screens.
@@ -66,6 +96,9 @@ The proofs compare the code with three definitions that are written apart from i
 - Each noun's drawing and English, against a picture dictionary (src/dictionary.tests), and the help for each preposition, with examples of what's marked.
 - Saving with a full disk, a power cut and two teachers at once, and that nothing is saved until she asks.
 - That someone else's work is replaced only by r, after the question about that version was shown.
+- That a quiz shows no marks and translates nothing, and that every sheet that's handed out opens in it.
+- That a full disk, a power cut or two runs at once leave no half-written sheet, and that a quiz asks before it quits or replaces another version.
+- That a sheet and an exercise aren't taken for each other.
 
 The dictionary, and the English that the tests expect of the help, were checked by eye. No Spanish speaker has reviewed the wording.
 

@@ -102,7 +102,9 @@ pub fn Attempt.new(exercise: Exercise) -> Attempt {
 // or is ambiguous.
 pub fn Attempt.of(objects: [Item], sentences: [Sentence]) -> Attempt? {
   claim if result is some(made) {
-    made.sentences == sentences and made.picture.things.is_empty()
+    made.sentences == sentences
+      and made.picture.things.is_empty()
+      and made.tray == in_order(objects)
   }
 
   // These things are only counted, so any spot will do.
