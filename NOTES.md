@@ -1,12 +1,11 @@
 # Notes
 
 ## Open questions
-- **Should `grade` check a sheet's name against its file's?** It goes by the name inside, and the first sheet with that name counts. So if Beto's file says "Ana" and is given first, it's graded as hers, and her own is left out and named on standard error.
-- **Should a quiz reorder the two sides of *entre*?** A sheet has my sentences word for word, and `make` offers "entre el sillón y la lámpara" with my left one first. Either order is marked right.
+- **Should an extra reword a sentence that it makes ambiguous?** With a spare blue duck in the tray, "El pato está encima del sillón" would break rule 2. So e adds the duck, unpicks that sentence and says so, as it would for a second duck in my picture. I can undo that, or pick "El pato amarillo…" from the list.
 
 ## Rules that must always hold
 1. My picture is accepted if it makes all the sentences true, even if it isn't the teacher's, and never if one is false. *Al lado de* goes by the heights that are really drawn.
-2. A sentence never says "the cat" when two cats fit the description.
+2. A sentence never says "the cat" when two cats fit the description, even if one is an extra.
 3. The Spanish is right: articles, adjectives and verbs agree with their nouns, and "de el" is always "del".
 4. Every sentence that I'm offered is true of my picture, so every exercise that I save can be solved.
 5. The picture makes sense: nothing floats, and no two things are in one place.
@@ -15,20 +14,24 @@
 8. A quiz gives nothing away. A sheet depends only on the name, my objects and my sentences, never on where or in what order I placed things. Nothing on its screen depends on whether a sentence is true.
 9. A score is exactly how many of my sentences are true of the student's saved picture, whatever else is written in their file. Nobody is graded on a sentence that isn't on their sheet.
 10. Neither `handout` nor `quiz` ever changes an exercise, or leaves a half-written sheet.
+11. Nothing in a student's tray, word list or sheet sets an extra apart from the other objects.
+12. No student needs an extra: my own picture, with every extra left in the tray, gets full marks.
 
 ## Other rules
 - The word list is built in.
-- The student builds the picture, from just the objects in the teacher's.
+- The student builds the picture, from just the objects in the teacher's and her extras.
+- An extra may look just like a thing in her picture. e does nothing while she's in the sentences, or while she carries a thing, when "To place" isn't shown.
+- An exercise is damaged if it has more than three extras, the same one twice, or one that makes a sentence ambiguous.
 - The room is 8 columns wide, and a pile is at most 3 things high, not counting what's under it. Furniture stays on the floor. Only furniture, boxes and books can have things on them.
 - Furniture with legs can be put over a small thing on the floor, but not over a pile. When it's moved or removed, what was under it stays on the floor.
 - Left and right are the viewer's. They hold at any distance and height, if the two things share no column. *Entre* needs one on each side, in either order.
 - *Encima de* holds for a whole pile, so a cat on a box on a table is on the table. Nothing is *encima de* a thing that's under furniture.
 - *Debajo de* is anything lower in the same column.
 - *Al lado de* needs neighboring columns, and either the same level in a pile or drawings that share some height, even one pixel. Furniture counts from the floor up to the surface that things rest on, without its back, arms or headboard. What's under furniture counts as on the floor.
-- A color is named only if it tells two things apart, unless the teacher asks for every color. Identical things are "un gato" (with *hay*), "otro gato", "dos gatos" or "los gatos".
-- "Los gatos" means all the cats in the picture, and needs at least two. For a student that's their own picture, even with a third cat in the tray. "Entre los gatos" needs one of them on each side.
+- A color is named only if it tells two things apart, unless the teacher asks for every color. Identical things are "un gato" (with *hay*), "otro gato", "dos gatos" or "los gatos". Extras count here, so her only cat is "el gato negro" if there's a spare gray one, and "un gato" if there's a spare black one.
+- "Los gatos" means all the cats in the picture, and needs at least two. For a student that's their own picture, even with a third cat in the tray. So an extra cat is one of them only once it's placed. "Entre los gatos" needs one of them on each side.
 - A plural that could be read in two ways isn't offered, such as "Los gatos están encima de las sillas" or "al lado de la mesa".
-- A change to the picture unpicks the sentences that it makes false or ambiguous, and says so.
+- A change to the picture or the extras unpicks the sentences that it makes false or ambiguous, and says so.
 - A sentence is marked · until the picture has a different thing for each one that it names, so "otro gato" waits for a second cat. A plural waits for two, even if there are more in the tray.
 - While a student carries a thing in `play`, the marks follow it, and there are none where it can't go. While the teacher carries one, her sentences are hidden, and a save puts it back first.
 - With only 16 colors, the backs of sofas and armchairs, and the covers of beds, are light gray, so that what's on them can be seen. The floor is gray too.
@@ -44,7 +47,9 @@
 - Two names are the same if they differ only in case, in how an accent was typed, or in spaces at the end. "Jose" and "José" are different.
 - `handout` stops at the first write that fails, and the sheets before it stay. It doesn't look inside a file that it keeps, which may be from another exercise.
 - The order of a sheet's objects doesn't matter. Fields that a student adds are ignored, and a save drops them. `grade` and `play` also ignore the order of its sentences, and any that the exercise doesn't have.
-- A sheet that's left out doesn't use up its name. A pipe or a device counts as a sheet that can't be read.
+- `grade` goes by the name inside a sheet, since files get renamed when they're handed in. The first sheet with a name counts, and one that's left out doesn't use up its name.
+- A folder, a pipe or a device counts as a sheet that can't be read, and a folder is called a folder.
+- A quiz keeps the teacher's wording of *entre*, with its sides in her order.
 - To `quiz`, a sheet is damaged if it can't be read, has a bad name or a picture that couldn't be built, or has no sentences. So is one with a sentence that names something that isn't among its objects, or is ambiguous.
 - A quiz can replace its own sheet after asking, even if the picture there is damaged, but not if its sentences are in another order.
 - While a thing is held where it can't go, a quiz says so beside the count.
