@@ -96,7 +96,10 @@ fn read_exercise(path: Path) -> Exercise {
 
 fn read_sheet(path: Path) -> Sheet {
   // A pipe or a device that a student left in its place might never end.
-  if io.stat(path) is some(found) and found.kind is not :file { fail io.error(path, :not_file) }
+  if io.stat(path) is some(found) and found.kind is not :file {
+    fail io.error(path, if found.kind is :folder { :is_folder } else { :not_file })
+  }
+
   Sheet.from_json(io.read(path))
 }
 

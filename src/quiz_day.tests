@@ -241,6 +241,20 @@ test "edited, copied and missing sheets are left out, and the rest are graded" w
   })
 }
 
+test "a folder that's given as a sheet is called a folder" with scenarios {
+  after_the_quiz(() => {
+    expect run_command("grade e.json class class/Ana.json") == CommandResult {
+      exit_code: 1,
+      stdout: report_on_one("Ana: 5/5", "1/1"),
+      stderr: "escena: left out \"class\": it's a folder\n",
+    }
+
+    for command in ["play e.json class", "quiz class"] {
+      expect_refusal(command, `"class": it's a folder`)
+    }
+  })
+}
+
 const armchair_and_duck = "{left.repeat(3)}n {up}nn "
 
 test "Ana takes the quiz in two sittings while Luis takes his, and both are graded" with scenarios {
