@@ -1,6 +1,7 @@
 // Writes the sentences that are true of a picture.
 part proofs/describe
 
+import ./attempt { Item }
 import ./meaning
 import ./phrase { Phrase }
 import ./scene { Scene, Thing }
@@ -11,7 +12,8 @@ import ./sentence { Place, Relation, Sentence }
 pub type ColorWords = as_needed | always
 
 // Returns them grouped by relation, and within that from the left of the picture to the right.
-pub fn sentences(picture: Scene, color_words: ColorWords) -> List<Sentence> {
+// None is about an extra, but each thing is named so as to tell it from the extras too.
+pub fn sentences(picture: Scene, color_words: ColorWords, extras: [Item] = []) -> List<Sentence> {
   claim every said in result { meaning.is_true(said, picture.things) }
   claim every said in result { meaning.is_unambiguous(said, picture.things) }
   claim every said in result { said.has_one_reading() }
@@ -19,7 +21,7 @@ pub fn sentences(picture: Scene, color_words: ColorWords) -> List<Sentence> {
   // No relation in the picture goes unsaid.
   claim tells_every_relation(result, picture.things) and tells_every_between(result, picture.things)
 
-  names = phrases(picture.things, color_words)
+  names = phrases(picture.things, color_words, extras)
   all = candidates(names)
   offered = all.filter(said => said.has_one_reading() and said.is_true_of(picture.things))
   proof nothing_goes_unsaid(picture.things, names, all, offered)
@@ -74,7 +76,7 @@ spec fn is_name_for(named: Phrase, thing: Thing, things: [Thing]) -> Bool {
 }
 
 // Returns the shortest phrase for each thing, and a plural for each group of things.
-fn phrases(things: [Thing], color_words: ColorWords) -> List<Phrase> {
+fn phrases(things: [Thing], color_words: ColorWords, extras: [Item]) -> List<Phrase> {
   claim every thing in things {
     any named in result { is_name_for(named, thing, things) }
   }
@@ -89,8 +91,10 @@ fn phrases(things: [Thing], color_words: ColorWords) -> List<Phrase> {
     spec earlier = found
     plain = Phrase { article: :the_only, noun: thing.noun }
     colored = Phrase { ..plain, color: thing.color }
-    same_noun = things.count(other => plain.fits(other))
-    same_color = things.count(other => colored.fits(other))
+    same_noun =
+      things.count(other => plain.fits(other)) + extras.count(extra => plain.fits_item(extra))
+    same_color =
+      things.count(other => colored.fits(other)) + extras.count(extra => colored.fits_item(extra))
     color_helps = same_color < same_noun
 
     named = if color_helps or color_words is :always { colored } else { plain }

@@ -38,6 +38,23 @@ test "colors can be named even where they aren't needed" {
   expect spanish(two_cats(), :always).has("La lámpara roja está a la derecha de la mesa marrón.")
 }
 
+test "a cat is told apart from an extra cat, and nothing is said about an extra" {
+  picture = room([a(:mesa, 0), a(:gato, 0, 1, :negro)])
+  (extra, expected) = each(
+    (Item { noun: :perro, color: :negro }, "El gato está encima de la mesa."),
+    (Item { noun: :gato, color: :gris }, "El gato negro está encima de la mesa."),
+    (Item { noun: :gato, color: :negro }, "Hay un gato encima de la mesa."),
+  )
+
+  offered = sentences(picture, :as_needed, [extra])
+  expect offered.size == 2 and offered[0].spanish() == expected
+}
+
+test "los gatos is still offered with a third cat as an extra" {
+  expect sentences(two_cats(), :as_needed, [Item { noun: :gato, color: :gris }])
+    == sentences(two_cats(), :as_needed)
+}
+
 test "the words never say the cat when two cats fit" (stamps: List<Stamp>, words: ColorWords) {
   picture = stamped(stamps)
   texts = spanish(picture, words).map(text => text.lower_ascii())

@@ -1,4 +1,5 @@
 // Noun phrases, such as "el gato", "una mesa roja" and "los peces azules".
+import ./attempt { Item }
 import ./grammar
 import ./scene { Thing }
 import ./words { Color, Gender, Noun }
@@ -13,6 +14,10 @@ pub data Phrase { article: Article, noun: Noun, color: Color? = none }
 
 pub fn Phrase.fits(self, thing: Thing) -> Bool {
   thing.noun == @noun and (@color is none or @color == thing.color)
+}
+
+pub fn Phrase.fits_item(self, item: Item) -> Bool {
+  item.noun == @noun and (@color is none or @color == item.color)
 }
 
 // Returns whether everything that fits `other` fits this too, as a black cat is a cat.
