@@ -1,12 +1,19 @@
-// An exercise is the teacher's picture and the sentences that she picked. This module also reads
-// and writes it as JSON.
+// An exercise is the teacher's picture, the sentences that she picked, and the extras that students
+// get besides her objects. This module also reads and writes it as JSON.
 import json { Json }
+import ./attempt { Item, in_order }
 import ./meaning
 import ./scene { Scene, Thing }
 import ./sentence { Sentence }
 import ./sheet { is_sheet }
 
-pub type Exercise { pub readonly picture: Scene, pub readonly sentences: List<Sentence> }
+pub const max_extras = 3
+
+pub type Exercise {
+  pub readonly picture: Scene,
+  pub readonly sentences: List<Sentence>,
+  pub readonly extras: List<Item>,
+}
   // It can be solved, since the teacher's picture solves it.
   claim every said in @sentences { meaning.is_true(said, @picture.things) }
   // None of its sentences says "el gato" where two cats fit.
@@ -14,16 +21,18 @@ pub type Exercise { pub readonly picture: Scene, pub readonly sentences: List<Se
   // None has a plural that can be read in two ways, so the file is never refused for one.
   claim every said in @sentences { said.has_one_reading() }
 
-pub fn Exercise.empty() -> Exercise { Exercise { picture: Scene.empty(), sentences: [] } }
+pub fn Exercise.empty() -> Exercise {
+  Exercise { picture: Scene.empty(), sentences: [], extras: [] }
+}
 
-fn is_usable(said: Sentence, picture: Scene) -> Bool {
-  said.has_one_reading() and said.is_true_of(picture.things)
+fn is_usable(said: Sentence, picture: Scene, extras: [Item]) -> Bool {
+  said.has_one_reading() and said.is_true_of(picture.things) and not said.could_mean_any(extras)
 }
 
 // Picks a sentence that describes the picture, or drops one that's already picked.
 pub fn Exercise.toggle(edit self, said: Sentence) {
-  require is_usable(said, @picture)
-  proved require is_usable(said, @picture)
+  require is_usable(said, @picture, @extras)
+  proved require is_usable(said, @picture, @extras)
   claim @picture == old @picture
   claim every other: Sentence {
     @sentences.has(other) == ((old @sentences).has(other) != (other == said))
@@ -37,26 +46,52 @@ pub fn Exercise.with_picture(self, picture: Scene) -> Exercise {
   claim result.picture == picture
   claim result.sentences == @sentences.filter(said => meaning.is_true(said, picture.things))
 
-  Exercise { picture, sentences: @sentences.filter(said => said.is_true_of(picture.things)) }
+  Exercise {
+    ..self,
+    picture,
+    sentences: @sentences.filter(said => said.is_true_of(picture.things)),
+  }
 }
 
-data SavedExercise { things: List<Thing>, sentences: List<Sentence> }
+// Returns the exercise with this as an extra, or without it if it already is one. An extra drops
+// the sentences that it makes ambiguous. This is none if there would be too many.
+pub fn Exercise.toggling_extra(self, item: Item) -> Exercise? {
+  if @extras.has(item) {
+    return Exercise { ..self, extras: @extras.filter(kept => kept != item) }
+  }
 
-SavedExercise is Json { is_saved = true }
+  if @extras.size == max_extras { return none }
+  Exercise {
+    ..self,
+    sentences: @sentences.filter(said => not said.could_mean_any([item])),
+    extras: in_order(@extras + [item]),
+  }
+}
+
+data SavedExercise { things: List<Thing>, sentences: List<Sentence>, extras: List<Item> = [] }
+
+// An exercise with no extras is written just as it was before there were any.
+SavedExercise is Json {
+  is_saved = true
+  omits_defaults = true
+}
 
 pub data Unreadable { reason: LogLine }
 
 // The bytes are JSON that stands for this exercise, however it's spaced.
 pub spec fn Exercise.is_held_by(self, bytes: [u8]) -> Bool {
   text = json.unmarked(bytes)
-  is_utf8(text)
-    and json.means_as_saved(text, SavedExercise { things: @picture.things, sentences: @sentences })
+  is_utf8(text) and json.means_as_saved(text, SavedExercise {
+    things: @picture.things,
+    sentences: @sentences,
+    extras: @extras,
+  })
 }
 
 pub fn Exercise.to_json(self) -> Text {
   claim @is_held_by(result)
 
-  saved = SavedExercise { things: @picture.things, sentences: @sentences }
+  saved = SavedExercise { things: @picture.things, sentences: @sentences, extras: @extras }
   "{json.pretty(json.encode(saved))}\n"
 }
 
@@ -76,11 +111,24 @@ pub fn Exercise.from_json(bytes: [u8]) -> Exercise {
     fail Unreadable { reason: "its things can't stand where it puts them" }
   }
 
-  if saved.sentences.find_where(said => not is_usable(said, picture)) is some(at) {
+  extras = saved.extras
+  if extras.size > max_extras {
+    fail Unreadable { reason: "it has more than {max_extras} extras" }
+  }
+
+  if extras.any(extra => extras.count(other => other == extra) > 1) {
+    fail Unreadable { reason: "it has the same extra twice" }
+  }
+
+  if saved.sentences.find_where(said => not is_usable(said, picture, extras)) is some(at) {
+    if saved.sentences[at].could_mean_any(extras) {
+      fail Unreadable { reason: "sentence {at + 1} could mean one of its extras" }
+    }
+
     fail Unreadable { reason: "sentence {at + 1} doesn't describe its picture" }
   }
 
-  Exercise { picture, sentences: saved.sentences }
+  Exercise { picture, sentences: saved.sentences, extras }
 }
 
 // Returns whether the bytes are laid out as an exercise, even one that makes no sense.

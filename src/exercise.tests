@@ -1,5 +1,6 @@
 import ./describe
-import ./rooms { Stamp, a, all, is_at, room, stamped, the }
+import ./rooms { Stamp, a, all, is_at, room, spare, spares, stamped, the, with_extras }
+import ./words { Noun }
 
 const cat_on_table = is_at(the(:gato), :on, the(:mesa))
 const table_by_lamp = is_at(the(:mesa), :beside, the(:lampara))
@@ -23,9 +24,28 @@ test "a sentence is dropped when it stops being true, or a second cat arrives" {
   expect made.with_picture(made.picture.adding(a(:gato, 6))).sentences == [table_by_lamp]
 }
 
-test "any exercise reads back the same" (stamps: List<Stamp>) {
-  var made = Exercise.empty().with_picture(stamped(stamps))
-  for said in describe.sentences(made.picture, :as_needed) { made.toggle(said) }
+test "there are at most three extras, and choosing one again takes it out" {
+  made = with_extras(sample(), [spare(:perro, :azul), spare(:silla), spare(:perro)])
+  expect made.extras == [spare(:silla), spare(:perro), spare(:perro, :azul)]
+  expect made.picture == sample().picture and made.sentences == sample().sentences
+  expect made.toggling_extra(spare(:flor)) is none
+  expect with_extras(made, made.extras) == sample()
+}
+
+test "an extra cat of any color drops a sentence about the cat" {
+  expect with_extras(sample(), [spare(:gato, each(:marron, :gris))]).sentences == [table_by_lamp]
+}
+
+const example: [u8] = embed "../examples/two-cats.json"
+
+test "a file from before there were extras has none, and is saved as it was" {
+  made = Exercise.from_json(example)
+  expect made.extras.is_empty() and made.to_json().bytes == example
+}
+
+test "any exercise reads back the same" (stamps: List<Stamp>, extras: List<Stamp>) {
+  var made = with_extras(Exercise.empty(), spares(extras)).with_picture(stamped(stamps))
+  for said in describe.sentences(made.picture, :as_needed, made.extras) { made.toggle(said) }
   expect Exercise.from_json(made.to_json()) == made
 }
 
@@ -51,4 +71,17 @@ test "a file can't bring in a sentence that has two readings" {
   }
 
   expect reason(json.encode(saved)) == "sentence 1 doesn't describe its picture"
+}
+
+test "a file can't bring in extras that the teacher couldn't have added" {
+  for (nouns, expected) in [
+    ("perro pez flor caja", "it has more than 3 extras"),
+    ("perro pez perro", "it has the same extra twice"),
+    ("perro lampara", "sentence 2 could mean one of its extras"),
+    ("flor pez perro", "it was read"),
+  ] {
+    extras = nouns.words().filter_map(name => Noun.from_name(name)).map(noun => spare(noun))
+    saved = SavedExercise { things: sample().picture.things, sentences: sample().sentences, extras }
+    expect reason(json.encode(saved)) == expected
+  }
 }

@@ -1,4 +1,6 @@
 // Pictures and sentences for other tests to use.
+import ./attempt { Item }
+import ./exercise { Exercise }
 import ./phrase { Phrase }
 import ./scene { Column, Level, Scene, Thing }
 import ./sentence { Relation, Sentence }
@@ -37,6 +39,26 @@ pub fn stamped(stamps: [Stamp], nouns: [Noun] = common_nouns) -> Scene {
   }
 
   built
+}
+
+pub fn spare(noun: Noun, color: Color = :marron) -> Item { Item { noun, color } }
+
+// Returns up to three extras, which often look like things that were stamped.
+pub fn spares(stamps: [Stamp]) -> List<Item> {
+  stamps.first_items(3).map(stamp => {
+    spare(
+      common_nouns[stamp.noun % common_nouns.size],
+      if stamp.is_black { :negro } else { :blanco },
+    )
+  })
+}
+
+pub fn with_extras(take made: Exercise, extras: [Item]) -> Exercise {
+  for extra in extras {
+    made = made.toggling_extra(extra) else panic("there are too many")
+  }
+
+  made
 }
 
 pub fn the(noun: Noun, color: Color? = none) -> Phrase {

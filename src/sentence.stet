@@ -1,5 +1,6 @@
 // Sentences about where things are, and when they're true. A sentence has only words, and doesn't
 // know which picture it was written for.
+import ./attempt { Item }
 import ./grammar
 import ./meaning
 import ./phrase { Phrase }
@@ -46,6 +47,13 @@ pub fn Sentence.refers_in(self, things: [Thing]) -> Bool {
     :at(_, landmark) => landmark.refers_in(things)
     :between(first, second) => first.refers_in(things) and second.refers_in(things)
   }
+}
+
+// Returns whether it says "el gato", and one of the extras could be taken for that cat.
+pub fn Sentence.could_mean_any(self, extras: [Item]) -> Bool {
+  extras.any(
+    extra => @phrases().any(named => named.article is :the_only and named.fits_item(extra))
+  )
 }
 
 pub fn Sentence.is_true_of(self, things: [Thing]) -> Bool {

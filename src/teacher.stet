@@ -161,12 +161,16 @@ fn Teacher.show(edit self, take exercise: Exercise) {
 }
 
 fn listing(exercise: Exercise, color_words: ColorWords, filter: Filter) -> List<Sentence> {
-  claim if filter is :all { result == describe.sentences(exercise.picture, color_words) }
+  claim if filter is :all {
+    result == describe.sentences(exercise.picture, color_words, exercise.extras)
+  }
+
   claim if filter is :picked { result == exercise.sentences }
 
   if filter is :picked { return exercise.sentences }
-  describe.sentences(exercise.picture, color_words).filter(said => match said.place {
-    :at(relation, _) => filter is :all or filter == :only(relation)
-    :between(_, _) => filter is :all | :between
-  })
+  describe.sentences(exercise.picture, color_words, exercise.extras)
+    .filter(said => match said.place {
+      :at(relation, _) => filter is :all or filter == :only(relation)
+      :between(_, _) => filter is :all | :between
+    })
 }
