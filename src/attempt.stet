@@ -1,5 +1,5 @@
-// A student's attempt at an exercise. It has the teacher's objects, but not where she put them, so
-// it can only be marked by its sentences.
+// A student's attempt at an exercise. It has the teacher's objects, but not where she put them or
+// which are extras, so it can only be marked by its sentences.
 import ./exercise { Exercise }
 import ./meaning
 import ./phrase { Phrase }
@@ -16,7 +16,7 @@ pub type Attempt {
   pub readonly tray: List<Item>,
   original: ProofOnly<List<Thing>>,
 }
-  // The picture and the tray always add up to the teacher's things.
+  // The picture and the tray always add up to the teacher's things and her extras.
   claim every named: Phrase {
     supply(named, @picture, @tray) == meaning.how_many(named, @original)
   }
@@ -29,7 +29,7 @@ pub proof fn no_second_cat(attempt: Attempt, said: Sentence) {
   require attempt.sentences.has(said)
   claim meaning.is_unambiguous(said, attempt.picture.things)
 
-  // Each phrase fits no more things here than in the teacher's picture, where it was unambiguous.
+  // Each phrase fits no more things here than among all the objects, where it was unambiguous.
   at_most_the_teachers(attempt, said.subject)
   match said.place {
     :at(_, landmark) => at_most_the_teachers(attempt, landmark)
@@ -55,10 +55,16 @@ spec fn in_tray(named: Phrase, tray: [Item]) -> Int {
 
 pub fn item_of(thing: Thing) -> Item { Item { noun: thing.noun, color: thing.color } }
 
-pub fn items_in(picture: Scene) -> List<Item> {
-  claim every item: Item { copies(item, result) == placed(item, picture.things) }
+// What a student gets, with the extras sorted among the rest.
+pub fn objects_of(exercise: Exercise) -> List<Item> {
+  claim every item: Item { copies(item, result) == given(item, exercise) }
 
-  in_order(picture.things.map(item_of))
+  in_order(exercise.picture.things.map(item_of) + exercise.extras)
+}
+
+// These things are only counted, so any spot will do.
+fn to_count(items: [Item]) -> List<Thing> {
+  items.map(item => Thing { noun: item.noun, color: item.color, column: 0, level: 0 })
 }
 
 // This is the word list's order, which gives nothing away.
@@ -82,7 +88,8 @@ pub proof fn order_is_forgotten(first: List<Item>, second: List<Item>) {
 }
 
 pub fn Attempt.new(exercise: Exercise) -> Attempt {
-  claim result.sentences == exercise.sentences and result.original == exercise.picture.things
+  claim result.sentences == exercise.sentences
+  claim result.original == meaning.with_extras(exercise.picture.things, exercise.extras)
 
   prove every said in exercise.sentences {
     meaning.has_its_things(said, exercise.picture.things)
@@ -93,8 +100,8 @@ pub fn Attempt.new(exercise: Exercise) -> Attempt {
   Attempt {
     sentences: exercise.sentences,
     picture: Scene.empty(),
-    tray: items_in(exercise.picture),
-    original: proof_only(exercise.picture.things),
+    tray: objects_of(exercise),
+    original: proof_only(exercise.picture.things + to_count(exercise.extras)),
   }
 }
 
@@ -107,9 +114,8 @@ pub fn Attempt.of(objects: [Item], sentences: [Sentence]) -> Attempt? {
       and made.tray == in_order(objects)
   }
 
-  // These things are only counted, so any spot will do.
   tray = in_order(objects)
-  things = tray.map(item => Thing { noun: item.noun, color: item.color, column: 0, level: 0 })
+  things = to_count(tray)
   if not sentences.all(
     said => said.has_one_reading() and said.refers_in(things) and said.has_enough_in(things)
   ) {
@@ -160,6 +166,10 @@ pub spec fn is_made_from(things: [Thing], items: [Item]) -> Bool {
 
 pub spec fn placed(item: Item, things: [Thing]) -> Int {
   things.count(thing => thing.noun == item.noun and thing.color == item.color)
+}
+
+pub spec fn given(item: Item, exercise: Exercise) -> Int {
+  placed(item, exercise.picture.things) + copies(item, exercise.extras)
 }
 
 pub spec fn copies(item: Item, items: [Item]) -> Int { items.count(other => other == item) }

@@ -2,6 +2,7 @@
 // sentences, and calls none of it, so that a slip there can't change both.
 part proofs/meaning
 
+import ./attempt { Item }
 import ./layout
 import ./phrase { Phrase }
 import ./scene { Scene, Thing }
@@ -27,6 +28,12 @@ pub spec fn is_unambiguous(said: Sentence, things: [Thing]) -> Bool {
     :between(first, second) =>
       names_at_most_one(first, things) and names_at_most_one(second, things)
   }
+}
+
+// The things that there would be if the extras were placed too. They're only for counting, so any
+// spot will do.
+pub spec fn with_extras(things: [Thing], extras: [Item]) -> [Thing] {
+  things + extras.map(extra => Thing { noun: extra.noun, color: extra.color, column: 0, level: 0 })
 }
 
 // The picture has a different thing for each one that the sentence names, wherever they stand.

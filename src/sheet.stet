@@ -1,7 +1,7 @@
 // A student's sheet for a quiz, as it's saved in JSON. Students can edit their files, so nothing in
 // a sheet is trusted until it has been turned into an Attempt.
 import json { Json }
-import ./attempt { Attempt, Item, copies, in_order, item_of, items_in, placed }
+import ./attempt { Attempt, Item, copies, given, in_order, item_of, objects_of }
 import ./exercise { Exercise, is_exercise }
 import ./layout
 import ./names
@@ -16,27 +16,26 @@ pub fn Sheet.blank(name: Str, exercise: Exercise) -> Sheet {
   claim result.name == name and result.sentences == exercise.sentences and result.picture.is_empty()
   claim result.fits(exercise)
 
-  Sheet { name, objects: items_in(exercise.picture), sentences: exercise.sentences, picture: [] }
+  Sheet { name, objects: objects_of(exercise), sentences: exercise.sentences, picture: [] }
 }
 
 // Exercises with the same objects and sentences give the same sheet, wherever the things were
-// placed, and in whatever order.
+// placed, in whatever order, and whichever of them are extras.
 pub proof fn gives_nothing_away(name: Text, first: Exercise, second: Exercise) {
   require first.sentences == second.sentences
-  require every item: Item {
-    placed(item, first.picture.things) == placed(item, second.picture.things)
-  }
-
+  require every item: Item { given(item, first) == given(item, second) }
   claim Sheet.blank(name, first).to_json() == Sheet.blank(name, second).to_json()
 
-  attempt.order_is_forgotten(first.picture.things.map(item_of), second.picture.things.map(item_of))
+  attempt.order_is_forgotten(
+    first.picture.things.map(item_of) + first.extras,
+    second.picture.things.map(item_of) + second.extras,
+  )
 }
 
 // It has exactly the exercise's objects, and each of its sentences.
 spec fn Sheet.fits(self, exercise: Exercise) -> Bool {
-  (every item: Item {
-    copies(item, @objects) == placed(item, exercise.picture.things)
-  }) and every said in exercise.sentences { @sentences.has(said) }
+  (every item: Item { copies(item, @objects) == given(item, exercise) })
+    and every said in exercise.sentences { @sentences.has(said) }
 }
 
 // The bytes are JSON that stands for this sheet, whatever other fields it has.
@@ -117,8 +116,8 @@ pub fn Sheet.attempt_at(self, exercise: Exercise) -> Attempt {
     every said in result.sentences { @sentences.has(said) }
   }
 
-  proof attempt.order_is_forgotten(@objects, exercise.picture.things.map(item_of))
-  if in_order(@objects) != items_in(exercise.picture) {
+  proof attempt.order_is_forgotten(@objects, exercise.picture.things.map(item_of) + exercise.extras)
+  if in_order(@objects) != objects_of(exercise) {
     fail BadSheet { reason: "it doesn't fit the exercise: its objects are different" }
   }
 

@@ -1,9 +1,9 @@
 import ./describe
-import ./rooms { Stamp, a, is_at, room, stamped, the, two_cats }
+import ./rooms { Stamp, a, is_at, room, spare, spares, stamped, the, two_cats, with_extras }
 
-fn with_every_sentence(things: [Thing]) -> Exercise {
-  var made = Exercise.empty().with_picture(room(things))
-  for said in describe.sentences(made.picture, :as_needed) { made.toggle(said) }
+fn with_every_sentence(things: [Thing], extras: [Item] = []) -> Exercise {
+  var made = with_extras(Exercise.empty(), extras).with_picture(room(things))
+  for said in describe.sentences(made.picture, :as_needed, made.extras) { made.toggle(said) }
   made
 }
 
@@ -55,6 +55,17 @@ test "a sheet doesn't fit with an object more, less or in another color" {
   expect reason(Sheet { ..anas, objects }.to_json()).ends_with("its objects are different")
 }
 
+test "a sheet fits only with the exercise's own extras" {
+  extras: List<List<Item>> = [[], [spare(:perro)], [spare(:perro, :azul)], [spare(:gato, :blanco)]]
+  (handed_out, graded) = (with_extras(sample(), each(extras)), with_extras(sample(), each(extras)))
+  blank = Sheet.blank("Ana", handed_out)
+  if handed_out == graded {
+    expect blank.attempt_at(graded).tray.size == 4 + graded.extras.size
+  } else {
+    expect blank.attempt_at(graded) fails BadSheet { .. }
+  }
+}
+
 test "a picture has to be one that could be built from the objects" {
   black_cat = a(:gato, 0, 0, :negro)
   for extra in [a(:gato, 1, 0, :negro), a(:gato, 1, 0, :gris), a(:perro, 1)] {
@@ -84,6 +95,25 @@ test "any sheet that's handed out opens as a quiz, blank or filled in" (stamps: 
 
   filled = Sheet { ..blank, picture: made.picture.things }.attempt()
   expect filled.tray.is_empty() and filled.is_solved()
+}
+
+test "a sheet with extras opens as a quiz, and her picture solves it without them" (
+  stamps: List<Stamp>,
+  extras: List<Stamp>,
+  picks_first: Bool,
+) {
+  things = stamped(stamps.first_items(8)).things
+  made = if picks_first {
+    with_extras(with_every_sentence(things), spares(extras))
+  } else {
+    with_every_sentence(things, spares(extras))
+  }
+
+  if made.sentences.is_empty() { return }
+  filled = Sheet { ..Sheet.from_json(Sheet.blank("Ana", made).to_json()), picture: things }
+  for opened in [filled.attempt(), filled.attempt_at(made)] {
+    expect opened.tray == made.extras and opened.is_solved()
+  }
 }
 
 test "a quiz needs sentences, and they have to go with its objects" {
