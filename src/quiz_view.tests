@@ -80,6 +80,7 @@ test "the help has the keys, and no prepositions or marks" {
   var desk = Desk.new(sheet_with([]))
   help = desk.press("?").lines().filter_map(line => line.split_text("│").get(1)).join("\n")
   expect help.contains("place a thing") and help.contains("save your picture")
+  expect help.contains("Some objects may not be needed.")
   for word in ["encima", "debajo", "al lado", "izquierda", "derecha", "entre", "✓", "✗", "·"] {
     expect not help.contains(word)
   }

@@ -23,6 +23,9 @@ table style(mark: Mark) -> Style {
 pub const instructions = "Build the picture that the sentences describe."
 const marks_help = "✓ true   ✗ false   · it names something that isn't placed yet"
 
+// Every student sees this, so it doesn't tell whether there are extras.
+const extras_help = "Some objects may not be needed."
+
 // Returns true when q is pressed. `q_does` says what that will do.
 pub fn show(edit student: Student, palette: ColorSupport, q_does: Str = "quit") -> Bool {
   widgets.page(copy student.notice, () => {
@@ -45,7 +48,9 @@ pub fn show(edit student: Student, palette: ColorSupport, q_does: Str = "quit") 
 pub fn dialogs(edit student: Student, more_help: Str, has_english: Bool) {
   match student.dialog {
     some(:tray) => tray_list(edit student, has_english)
-    some(:help) => if widgets.help_dialog(more_help, has_english) { student.dialog = none }
+    some(:help) => if widgets.help_dialog("{more_help}\n{extras_help}", has_english) {
+      student.dialog = none
+    }
     none => {}
   }
 

@@ -73,6 +73,11 @@ test "nothing more can be placed once the tray is empty" {
 
 test "help explains the marks" { expect text_after("?").contains("isn't placed yet") }
 
+test "help says that some objects may not be needed, even with no extras" {
+  help = screen(student_for(two_cats(), :as_needed), "?", rows: 22)
+  expect help.contains("Some objects may not be needed.") and help.contains("│ escape close")
+}
+
 // Marks each sentence on the screen from its words alone, and compares that with what's shown.
 fn expect_marks_to_fit_the_words(student: Student) {
   (things, sentences) = (student.attempt.picture.things, student.attempt.sentences)
