@@ -1,7 +1,7 @@
 // What the teacher is working on, and what she can do to it.
 import ./attempt { Item }
 import ./describe { ColorWords }
-import ./exercise { Exercise }
+import ./exercise { Exercise, max_extras }
 import ./hand { Change, Hand }
 import ./layout
 import ./meaning
@@ -41,7 +41,7 @@ pub type Teacher {
   claim every said in @listed { meaning.is_true(said, @exercise.picture.things) }
   claim every said in @listed { meaning.is_unambiguous(said, @exercise.picture.things) }
   // Nothing else that she does changes her exercise.
-  claim every method except [apply, toggle_selected, undo, show] {
+  claim every method except [apply, toggle_extra, toggle_selected, undo, show] {
     @exercise == old @exercise and @earlier == old @earlier
   }
 
@@ -100,6 +100,22 @@ pub fn Teacher.apply(edit self, change: Change) {
 spec fn Teacher.is_one_step_after(self, before: Teacher) -> Bool {
   (@exercise == before.exercise and @earlier == before.earlier)
     or @earlier == before.earlier + [Frozen.of(before.exercise)]
+}
+
+// Makes what Space would stamp an extra, or takes it out if it is one.
+pub fn Teacher.toggle_extra(edit self) {
+  changed = @exercise.toggling_extra(Item { noun: @noun, color: @color }) else {
+    @notice = "There can be at most {max_extras} extras. To take one out, choose it and press e."
+    return
+  }
+
+  dropped = @exercise.sentences.size - changed.sentences.size
+  if dropped > 0 {
+    @notice = "Unpicked {dropped.with_noun("sentence", "sentences")} that the extra makes ambiguous. Press u to undo."
+  }
+
+  @earlier.push(Frozen.of(@exercise))
+  @show(changed)
 }
 
 pub fn Teacher.toggle_selected(edit self) {

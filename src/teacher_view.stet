@@ -3,6 +3,7 @@ import colors { ColorSupport }
 import io
 import extra/term_ui as ui
 import extra/tui { Style }
+import ./attempt { Item, in_order }
 import ./exercise_file { ExerciseFile }
 import ./questions { Save }
 import ./saving { ChangedElsewhere }
@@ -24,6 +25,7 @@ const filters: List<(Filter, Str)> = [
 
 const more_help = """
   c        change the color of what you place next
+  e        add it as an extra (a spare in the tray), or take it out
   In the sentences, Space picks one, Left and Right filter them, and
   a names every color, to practice adjectives.
   """
@@ -57,6 +59,7 @@ fn editor(edit teacher: Teacher, edit file: ExerciseFile, is_saved: Bool, palett
     status = "{teacher.exercise.sentences.size} picked{if is_saved { "" } else { ", not saved" }}"
     widgets.title(status, "s save  t try  u undo  ? help  q quit")
     picture(edit teacher, palette)
+    extras_line(teacher.exercise.extras)
 
     // A carried thing is drawn at the cursor, but her exercise still has it where it was.
     if teacher.hand.carried is none {
@@ -112,12 +115,23 @@ fn picture(edit teacher: Teacher, palette: ColorSupport) {
     if ui.is_pressed(:char('p')) { teacher.step_noun(-1) }
     if ui.is_pressed(:char('w'), help: "words") { teacher.dialog = :words }
     if ui.is_pressed(:char('c'), help: "color") { teacher.next_color() }
+
+    // While she carries a thing, "To place" isn't shown.
+    if teacher.hand.carried is none and ui.is_pressed(:char('e')) { teacher.toggle_extra() }
     if teacher.hand.carried is none and ui.is_pressed(:tab, help: "sentences") {
       ui.focus("sentences")
     }
   })
 
   widgets.caption(teacher.exercise.picture, teacher.hand, widgets.name(teacher.noun, teacher.color))
+}
+
+fn extras_line(extras: [Item]) {
+  if extras.is_empty() { return }
+
+  // A file that was edited by hand may have them in any order.
+  names = in_order(extras).map(extra => widgets.name(extra.noun, extra.color))
+  widgets.field("Extras", names.join(", "))
 }
 
 fn sentence_list(edit teacher: Teacher) {

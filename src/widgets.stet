@@ -93,7 +93,7 @@ pub fn caption(shown: Scene, hand: Hand, next_to_place: Text?) {
   })
 }
 
-fn field(title: Str, value: Str) {
+pub fn field(title: Str, value: Str) {
   ui.styled_text(
     [
       Run { text: "{title}: ", style: Style { dim: true } },
