@@ -5,7 +5,7 @@ import ./keys { down, escape, left, right, up }
 import ./picture as painter
 import ./questions { question_columns, question_rows }
 import ./reader { rows_on, understood }
-import ./rooms { a, spare }
+import ./rooms { a, spare, with_extras }
 import ./scene { Thing }
 
 with Fs, Disk, FileInfo, FileControl = FakeDisk.new()
@@ -257,6 +257,16 @@ test "a fourth extra is refused, and leaves nothing to undo" {
 test "the longest extras are listed whole, in the tray's order" {
   (_, text) = after("ccccc{"p".repeat(6)}eppppe{"p".repeat(8)}e", (80, 22))
   expect text.contains("Extras: un taburete amarillo, una tortuga amarilla, una lámpara amarilla")
+}
+
+const example: [u8] = embed "../examples/two-cats.json"
+
+test "saved extras are listed in the smallest window, with room left for the sentences" {
+  extras = [spare(:perro), spare(:silla, :verde), spare(:gato, :gris)]
+  io.save("room.json", with_extras(Exercise.from_json(example), extras).to_json())
+  (_, text) = after("", (80, 22))
+  expect text.contains("Extras: una silla verde, un gato gris, un perro marrón")
+  expect text.contains("[x] El pato está encima del sillón.") and text.contains("tab sentences")
 }
 
 test "extras that were written by hand are listed in the tray's order" {

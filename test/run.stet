@@ -1,6 +1,7 @@
 // Types into the built program, PROGRAM, on a terminal of its own, and checks what it draws.
 //
-// It uses the largest picture that the room can hold, with every "entre" sentence picked.
+// It uses the largest picture that the room can hold, with every "entre" sentence picked, and then
+// adds three extras.
 import exec
 import io
 import json { Json }
@@ -80,6 +81,10 @@ fn main() {
     ("", "3584 picked"),
     ("x", "Unpicked"),
     ("u\t ", "3585 picked, not saved"),
+    ("\tpecece", "Extras: un libro marrón, un libro negro, un libro blanco"),
+    ("pe", "at most 3 extras"),
+    ("ue", "that the extra makes ambiguous"),
+    ("une", "3585 picked, not saved"),
     ("s", "Saved full.json."),
   ])
 
@@ -87,8 +92,8 @@ fn main() {
 
   _ = exec.output("{program} handout full.json class Ana Luis")
   session("{program} quiz class/Ana.json", [
-    ("", "0 of 32 placed"),
-    (" \x1b[C \x1b[C ", "3 of 32 placed"),
+    ("", "0 of 35 placed"),
+    (" \x1b[C \x1b[C ", "3 of 35 placed"),
     ("s", "Saved class/Ana.json."),
   ])
 
