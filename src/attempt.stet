@@ -55,13 +55,6 @@ spec fn in_tray(named: Phrase, tray: [Item]) -> Int {
 
 pub fn item_of(thing: Thing) -> Item { Item { noun: thing.noun, color: thing.color } }
 
-// What a student gets, with the extras sorted among the rest.
-pub fn objects_of(exercise: Exercise) -> List<Item> {
-  claim every item: Item { copies(item, result) == given(item, exercise) }
-
-  in_order(exercise.picture.things.map(item_of) + exercise.extras)
-}
-
 // These things are only counted, so any spot will do.
 fn to_count(items: [Item]) -> List<Thing> {
   items.map(item => Thing { noun: item.noun, color: item.color, column: 0, level: 0 })
@@ -89,6 +82,7 @@ pub proof fn order_is_forgotten(first: List<Item>, second: List<Item>) {
 
 pub fn Attempt.new(exercise: Exercise) -> Attempt {
   claim result.sentences == exercise.sentences
+  claim result.tray == in_order(exercise.objects())
   claim result.original == meaning.with_extras(exercise.picture.things, exercise.extras)
 
   prove every said in exercise.sentences {
@@ -100,7 +94,7 @@ pub fn Attempt.new(exercise: Exercise) -> Attempt {
   Attempt {
     sentences: exercise.sentences,
     picture: Scene.empty(),
-    tray: objects_of(exercise),
+    tray: in_order(exercise.objects()),
     original: proof_only(exercise.picture.things + to_count(exercise.extras)),
   }
 }

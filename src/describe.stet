@@ -16,6 +16,12 @@ pub type ColorWords = as_needed | always
 pub fn sentences(picture: Scene, color_words: ColorWords, extras: [Item] = []) -> List<Sentence> {
   claim every said in result { meaning.is_true(said, picture.things) }
   claim every said in result { meaning.is_unambiguous(said, picture.things) }
+  claim every said in result {
+    meaning.is_unambiguous(said, meaning.with_extras(picture.things, extras))
+  } by {
+    sentence.ambiguous_by_extras(said, picture.things, extras)
+  }
+
   claim every said in result { said.has_one_reading() }
 
   // No relation in the picture goes unsaid.
@@ -81,12 +87,16 @@ fn phrases(things: [Thing], color_words: ColorWords, extras: [Item]) -> List<Phr
     any named in result { is_name_for(named, thing, things) }
   }
 
+  claim every named in result { not named.could_mean_any(extras) }
+
   var found = List<Phrase>()
   from_the_left = things.sorted_by(each_one => (each_one.column, each_one.level))
   for at, thing in from_the_left {
     invariant every done in from_the_left[..at] {
       any named in found { is_name_for(named, done, things) }
     }
+
+    invariant every named in found { not named.could_mean_any(extras) }
 
     spec earlier = found
     plain = Phrase { article: :the_only, noun: thing.noun }
@@ -99,6 +109,7 @@ fn phrases(things: [Thing], color_words: ColorWords, extras: [Item]) -> List<Phr
 
     named = if color_helps or color_words is :always { colored } else { plain }
     if same_color == 1 {
+      prove not named.could_mean_any(extras)
       found.push(named)
     } else {
       found.push_unique(Phrase { ..named, article: :one_of })
@@ -120,6 +131,7 @@ fn phrases(things: [Thing], color_words: ColorWords, extras: [Item]) -> List<Phr
 
 fn candidates(names: [Phrase]) -> List<Sentence> {
   claim has_every_candidate(result, names)
+  claim every said in result { names.has(said.subject) and is_made_of(said.place, names) }
 
   var all = List<Sentence>()
   for at, relation in Relation.all {
@@ -128,6 +140,8 @@ fn candidates(names: [Phrase]) -> List<Sentence> {
         every landmark in names { all.has(Sentence { subject, place: :at(done, landmark) }) }
       }
     }
+
+    invariant every said in all { names.has(said.subject) and is_made_of(said.place, names) }
 
     add_each(edit all, names, names.map(landmark => Place.at(relation, landmark)))
   }
@@ -139,6 +153,10 @@ fn candidates(names: [Phrase]) -> List<Sentence> {
 // Adds a sentence for each subject in each place.
 fn add_each(edit all: List<Sentence>, subjects: [Phrase], places: [Place]) {
   claim every said in old all { all.has(said) }
+  claim every said in all {
+    (old all).has(said) or (subjects.has(said.subject) and places.has(said.place))
+  }
+
   claim every subject in subjects {
     every place in places { all.has(Sentence { subject, place }) }
   }
@@ -148,6 +166,7 @@ fn add_each(edit all: List<Sentence>, subjects: [Phrase], places: [Place]) {
 
 // "Entre" means the same with its sides swapped, so each pair is tried in one order.
 fn pairs(names: [Phrase]) -> List<Place> {
+  claim every place in result { is_made_of(place, names) }
   claim every i in 0..names.size {
     every j in i..names.size { result.has(:between(names[i], names[j])) }
   }

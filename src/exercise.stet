@@ -1,7 +1,7 @@
 // An exercise is the teacher's picture, the sentences that she picked, and the extras that students
 // get besides her objects. This module also reads and writes it as JSON.
 import json { Json }
-import ./attempt { Item, in_order }
+import ./attempt { Item, copies, given, in_order, item_of }
 import ./meaning
 import ./scene { Scene, Thing }
 import ./sentence { Sentence }
@@ -18,14 +18,35 @@ pub type Exercise {
   claim every said in @sentences { meaning.is_true(said, @picture.things) }
   // None of its sentences says "el gato" where two cats fit.
   claim every said in @sentences { meaning.is_unambiguous(said, @picture.things) }
+  // That holds even if a student places every extra.
+  claim every said in @sentences {
+    meaning.is_unambiguous(said, meaning.with_extras(@picture.things, @extras))
+  }
   // None has a plural that can be read in two ways, so the file is never refused for one.
   claim every said in @sentences { said.has_one_reading() }
+  claim @extras.size <= 3 and every extra in @extras { copies(extra, @extras) == 1 }
 
 pub fn Exercise.empty() -> Exercise {
   Exercise { picture: Scene.empty(), sentences: [], extras: [] }
 }
 
-fn is_usable(said: Sentence, picture: Scene, extras: [Item]) -> Bool {
+// Everything that a student gets. The extras come last, so it's only ever shown by `in_order`.
+pub fn Exercise.objects(self) -> List<Item> {
+  claim every item: Item { copies(item, result) == given(item, self) }
+
+  @picture.things.map(item_of) + @extras
+}
+
+fn is_usable(said: Sentence, picture: Scene, extras: List<Item>) -> Bool {
+  claim result
+      == (said.has_one_reading()
+        and meaning.is_true(said, picture.things)
+        and meaning.is_unambiguous(said, meaning.with_extras(picture.things, extras))) by {
+    if meaning.is_true(said, picture.things) {
+      sentence.ambiguous_by_extras(said, picture.things, extras)
+    }
+  }
+
   said.has_one_reading() and said.is_true_of(picture.things) and not said.could_mean_any(extras)
 }
 
@@ -33,7 +54,7 @@ fn is_usable(said: Sentence, picture: Scene, extras: [Item]) -> Bool {
 pub fn Exercise.toggle(edit self, said: Sentence) {
   require is_usable(said, @picture, @extras)
   proved require is_usable(said, @picture, @extras)
-  claim @picture == old @picture
+  claim @picture == old @picture and @extras == old @extras
   claim every other: Sentence {
     @sentences.has(other) == ((old @sentences).has(other) != (other == said))
   }
@@ -43,7 +64,7 @@ pub fn Exercise.toggle(edit self, said: Sentence) {
 
 // Returns the exercise with another picture, and only the sentences that are true of that one.
 pub fn Exercise.with_picture(self, picture: Scene) -> Exercise {
-  claim result.picture == picture
+  claim result.picture == picture and result.extras == @extras
   claim result.sentences == @sentences.filter(said => meaning.is_true(said, picture.things))
 
   Exercise {
@@ -56,16 +77,31 @@ pub fn Exercise.with_picture(self, picture: Scene) -> Exercise {
 // Returns the exercise with this as an extra, or without it if it already is one. An extra drops
 // the sentences that it makes ambiguous. This is none if there would be too many.
 pub fn Exercise.toggling_extra(self, item: Item) -> Exercise? {
-  if @extras.has(item) {
-    return Exercise { ..self, extras: @extras.filter(kept => kept != item) }
+  claim (result is none) == (@extras.size == 3 and not @extras.has(item))
+  claim if result is some(changed) { changed.has_toggled_extra(self, item) }
+
+  extras = if @extras.has(item) {
+    @extras.filter(kept => kept != item)
+  } else {
+    in_order(@extras + [item])
   }
 
-  if @extras.size == max_extras { return none }
+  if extras.size > max_extras { return none }
   Exercise {
     ..self,
-    sentences: @sentences.filter(said => not said.could_mean_any([item])),
-    extras: in_order(@extras + [item]),
+    sentences: @sentences.filter(said => is_usable(said, @picture, extras)),
+    extras,
   }
+}
+
+// Just this extra has come or gone, and just the sentences that are now ambiguous were dropped.
+pub spec fn Exercise.has_toggled_extra(self, before: Exercise, item: Item) -> Bool {
+  everything = meaning.with_extras(@picture.things, @extras)
+  @picture == before.picture
+    and @sentences == before.sentences.filter(said => meaning.is_unambiguous(said, everything))
+    and every other: Item {
+      @extras.has(other) == (before.extras.has(other) != (other == item))
+    }
 }
 
 data SavedExercise { things: List<Thing>, sentences: List<Sentence>, extras: List<Item> = [] }

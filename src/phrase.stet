@@ -20,6 +20,11 @@ pub fn Phrase.fits_item(self, item: Item) -> Bool {
   item.noun == @noun and (@color is none or @color == item.color)
 }
 
+// Returns whether it's "el gato", and one of the extras could be taken for that cat.
+pub fn Phrase.could_mean_any(self, extras: [Item]) -> Bool {
+  @article is :the_only and extras.any(extra => @fits_item(extra))
+}
+
 // Returns whether everything that fits `other` fits this too, as a black cat is a cat.
 pub fn Phrase.includes(self, other: Phrase) -> Bool {
   other.noun == @noun and (@color is none or @color == other.color)

@@ -20,6 +20,12 @@ fn Grade.of(sheet: Sheet, exercise: Exercise) -> Grade {
     result.name == sheet.name and result.has_started == (sheet.picture.size > 0)
   }
 
+  // No student needs an extra: her own picture gets full marks, on any sheet that she hands out.
+  claim if names.is_valid(sheet.name)
+      and sheet == Sheet { ..Sheet.blank(sheet.name, exercise), picture: exercise.picture.things } {
+    succeeds and result.score() == exercise.sentences.size
+  }
+
   // Each mark is the one that its sentence gets in practice.
   claim if succeeds {
     result.marks.size == exercise.sentences.size and every at, said in exercise.sentences {

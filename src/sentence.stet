@@ -49,11 +49,28 @@ pub fn Sentence.refers_in(self, things: [Thing]) -> Bool {
   }
 }
 
-// Returns whether it says "el gato", and one of the extras could be taken for that cat.
 pub fn Sentence.could_mean_any(self, extras: [Item]) -> Bool {
-  extras.any(
-    extra => @phrases().any(named => named.article is :the_only and named.fits_item(extra))
-  )
+  @phrases().any(named => named.could_mean_any(extras))
+}
+
+pub proof fn ambiguous_by_extras(said: Sentence, things: [Thing], extras: List<Item>) {
+  require meaning.is_true(said, things)
+  claim said.could_mean_any(extras)
+    != meaning.is_unambiguous(said, meaning.with_extras(things, extras))
+
+  extras_add_up(said.subject, things, extras)
+  match said.place {
+    :at(_, landmark) => extras_add_up(landmark, things, extras)
+    :between(first, second) => {
+      extras_add_up(first, things, extras)
+      extras_add_up(second, things, extras)
+    }
+  }
+}
+
+proof fn extras_add_up(named: Phrase, things: [Thing], extras: [Item]) {
+  claim meaning.how_many(named, meaning.with_extras(things, extras))
+    == meaning.how_many(named, things) + extras.count(extra => named.fits_item(extra))
 }
 
 pub fn Sentence.is_true_of(self, things: [Thing]) -> Bool {

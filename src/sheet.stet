@@ -1,7 +1,7 @@
 // A student's sheet for a quiz, as it's saved in JSON. Students can edit their files, so nothing in
 // a sheet is trusted until it has been turned into an Attempt.
 import json { Json }
-import ./attempt { Attempt, Item, copies, given, in_order, item_of, objects_of }
+import ./attempt { Attempt, Item, copies, given, in_order }
 import ./exercise { Exercise, is_exercise }
 import ./layout
 import ./names
@@ -16,20 +16,18 @@ pub fn Sheet.blank(name: Str, exercise: Exercise) -> Sheet {
   claim result.name == name and result.sentences == exercise.sentences and result.picture.is_empty()
   claim result.fits(exercise)
 
-  Sheet { name, objects: objects_of(exercise), sentences: exercise.sentences, picture: [] }
+  Sheet { name, objects: in_order(exercise.objects()), sentences: exercise.sentences, picture: [] }
 }
 
-// Exercises with the same objects and sentences give the same sheet, wherever the things were
-// placed, in whatever order, and whichever of them are extras.
+// Exercises with the same objects and sentences give the same sheet and the same tray, wherever the
+// things were placed, in whatever order, and whichever of them are extras.
 pub proof fn gives_nothing_away(name: Text, first: Exercise, second: Exercise) {
   require first.sentences == second.sentences
   require every item: Item { given(item, first) == given(item, second) }
   claim Sheet.blank(name, first).to_json() == Sheet.blank(name, second).to_json()
+  claim Attempt.new(first).tray == Attempt.new(second).tray
 
-  attempt.order_is_forgotten(
-    first.picture.things.map(item_of) + first.extras,
-    second.picture.things.map(item_of) + second.extras,
-  )
+  attempt.order_is_forgotten(first.objects(), second.objects())
 }
 
 // It has exactly the exercise's objects, and each of its sentences.
@@ -116,8 +114,8 @@ pub fn Sheet.attempt_at(self, exercise: Exercise) -> Attempt {
     every said in result.sentences { @sentences.has(said) }
   }
 
-  proof attempt.order_is_forgotten(@objects, exercise.picture.things.map(item_of) + exercise.extras)
-  if in_order(@objects) != objects_of(exercise) {
+  proof attempt.order_is_forgotten(@objects, exercise.objects())
+  if in_order(@objects) != in_order(exercise.objects()) {
     fail BadSheet { reason: "it doesn't fit the exercise: its objects are different" }
   }
 

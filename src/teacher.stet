@@ -40,6 +40,9 @@ pub type Teacher {
   claim every said in @listed { said.has_one_reading() }
   claim every said in @listed { meaning.is_true(said, @exercise.picture.things) }
   claim every said in @listed { meaning.is_unambiguous(said, @exercise.picture.things) }
+  claim every said in @listed {
+    meaning.is_unambiguous(said, meaning.with_extras(@exercise.picture.things, @exercise.extras))
+  }
   // Nothing else that she does changes her exercise.
   claim every method except [apply, toggle_extra, toggle_selected, undo, show] {
     @exercise == old @exercise and @earlier == old @earlier
@@ -68,6 +71,7 @@ pub fn Teacher.apply(edit self, change: Change) {
   claim @exercise.sentences
     == before.sentences.filter(said => meaning.is_true(said, @exercise.picture.things))
   claim @is_one_step_after(old self)
+  claim @exercise.extras == before.extras
 
   // If any is unpicked, she's told.
   claim if @exercise.sentences.size < before.sentences.size { @notice.starts_with("Unpicked ") }
@@ -104,6 +108,17 @@ spec fn Teacher.is_one_step_after(self, before: Teacher) -> Bool {
 
 // Makes what Space would stamp an extra, or takes it out if it is one.
 pub fn Teacher.toggle_extra(edit self) {
+  spec before = old @exercise
+  spec chosen = Item { noun: old @noun, color: old @color }
+  claim if before.extras.size == 3 and not before.extras.has(chosen) {
+    @exercise == before and @earlier == old @earlier and not @notice.is_empty()
+  } else {
+    @exercise.has_toggled_extra(before, chosen) and @earlier == old @earlier + [Frozen.of(before)]
+  }
+
+  // If any sentence is unpicked, she's told.
+  claim if @exercise.sentences.size < before.sentences.size { @notice.starts_with("Unpicked ") }
+
   changed = @exercise.toggling_extra(Item { noun: @noun, color: @color }) else {
     @notice = "There can be at most {max_extras} extras. To take one out, choose it and press e."
     return
@@ -119,7 +134,7 @@ pub fn Teacher.toggle_extra(edit self) {
 }
 
 pub fn Teacher.toggle_selected(edit self) {
-  claim @exercise.picture == old @exercise.picture
+  claim @exercise.picture == old @exercise.picture and @exercise.extras == old @exercise.extras
   claim every said: Sentence {
     (@exercise.sentences.has(said) != (old @exercise.sentences).has(said))
       == ((old @listed).get(old @selected) == said)

@@ -13,6 +13,13 @@ spec fn has_every_candidate(all: [Sentence], names: [Phrase]) -> Bool {
   }
 }
 
+spec fn is_made_of(place: Place, names: [Phrase]) -> Bool {
+  match place {
+    :at(_, landmark) => names.has(landmark)
+    :between(first, second) => names.has(first) and names.has(second)
+  }
+}
+
 // Every true sentence that can be made of the names is offered, and each thing has a name.
 spec fn is_thorough(
   things: [Thing],
