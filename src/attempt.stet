@@ -34,6 +34,7 @@ pub proof fn no_second_cat(attempt: Attempt, said: Sentence) {
   match said.place {
     :at(_, landmark) => at_most_the_teachers(attempt, landmark)
     :between(first, second) => {
+      // "Entre" has a phrase for each side.
       at_most_the_teachers(attempt, first)
       at_most_the_teachers(attempt, second)
     }

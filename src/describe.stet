@@ -141,6 +141,7 @@ fn candidates(names: [Phrase]) -> List<Sentence> {
       }
     }
 
+    // Only those names are used, so no sentence could mean an extra.
     invariant every said in all { names.has(said.subject) and is_made_of(said.place, names) }
 
     add_each(edit all, names, names.map(landmark => Place.at(relation, landmark)))

@@ -54,6 +54,7 @@ pub proof fn truth_takes_its_things(said: Sentence, things: [Thing]) {
   match said.place {
     :at(_, landmark) => enough_of(landmark, said, things)
     :between(first, second) => {
+      // "Entre" has a phrase for each side.
       enough_of(first, said, things)
       enough_of(second, said, things)
     }

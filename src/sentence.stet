@@ -58,10 +58,12 @@ pub proof fn ambiguous_by_extras(said: Sentence, things: [Thing], extras: List<I
   claim said.could_mean_any(extras)
     != meaning.is_unambiguous(said, meaning.with_extras(things, extras))
 
+  // Each "el gato" already has its one cat in the picture, so an extra that fits makes two.
   extras_add_up(said.subject, things, extras)
   match said.place {
     :at(_, landmark) => extras_add_up(landmark, things, extras)
     :between(first, second) => {
+      // "Entre" has a phrase for each side.
       extras_add_up(first, things, extras)
       extras_add_up(second, things, extras)
     }

@@ -94,12 +94,6 @@ proof fn two_at_the_ends(subject: Phrase, side: Phrase, things: [Thing]) {
   subjects = things.filter(thing => describes(subject, thing))
   leftmost = subjects.min_by(thing => thing.column) else return
   rightmost = subjects.max_by(thing => thing.column) else return
-  prove every thing in things {
-    if describes(subject, thing) { leftmost.column <= thing.column <= rightmost.column }
-  }
-
-  prove has_landmark(leftmost, :right_of, side, things)
-    and has_landmark(rightmost, :left_of, side, things)
 
   // So there's one beyond each end.
   prove things.any(thing => describes(side, thing) and thing.column < leftmost.column)
