@@ -1,6 +1,6 @@
 # Spanish Scene Builder
 
-A full-screen terminal program for practicing *encima de*, *debajo de*, *al lado de*, *entre*, *a la izquierda de* and *a la derecha de*. A teacher arranges furniture and animals in a room, and picks from the Spanish sentences that describe it. Students get the same objects and those sentences, and build a picture that makes them all true.
+A full-screen terminal program for practicing *encima de*, *debajo de*, *al lado de*, *entre*, *a la izquierda de* and *a la derecha de*. A teacher arranges furniture and animals in a room, and picks from the Spanish sentences that describe it. Students get the same objects, with any extras that she adds, and those sentences, and build a picture that makes them all true.
 
     stet build
     tmp/main play examples/two-cats.json    # as a student
@@ -19,11 +19,20 @@ It needs a terminal of at least 80 columns by 22 rows, and looks best with 256 c
 | Tab | Go to the sentences, and back |
 | ?, q | Help, and quit |
 
-The teacher also has c to change the color, s to save, u to undo, and t to try the exercise as a student. In the sentences, Space picks one, Left and Right show one preposition at a time, and a names every color, to practice adjectives.
+The teacher also has c to change the color, e to add or take out an extra, s to save, u to undo, and t to try the exercise as a student. In the sentences, Space picks one, Left and Right show one preposition at a time, and a names every color, to practice adjectives.
 
 If someone else has changed the file, a save asks first: r replaces their work, and Esc goes back without saving.
 
 A student sees ✓ by a true sentence, ✗ by a false one, and · by one that names something still to be placed.
+
+## Extras
+Extras are spare objects, so that a student has to tell *silla* from *sillón*. In your picture, e makes the thing at "To place" an extra, or takes it out if it already is one. There can be three, and your screen lists them:
+
+    Extras: una silla verde, un perro marrón
+
+Students get them sorted among the other objects, and their help always says that some objects may not be needed. An extra that's placed counts like anything else, so a spare cat becomes one of "los gatos".
+
+A spare duck makes "el pato" ambiguous. Adding one unpicks any such sentence and tells you, and the list then offers "el pato amarillo", or "un pato" if the two look alike.
 
 ## Quizzes
     tmp/main handout my-room.json class Ana Luis "María José"   # a sheet for each, as class/NAME.json
@@ -45,7 +54,7 @@ The report has a line for each student, and then says how many got each sentence
     2. 1/2 El gato negro está encima de la mesa.
     ...
 
-A sheet fits if it has exactly the exercise's objects and each of its sentences, so you can drop an unfair sentence afterwards, but not add one. `grade` leaves out a sheet that can't be read, doesn't fit, has a bad name or one already graded, or has a picture that couldn't be built. It says why on standard error, grades the rest, and exits with 1.
+A sheet fits if it has exactly the exercise's objects, extras included, and each of its sentences. So you can drop an unfair sentence afterwards, but not add one, or change the extras. `grade` leaves out a sheet that can't be read, doesn't fit, has a bad name or one already graded, or has a picture that couldn't be built. It says why on standard error, grades the rest, and exits with 1.
 
 ## What's proved
 The proofs compare the code with three definitions that are written apart from it: what a sentence means (src/meaning.stet), how it's worded (src/grammar.stet), and where things can be (src/layout.stet). They all take the word list on trust. They stop short of the keys and the screen, and say nothing of a call that panics.
@@ -54,11 +63,11 @@ The proofs compare the code with three definitions that are written apart from i
 - A student's picture counts as solved exactly when every sentence is true of it, wherever the teacher put things.
 - A sentence gets ✓ exactly when it's true. Otherwise it gets ✗ if the picture has a different thing for each one that it names, and · if not. A · always means that the tray has something that the sentence names.
 - Neighbors are *al lado de* each other exactly when they're at one level or share some height, by the heights in the word list. That those are the heights on the screen is only tested.
-- A student's picture and tray always add up to the teacher's objects, or in a quiz to the sheet's.
+- A student's picture and tray always add up to the teacher's objects and extras, or in a quiz to the sheet's.
 
 **Sentences**
 - Every sentence is worded as the grammar says: articles, adjectives and verbs agree, *de el* is *del*, and *otro* comes only after a subject of that same kind. That those words mean what's marked is only tested.
-- No sentence in the teacher's list, in an exercise or in a student's attempt says "the cat" while two cats in that picture fit.
+- No sentence in the teacher's list, in an exercise or in a student's attempt says "the cat" while two cats in that picture fit, even if every extra is placed.
 - Every sentence in the teacher's list or in an exercise is true of her picture, and none has a kind of plural that's ruled out. Which kinds those are is only tested.
 - For every relation between things in her picture, the full list has a sentence that fits those things. The list is never out of date.
 
@@ -67,6 +76,11 @@ The proofs compare the code with three definitions that are written apart from i
 - Placing or moving is refused exactly when something would float, overlap or stick out. Removing is never refused.
 - A change keeps exactly the picked sentences that are still true and unambiguous, and sets a notice if it drops any. Picking changes just the selected sentence, and undo brings back the exercise as it was.
 
+**Extras**
+- No student needs an extra: the teacher's own picture, on any sheet that she hands out, gets full marks.
+- There are at most three, and no two are the same. Only a fourth is refused, which sets a notice and leaves the exercise as it was.
+- Adding or taking out an extra leaves her picture and the other extras alone, and can be undone. It keeps exactly the picked sentences that are still unambiguous, and sets a notice if it drops any. Placing, moving, removing and picking never change the extras.
+
 **Saving**
 - What a save writes opens again as the same exercise.
 - An ordinary save replaces a file only if that's what the program last opened or saved, or already has the same contents, and being refused doesn't change that. A save that's told to replace one version replaces no different one. That only r tells it to is only tested, as is keeping track of what was opened. A change by some other program in the instant of the save can be missed.
@@ -74,7 +88,7 @@ The proofs compare the code with three definitions that are written apart from i
 - Only a save or `handout` writes a file, and `play` and `grade` never do.
 
 **Quizzes**
-- Exercises with the same objects and sentences give a student the very same sheet, wherever things were placed and in whatever order.
+- Exercises with the same objects and sentences give a student the very same sheet, and the same tray to start practice with, wherever things were placed, in whatever order, and whichever of them are extras.
 - `quiz` never runs the code that works out whether a sentence is true. What its screen shows is only tested.
 - A score is exactly how many of the exercise's sentences are true of the sheet's picture, and each sentence gets the mark that it would in practice. A later sheet never changes an earlier one's grade. The report's lines, with the count for each sentence, are only tested.
 - A sheet that has been read can be marked exactly when it fits, has a valid name, and has a sensible picture made from its objects. Which names are valid, or count as repeats, is only tested.
@@ -83,7 +97,7 @@ The proofs compare the code with three definitions that are written apart from i
 
 ## What's checked as it runs
 - Nothing floats, overlaps or sticks out of the room. That's checked on every change, and the check is proved to accept exactly the pictures that src/layout.stet allows.
-- An exercise is checked as it's read, for a sensible picture and for sentences that describe it. `quiz` checks that a sheet's sentences name just its objects, with no ambiguity.
+- An exercise is checked as it's read, for a sensible picture, at most three different extras, and sentences that describe the picture and can't mean an extra. `quiz` checks that a sheet's sentences name just its objects, with no ambiguity.
 
 ## What's only tested
 - That the Spanish means what's marked. A strict reader (src/reader.tests) turns the words back into a sentence, for every form of sentence, for every phrase, and for the rows on both screens.
@@ -98,7 +112,8 @@ The proofs compare the code with three definitions that are written apart from i
 - That someone else's work is replaced only by r, after the question about that version was shown.
 - That a quiz shows no marks and translates nothing, and that every sheet that's handed out opens in it.
 - That a full disk, a power cut or two runs at once leave no half-written sheet, and that a quiz asks before it quits or replaces another version.
-- That a sheet and an exercise aren't taken for each other.
+- That a sheet and an exercise aren't taken for each other, and that a folder is called a folder.
+- That only the teacher's screen lists the extras, and that an exercise from before there were extras opens with none.
 
 The dictionary, and the English that the tests expect of the help, were checked by eye. No Spanish speaker has reviewed the wording.
 
