@@ -57,13 +57,13 @@ The report has a line for each student, and then says how many got each sentence
 A sheet fits if it has exactly the exercise's objects, extras included, and each of its sentences. So you can drop an unfair sentence afterwards, but not add one, or change the extras. `grade` leaves out a sheet that can't be read, doesn't fit, has a bad name or one already graded, or has a picture that couldn't be built. It says why on standard error, grades the rest, and exits with 1.
 
 ## What's proved
-The proofs compare the code with three definitions that are written apart from it: what a sentence means (src/meaning.stet), how it's worded (src/grammar.stet), and where things can be (src/layout.stet). They all take the word list on trust. They stop short of the keys and the screen, and say nothing of a call that panics.
+The proofs compare the code with three definitions that are written apart from it: what a sentence means (src/meaning.stet), how it's worded (src/grammar.stet), and where things can be (src/layout.stet). They take the word list on trust, and say nothing of a call that panics. They stop short of the keys and the screen, and of the steps that join the proved parts into a command. So it's only tested that `handout` writes the blank sheet described below, that a quiz starts from its sheet's objects, and that `grade` reports every sheet that can be marked.
 
 **Marks**
 - A student's picture counts as solved exactly when every sentence is true of it, wherever the teacher put things.
 - A sentence gets ✓ exactly when it's true. Otherwise it gets ✗ if the picture has a different thing for each one that it names, and · if not. A · always means that the tray has something that the sentence names.
 - Neighbors are *al lado de* each other exactly when they're at one level or share some height, by the heights in the word list. That those are the heights on the screen is only tested.
-- A student's picture and tray always add up to the teacher's objects and extras, or in a quiz to the sheet's.
+- A student's picture and tray always add up to the objects that they started with. In `play`, those are the teacher's objects and extras.
 
 **Sentences**
 - Every sentence is worded as the grammar says: articles, adjectives and verbs agree, *de el* is *del*, and *otro* comes only after a subject of that same kind. That those words mean what's marked is only tested.
@@ -73,27 +73,27 @@ The proofs compare the code with three definitions that are written apart from i
 
 **Changes**
 - A thing that's placed or moved lands where it was put, and a move carries what's on it. A removal takes the thing and what's on it. Everything else stays where it was, except that a small thing goes under legs that are put over it, and comes out when they leave.
-- Placing or moving is refused exactly when something would float, overlap or stick out. Removing is never refused.
+- Placing or moving is refused exactly when something would float, overlap or stick out, or furniture would leave the floor. Removing is never refused.
 - A change keeps exactly the picked sentences that are still true and unambiguous, and sets a notice if it drops any. Picking changes just the selected sentence, and undo brings back the exercise as it was.
 
 **Extras**
-- No student needs an extra: the teacher's own picture, on any sheet that she hands out, gets full marks.
+- No student needs an extra: the teacher's own picture gets full marks, on a sheet made from the exercise as it is now.
 - There are at most three, and no two are the same. Only a fourth is refused, which sets a notice and leaves the exercise as it was.
 - Adding or taking out an extra leaves her picture and the other extras alone, and can be undone. It keeps exactly the picked sentences that are still unambiguous, and sets a notice if it drops any. Placing, moving, removing and picking never change the extras.
 
 **Saving**
-- What a save writes opens again as the same exercise.
-- An ordinary save replaces a file only if that's what the program last opened or saved, or already has the same contents, and being refused doesn't change that. A save that's told to replace one version replaces no different one. That only r tells it to is only tested, as is keeping track of what was opened. A change by some other program in the instant of the save can be missed.
-- Work counts as saved only if it's what the file held when it was last opened or saved, and never after a save has failed. That quitting then asks first is only tested.
+- An exercise that's turned into a file's text opens again as the same exercise. That the teacher's save writes that text is only tested.
+- A save replaces someone else's changes only if it's told to replace that very version. Just trying again isn't enough. It's only tested that the program remembers what it opened, and that only r tells a save to replace. In any save, a change by another program at the same instant can be missed.
+- Work never counts as saved after a save has failed. The teacher's counts as saved only if it's what the file held when she last opened or saved it. That isn't proved of a quiz, and it's only tested that quitting asks first.
 - Only a save or `handout` writes a file, and `play` and `grade` never do.
 
 **Quizzes**
-- Exercises with the same objects and sentences give a student the very same sheet, and the same tray to start practice with, wherever things were placed, in whatever order, and whichever of them are extras.
+- A blank sheet and the starting tray give nothing away. They're the very same for any exercises with the same objects and sentences, wherever things were placed, in whatever order, and whichever are extras.
 - `quiz` never runs the code that works out whether a sentence is true. What its screen shows is only tested.
 - A score is exactly how many of the exercise's sentences are true of the sheet's picture, and each sentence gets the mark that it would in practice. A later sheet never changes an earlier one's grade. The report's lines, with the count for each sentence, are only tested.
 - A sheet that has been read can be marked exactly when it fits, has a valid name, and has a sensible picture made from its objects. Which names are valid, or count as repeats, is only tested.
 - `handout` writes files only by a call that never replaces one.
-- A quiz's save writes the same sheet with the new picture, and replaces only a sheet with the same name, objects and sentences. Here too, a change by some other program in the instant of the save can be missed.
+- A quiz's save writes the same sheet with the new picture, and replaces only a sheet with the same name, objects and sentences.
 
 ## What's checked as it runs
 - Nothing floats, overlaps or sticks out of the room. That's checked on every change, and the check is proved to accept exactly the pictures that src/layout.stet allows.
