@@ -1,15 +1,15 @@
 // These tests hand out, take and grade quizzes, with whole copies of the program on one simulated
 // machine.
 import server/scenarios {
-  CommandResult, becomes_true, check_all_or_nothing, check_concurrent, main_host, read_file,
-  run_command, write_file,
+  CommandResult, HostProcess, becomes_true, check_all_or_nothing, check_concurrent, main_host,
+  read_file, run_command, write_file,
 }
 import ./exercise { Exercise }
 import ./keys { down, escape, left, right, up }
 import ./main
 import ./reader { rows_on }
 import ./rooms { a, is_at, room, the }
-import ./scene { Spot, Thing }
+import ./scene { Column, Spot, Thing }
 import ./sheet { Sheet }
 import ./terminals { press, quit, screen, start }
 
@@ -104,8 +104,13 @@ const furniture_and_duck: List<Thing> = [
   a(:mesa, 2),
 ]
 
-const anas_picture =
-  furniture_and_duck + [a(:gato, 3, 1, :negro), a(:gato, 2, -1, :blanco), a(:lampara, 7, 0, :rojo)]
+// This is right if the lamp is anywhere to the right of the table.
+fn with_lamp_at(column: Column) -> List<Thing> {
+  furniture_and_duck
+    + [a(:gato, 3, 1, :negro), a(:gato, 2, -1, :blanco), a(:lampara, column, 0, :rojo)]
+}
+
+const anas_picture = with_lamp_at(7)
 
 const luis_picture = furniture_and_duck + [a(:gato, 3, 1, :blanco), a(:gato, 2, -1, :negro)]
 
@@ -323,5 +328,52 @@ test "of two saves of one sheet at once, one is asked about" with scenarios {
     press(apps[1 - early], "", "someone else has changed the file.")
     expect Sheet.from_json(text_of("class/Luis.json")).picture
       == luis_picture + [a(:lampara, 4 + early, 0, :rojo)]
+  })
+}
+
+fn anas_grade() -> Text { run_command("grade e.json class/Ana.json").stdout.lines()[0] }
+
+// Ana has saved the lamp on the wrong side of the table, and now picks it up.
+fn holding_the_lamp(scene: fn(HostProcess)) {
+  after_the_quiz(() => {
+    write_picture("class/Ana.json", with_lamp_at(1))
+    expect anas_grade() == "Ana: 3/5, wrong 4 5"
+    ana = start("quiz class/Ana.json")
+    press(ana, "{left}{left}\r", "Moving: una lámpara roja")
+    expect not screen(ana).contains("not saved")
+    scene(ana)
+  })
+}
+
+test "Ana hands in the lamp where it's drawn, whether or not she put it down" with scenarios {
+  last_key = each("", "\r")
+  holding_the_lamp(ana => {
+    press(ana, "{right.repeat(5)}{last_key}", "6 of 6 placed, not saved")
+    press(ana, "q", "Save your changes?")
+    expect quit(ana, "s") == 0 and anas_grade() == "Ana: 5/5"
+  })
+}
+
+test "once Ana cancels the move, her work is saved again" with scenarios {
+  holding_the_lamp(ana => {
+    press(ana, right.repeat(5), "6 of 6 placed, not saved")
+    ana.type_text(escape)
+    expect becomes_true(3s, () => not screen(ana).contains("not saved"))
+    expect quit(ana, "q") == 0 and anas_grade() == "Ana: 3/5, wrong 4 5"
+  })
+}
+
+test "nothing is saved while the lamp is held where it can't go" with scenarios {
+  holding_the_lamp(ana => {
+    saved = text_of("class/Ana.json")
+    press(ana, left, "It can't go there.")
+    press(ana, "s", "or press Esc")
+    press(ana, "q", "Save your changes?")
+    press(ana, "s", "or press Esc")
+    expect screen(ana).contains("Moving: una lámpara roja") and text_of("class/Ana.json") == saved
+
+    press(ana, "{right.repeat(6)}s", "Saved class/Ana.json.")
+    expect screen(ana).contains("Here: una lámpara roja") and anas_grade() == "Ana: 5/5"
+    expect Sheet.from_json(text_of("class/Ana.json")).picture == with_lamp_at(6)
   })
 }
