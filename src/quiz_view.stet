@@ -19,10 +19,17 @@ pub fn Quiz.open(path: Path) -> Quiz {
   Quiz { student: Student.resume(file.saved.attempt()), file }
 }
 
+// Returns whether the student could quit now without losing anything that's on the screen.
+fn Quiz.is_saved(self) -> Bool {
+  claim if result { @student.sees(@file.saved.picture) }
+
+  @file.holds(@student.attempt.picture)
+}
+
 const more_help = "s        save your picture, for your teacher to grade"
 
 pub fn show(edit quiz: Quiz, palette: ColorSupport) {
-  is_saved = quiz.file.holds(quiz.student.attempt.picture)
+  is_saved = quiz.is_saved()
   question_fits = questions.fit_over(() => widgets.page(copy quiz.student.notice, () => {
     widgets.title(quiz.file.saved.name, "s save  ? help  q quit")
 

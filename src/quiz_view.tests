@@ -109,6 +109,49 @@ test "a save puts back what's being carried" {
   expect on_disk() == sheet_with([a(:mesa, 3)])
 }
 
+const carrying_keys: List<Str> = [
+  "\r",
+  "\r",
+  left,
+  left,
+  right,
+  right,
+  up,
+  down,
+  escape,
+  "x",
+  " ",
+  "s",
+]
+
+test "whatever is pressed, the work counts as saved just when the sheet has what's drawn" (
+  choices: List<u8>,
+  quits_by_q: Bool,
+) {
+  // It starts by picking up the table, which has a cat on it and one under it.
+  var desk = Desk.new(sheet_with(Exercise.from_json(example).picture.things)), is_on_disk = true
+  for key in ["\r"]
+      + choices.first_items(20).map(choice => carrying_keys[choice % carrying_keys.size]) {
+    before = on_disk()
+    frame = desk.frame_after(key)
+    is_hovering = frame.text().contains("It can't go there.")
+    handed_in = painter.paint(room(on_disk().picture), desk.quiz.student.hand.cursor, :ansi256)
+    is_on_disk = not is_hovering and frame.runs()[1..=painter.rows] == handed_in.runs()
+    expect frame.text().contains(", not saved") != is_on_disk
+    expect if key == "s" and not is_hovering { is_on_disk } else { on_disk() == before }
+  }
+
+  _ = desk.press(if quits_by_q { "q" } else { "\x03" })
+  expect desk.session.has_quit() == is_on_disk
+}
+
+test "a save never changes the picture that's drawn" (choices: List<u8>) {
+  var desk = Desk.new(sheet_with(Exercise.from_json(example).picture.things))
+  keys = choices.first_items(20).map(choice => carrying_keys[choice % carrying_keys.size])
+  drawn = desk.frame_after("\r{keys.join("")}").runs()
+  expect desk.frame_after("s").runs()[1..=painter.rows] == drawn[1..=painter.rows]
+}
+
 test "a save that fails says why and doesn't quit, even in a small window" {
   var desk = Desk.new(sheet_with([]))
   _ = desk.press(" ")

@@ -3,6 +3,7 @@ import ./attempt { Attempt, Item }
 import ./exercise { Exercise }
 import ./hand { Change, Hand }
 import ./layout
+import ./scene { Thing }
 
 pub type Dialog = tray | help
 
@@ -32,6 +33,14 @@ pub fn Student.as_drawn(self) -> Attempt? {
   var moved = @attempt
   moved.move(thing, @hand.cursor) catch _ { return none }
   moved
+}
+
+// Just these things are drawn, and none is held where it can't go.
+pub spec fn Student.sees(self, things: [Thing]) -> Bool {
+  standing = @attempt.picture.things
+  carried = @hand.carried else return is_permutation(standing, things)
+  layout.can_move(standing, carried, @hand.cursor)
+    and is_permutation(layout.after_moving(standing, carried, @hand.cursor), things)
 }
 
 // This is none once everything is placed.
