@@ -16,6 +16,7 @@
 10. Neither `handout` nor `quiz` ever changes an exercise, or leaves a half-written sheet.
 11. Nothing in a student's tray, word list or sheet sets an extra apart from the other objects.
 12. No student needs an extra: my own picture, with every extra left in the tray, gets full marks.
+13. A quiz counts as saved only if the sheet that it last opened or saved holds the very picture that's drawn, with every thing in its place.
 
 ## Other rules
 - The word list is built in.
@@ -52,4 +53,5 @@
 - A quiz keeps the teacher's wording of *entre*, with its sides in her order.
 - To `quiz`, a sheet is damaged if it can't be read, has a bad name or a picture that couldn't be built, or has no sentences. So is one with a sentence that names something that isn't among its objects, or is ambiguous.
 - A quiz can replace its own sheet after asking, even if the picture there is damaged, but not if its sentences are in another order.
-- While a thing is held where it can't go, a quiz says so beside the count.
+- While a thing is held where it can't go, a quiz says so beside the count. A save that's refused for that takes the student from the sentences back to the picture, where Esc works.
+- A quiz counts as saved again once every thing is back in its saved place, even if one is still held there.

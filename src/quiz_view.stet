@@ -23,7 +23,7 @@ pub fn Quiz.open(path: Path) -> Quiz {
 fn Quiz.is_saved(self) -> Bool {
   claim if result { @student.sees(@file.saved.picture) }
 
-  @file.holds(@student.attempt.picture)
+  @student.as_drawn() is some(drawn) and @file.holds(drawn.picture)
 }
 
 const more_help = "s        save your picture, for your teacher to grade"
@@ -74,9 +74,15 @@ fn progress(student: Student, is_saved: Bool) {
 }
 
 fn save(edit quiz: Quiz, asked: Save) {
-  // What's being carried goes back, so that the screen shows the picture that's saved.
   edit student = quiz.student
-  student.hand.let_go(student.attempt.picture)
+  if not student.put_down() {
+    student.notice = "Not saved: put it down where it can go, or press Esc."
+
+    // Those keys do nothing in the sentences.
+    ui.focus("picture")
+    return
+  }
+
   quiz.file.save(student.attempt.picture, replacing: asked.answered?.theirs) catch e {
     match e {
       ChangedElsewhere(found) => {

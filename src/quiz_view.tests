@@ -102,11 +102,20 @@ test "quitting asks first from any screen, and only s saves" {
   expect on_disk() == if answer == "s" { sheet_with([a(:mesa, 3)]) } else { sheet_with([]) }
 }
 
-test "a save puts back what's being carried" {
+test "a save puts down what's being carried" {
   var desk = Desk.new(sheet_with([]))
   text = desk.press(" \r{right}s")
   expect text.contains("Saved Ana.json.") and not text.contains("Moving")
-  expect on_disk() == sheet_with([a(:mesa, 3)])
+  expect on_disk() == sheet_with([a(:mesa, 4)])
+}
+
+test "Esc works after a save that says to press it, even from the sentences" {
+  var desk = Desk.new(sheet_with([a(:mesa, 3)]))
+  _ = desk.press("\r{right.repeat(4)}{each("", "\t")}")
+  expect desk.press(each("s", "qs", "\x03s")).contains("put it down where it can go, or press Esc")
+  text = desk.press(escape)
+  expect not text.contains("Moving") and not text.contains("not saved")
+  expect on_disk() == sheet_with([a(:mesa, 3)]) and not desk.session.has_quit()
 }
 
 const carrying_keys: List<Str> = [

@@ -1,7 +1,7 @@
 // The sheet that a student is filling in.
 import io
 import ./saving { ChangedElsewhere }
-import ./scene { Scene }
+import ./scene { Scene, Thing }
 import ./sheet { BadSheet, Sheet }
 
 pub type SheetFile {
@@ -23,7 +23,14 @@ pub fn SheetFile.open(path: Path) -> SheetFile {
 
 // Returns whether the student could quit now without losing this picture.
 pub fn SheetFile.holds(self, picture: Scene) -> Bool {
-  not @has_failed and picture.things == @saved.picture
+  claim if result { is_permutation(picture.things, @saved.picture) }
+
+  // A move changes the order of the things, even if it ends where it began.
+  not @has_failed and by_spot(picture.things) == by_spot(@saved.picture)
+}
+
+fn by_spot(things: [Thing]) -> List<Thing> {
+  things.sorted_by(thing => (thing.column, thing.level))
 }
 
 // Another version is only written over if it's passed as `replacing` (see `saving.write`). Anything

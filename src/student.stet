@@ -43,6 +43,20 @@ pub spec fn Student.sees(self, things: [Thing]) -> Bool {
     and is_permutation(layout.after_moving(standing, carried, @hand.cursor), things)
 }
 
+// Puts down what's being carried, if anything, where it's drawn. Returns false if it can't go
+// there.
+pub fn Student.put_down(edit self) -> Bool {
+  claim if result {
+    (old self).sees(@attempt.picture.things) and @hand.carried is none
+  } else {
+    identical(self, old self) and every things: List<Thing> { not @sees(things) }
+  }
+
+  @attempt = @as_drawn() else return false
+  @hand.let_go(@attempt.picture)
+  true
+}
+
 // This is none once everything is placed.
 pub fn Student.chosen_item(self) -> Item? { @attempt.tray.get(@chosen) }
 
