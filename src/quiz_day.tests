@@ -377,3 +377,28 @@ test "nothing is saved while the lamp is held where it can't go" with scenarios 
     expect Sheet.from_json(text_of("class/Ana.json")).picture == with_lamp_at(6)
   })
 }
+
+test "Ana's first started sheet counts, and each of her others is named with it" with scenarios {
+  in_class(() => {
+    hand_out()
+    for file in ["blank.json", "done.json", "late.json"] {
+      write_file(file, text_of("class/Ana.json"))
+    }
+
+    write_picture("done.json", with_lamp_at(6))
+    write_picture("late.json", with_lamp_at(1))
+    why = "the sheet that counts for Ana is done.json"
+    expect run_command("grade e.json class/Ana.json class/Luis.json done.json late.json")
+      == CommandResult {
+        exit_code: 1,
+        stdout: report_on_one("Luis: not started\nAna: 5/5", "1/1"),
+        stderr: "escena: left out class/Ana.json: {why}\nescena: left out late.json: {why}\n",
+      }
+
+    expect run_command("grade e.json class/Ana.json blank.json done.json") == CommandResult {
+      exit_code: 1,
+      stdout: report_on_one("Ana: 5/5", "1/1"),
+      stderr: "escena: left out class/Ana.json: {why}\nescena: left out blank.json: {why}\n",
+    }
+  })
+}
