@@ -63,6 +63,11 @@ pub type Report { exercise: Exercise, grades: Map<Text, Grade> = Map() }
 pub fn Report.new(exercise: Exercise) -> Report { Report { exercise } }
 
 pub fn Report.add(edit self, sheet: Sheet) {
+  // A student who hands in a good sheet with anything placed is never "not started".
+  claim if sheet.can_be_marked(@exercise) and sheet.picture.size > 0 {
+    @grades.get(names.key(sheet.name)) is some(theirs) and theirs.has_started
+  }
+
   // A sheet can't change anyone else's grade, and one that's left out changes nothing.
   claim every key, grade in old @grades { @grades.get(key) == grade }
   claim if fails { identical(self, old self) }

@@ -97,17 +97,20 @@ pub fn Sheet.attempt(self) -> Attempt {
   @resume(blank)
 }
 
+pub spec fn Sheet.can_be_marked(self, exercise: Exercise) -> Bool {
+  @fits(exercise)
+    and names.is_valid(@name)
+    and layout.is_sensible(@picture)
+    and attempt.is_made_from(@picture, @objects)
+}
+
 // Returns the student's picture with the exercise's sentences, to be marked.
 pub fn Sheet.attempt_at(self, exercise: Exercise) -> Attempt {
   claim if succeeds {
     result.sentences == exercise.sentences and result.picture.things == @picture
   }
 
-  claim succeeds
-    == (@fits(exercise)
-      and names.is_valid(@name)
-      and layout.is_sensible(@picture)
-      and attempt.is_made_from(@picture, @objects))
+  claim succeeds == @can_be_marked(exercise)
 
   // Nobody is marked on a sentence that they never saw.
   claim if succeeds {
