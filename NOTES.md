@@ -17,6 +17,7 @@
 11. Nothing in a student's tray, word list or sheet sets an extra apart from the other objects.
 12. No student needs an extra: my own picture, with every extra left in the tray, gets full marks.
 13. A quiz counts as saved only if the sheet that it last opened or saved holds the very picture that's drawn, with every thing in its place.
+14. No blank or unreadable file costs a student their grade, and no later sheet changes the grade of one that's started.
 
 ## Other rules
 - The word list is built in.
@@ -48,7 +49,7 @@
 - Two names are the same if they differ only in case, in how an accent was typed, or in spaces at the end. "Jose" and "José" are different.
 - `handout` stops at the first write that fails, and the sheets before it stay. It doesn't look inside a file that it keeps, which may be from another exercise.
 - The order of a sheet's objects doesn't matter. Fields that a student adds are ignored, and a save drops them. `grade` and `play` also ignore the order of its sentences, and any that the exercise doesn't have.
-- `grade` goes by the name inside a sheet, since files get renamed when they're handed in. The first sheet with a name counts, and one that's left out doesn't use up its name.
+- `grade` goes by the name inside a sheet, since files get renamed when they're handed in. A sheet is started if anything is placed in it. The files that are left out are named in the order given.
 - A folder, a pipe or a device counts as a sheet that can't be read, and a folder is called a folder.
 - A quiz keeps the teacher's wording of *entre*, with its sides in her order.
 - To `quiz`, a sheet is damaged if it can't be read, has a bad name or a picture that couldn't be built, or has no sentences. So is one with a sentence that names something that isn't among its objects, or is ambiguous.

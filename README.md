@@ -54,7 +54,9 @@ The report has a line for each student, and then says how many got each sentence
     2. 1/2 El gato negro está encima de la mesa.
     ...
 
-A sheet fits if it has exactly the exercise's objects, extras included, and each of its sentences. So you can drop an unfair sentence afterwards, but not add one, or change the extras. `grade` leaves out a sheet that can't be read, doesn't fit, has a bad name or one already graded, or has a picture that couldn't be built. It says why on standard error, grades the rest, and exits with 1.
+A sheet fits if it has exactly the exercise's objects, extras included, and each of its sentences. So you can drop an unfair sentence afterwards, but not add one, or change the extras. `grade` leaves out a sheet that can't be read, doesn't fit, has a bad name, or has a picture that couldn't be built. It says why on standard error, grades the rest, and exits with 1.
+
+Of the good sheets with one name, the first that's started counts, or the first of all if none is. The others are left out in the same way, each with the name of the file that counted.
 
 ## What's proved
 The proofs compare the code with three definitions that are written apart from it: what a sentence means (src/meaning.stet), how it's worded (src/grammar.stet), and where things can be (src/layout.stet). They take the word list on trust, and say nothing of a call that panics. They stop short of the keys and the screen, and of the steps that join the proved parts into a command. So it's only tested that `handout` writes the blank sheet described below, that a quiz starts from its sheet's objects, and that `grade` reports every sheet that can be marked.

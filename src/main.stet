@@ -162,15 +162,38 @@ fn quiz(path: Path) -> u8 {
   })
 }
 
+// What was found in a file that was handed in.
+type HandedIn = good(name: Text) | bad(complaint: LogLine)
+
 fn grade(path: Path, sheets: [Path]) -> u8 {
   claim never uses files except [files.read]
 
-  var report = Report.new(read_exercise(path)), exit_code: u8 = 0
-  for sheet in sheets {
-    report.add(read_sheet(sheet)) catch e {
-      exit_code = match e {
-        io.Error(error) => io.report(1, "escena: left out {error}")
-        BadSheet(error) => io.report(1, "escena: left out {sheet.display()}: {error.reason}")
+  var report = Report.new(read_exercise(path)), handed_in = List<HandedIn>()
+  for position, file in sheets {
+    found: HandedIn = {
+      sheet = read_sheet(file)
+      report.add(sheet, position)
+      :good(sheet.name)
+    } catch e {
+      match e {
+        io.Error(error) => :bad("escena: left out {error}")
+        BadSheet(error) => :bad("escena: left out {file.display()}: {error.reason}")
+      }
+    }
+
+    handed_in.push(found)
+  }
+
+  // Which of a student's sheets counts isn't known until they've all been read.
+  var exit_code: u8 = 0
+  for position, found in handed_in {
+    match found {
+      :bad(complaint) => exit_code = io.report(1, complaint)
+      :good(name) => {
+        counted = report.position_for(name) else panic("every good sheet was added")
+        if counted == position { continue }
+        why: LogLine = "the sheet that counts for {name} is {sheets[counted].display()}"
+        exit_code = io.report(1, "escena: left out {sheets[position].display()}: {why}")
       }
     }
   }

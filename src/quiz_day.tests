@@ -232,7 +232,8 @@ test "edited, copied and missing sheets are left out, and the rest are graded" w
     )
     expect graded.exit_code == 1 and graded.stdout == report_on_one("Ana: 5/5", "1/1")
     [copied, edited, cut_off] = graded.stderr.lines() else panic("it said {graded.stderr}")
-    expect copied == "escena: left out class/Beto.json: a sheet for Ana is already graded"
+    expect copied
+      == "escena: left out class/Beto.json: the sheet that counts for Ana is class/Ana.json"
     expect edited
       == "escena: left out class/Luis.json: its picture couldn't be built from its objects"
     expect cut_off.starts_with(`escena: left out "class/María José.json": it can't be read`)
@@ -400,5 +401,47 @@ test "Ana's first started sheet counts, and each of her others is named with it"
       stdout: report_on_one("Ana: 5/5", "1/1"),
       stderr: "escena: left out class/Ana.json: {why}\nescena: left out blank.json: {why}\n",
     }
+  })
+}
+
+type Work = blank | wrong | right | impossible | cut_off
+data Paper { name: Int where 0 <= it < 3, work: Work }
+
+test "the report is as if only the sheets that count were given" (papers: List<Paper>)
+    with scenarios {
+  given = [Paper { name: 0, work: :blank }] + papers.first_items(6)
+  in_class(() => {
+    spellings: List<Text> = ["Ana", "ANA", "Luis"]
+    for at, paper in given {
+      picture: List<Thing> = match paper.work {
+        :blank => []
+        :wrong => with_lamp_at(1)
+        :right | :cut_off => with_lamp_at(6)
+        :impossible => with_lamp_at(0)
+      }
+
+      blank = Sheet.blank(spellings[paper.name], Exercise.from_json(example))
+      text = Sheet { ..blank, picture }.to_json()
+      write_file("{at}.json", if paper.work is :cut_off { text[..200] } else { text })
+    }
+
+    everything = List.filled_by(given.size, at => at)
+    good = everything.filter(at => given[at].work is :blank | :wrong | :right)
+    graded = run_command("grade e.json {everything.map(at => "{at}.json").join(" ")}")
+    var command = "grade e.json", left_out = given.size
+    for at in good {
+      theirs = good.filter(other => (given[other].name == 2) == (given[at].name == 2))
+      counts = theirs.first_where(other => given[other].work is not :blank) else theirs[0]
+      if counts == at {
+        command.add(" {at}.json")
+        left_out -= 1
+      } else {
+        expect graded.stderr.lines()
+          .any(line => line.contains("left out {at}.json") and line.ends_with(" {counts}.json"))
+      }
+    }
+
+    expect run_command(command) == CommandResult { stdout: graded.stdout }
+    expect graded.stderr.lines().size == left_out and graded.exit_code == min(left_out, 1)
   })
 }

@@ -57,39 +57,65 @@ fn Grade.listing(self, title: Str, wanted: Mark) -> Text {
   if numbers.is_empty() { "" } else { ", {title}{numbers}" }
 }
 
-pub type Report { exercise: Exercise, grades: Map<Text, Grade> = Map() }
+// The sheet that counts for a student, and its position among those that were given.
+data Counted { position: Size, grade: Grade }
+
+pub type Report { exercise: Exercise, counted: Map<Text, Counted> = Map() }
   claim every method { @exercise == old @exercise }
+  // No later sheet changes the grade of one that's started.
+  claim every method {
+    every key, earlier in old @counted {
+      if earlier.grade.has_started { @counted.get(key) == earlier }
+    }
+  }
 
 pub fn Report.new(exercise: Exercise) -> Report { Report { exercise } }
 
-pub fn Report.add(edit self, sheet: Sheet) {
+// Of the good sheets with one name, the first that's started counts, or the first of all if none
+// is.
+pub fn Report.add(edit self, sheet: Sheet, position: Size) {
+  spec student = names.key(sheet.name)
+  claim succeeds == sheet.can_be_marked(@exercise)
+
   // A student who hands in a good sheet with anything placed is never "not started".
-  claim if sheet.can_be_marked(@exercise) and sheet.picture.size > 0 {
-    @grades.get(names.key(sheet.name)) is some(theirs) and theirs.has_started
+  claim if succeeds and sheet.picture.size > 0 {
+    @counted.get(student) is some(theirs) and theirs.grade.has_started
   }
 
   // A sheet can't change anyone else's grade, and one that's left out changes nothing.
-  claim every key, grade in old @grades { @grades.get(key) == grade }
-  claim if fails { identical(self, old self) }
-  claim if succeeds {
-    @grades.get(names.key(sheet.name)) is some(added)
-      and added.score() == @exercise.sentences.count(said => meaning.is_true(said, sheet.picture))
+  claim every other: Text {
+    if other != student { @counted.get(other) == (old @counted).get(other) }
+  }
+
+  claim if fails
+      or ((old @counted).get(student) is some(earlier)
+        and (earlier.grade.has_started or sheet.picture.is_empty())) {
+    identical(self, old self)
+  } else {
+    @counted.get(student) is some(added)
+      and added.position == position
+      and added.grade.score()
+        == @exercise.sentences.count(said => meaning.is_true(said, sheet.picture))
   }
 
   grade = Grade.of(sheet, @exercise)
   key = names.key(sheet.name)
-  if @grades.has(key) {
-    fail BadSheet { reason: "a sheet for {sheet.name} is already graded" }
+  if @counted.get(key) is some(earlier) and (earlier.grade.has_started or not grade.has_started) {
+    return
   }
 
-  @grades[key] = grade
+  @counted[key] = Counted { position, grade }
 }
+
+// Returns the position of the sheet that counts for this student.
+pub fn Report.position_for(self, name: Str) -> Size? { @counted.get(names.key(name))?.position }
 
 // There are none if nobody was graded.
 pub fn Report.lines(self) -> List<Text> {
-  if @grades.is_empty() { return [] }
-  var lines = @grades.map((_, grade) => grade.line()) + [""]
-  started = @grades.values().filter(grade => grade.has_started)
+  if @counted.is_empty() { return [] }
+  grades = @counted.values().sorted_by(counted => counted.position).map(counted => counted.grade)
+  var lines = grades.map(grade => grade.line()) + [""]
+  started = grades.filter(grade => grade.has_started)
   for at, said in @exercise.sentences {
     right = started.count(grade => grade.marks[at] is :right)
     lines.push("{at + 1}. {right}/{started.size} {said.spanish()}")

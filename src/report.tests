@@ -27,7 +27,7 @@ test "nothing but the picture changes a grade" {
   )
 
   var report = Report.new(sample())
-  report.add(Sheet.from_json(text))
+  report.add(Sheet.from_json(text), 0)
   expect report.lines() == [
     "Ana: 0/2, wrong 1, unplaced 2",
     "",
@@ -38,13 +38,13 @@ test "nothing but the picture changes a grade" {
 
 test "a name is graded once in any case, and a sheet that's left out doesn't use it up" {
   var report = Report.new(sample())
-  expect report.add(Sheet { ..anas, sentences: [] }) fails BadSheet { .. }
+  expect report.add(Sheet { ..anas, sentences: [] }, 0) fails BadSheet { .. }
   expect report.lines().is_empty()
 
-  report.add(anas)
+  report.add(anas, 1)
   before = report.lines()
-  expect report.add(Sheet.blank("ANA", sample())) fails BadSheet { .. }
-  expect report.lines() == before
+  report.add(Sheet.blank("ANA", sample()), 2)
+  expect report.lines() == before and report.position_for("ANA") == 1
 }
 
 test "a class's report agrees with the marks in practice" (
@@ -60,7 +60,10 @@ test "a class's report agrees with the marks in practice" (
     var student = Student.new(made)
     for spot in spots { student.apply(:place(spot)) }
     picture = student.attempt.picture.things
-    report.add(Sheet.from_json(Sheet { ..Sheet.blank("S{number}", made), picture }.to_json()))
+    report.add(
+      Sheet.from_json(Sheet { ..Sheet.blank("S{number}", made), picture }.to_json()),
+      number,
+    )
     if picture.is_empty() {
       expected.push("S{number}: not started")
       continue
