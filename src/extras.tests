@@ -158,3 +158,32 @@ test "a chair isn't an armchair, and sheets fit only while she has their extras"
     expect run_command(grade_both) == graded
   })
 }
+
+test "a handout names the sheets that it keeps but that can't be graded" with scenarios {
+  with_example(() => {
+    expect run_command("handout e.json class Ana Luis").exit_code == 0
+    before = (text_of("class/Ana.json"), text_of("class/Luis.json"))
+    app = start("make e.json")
+    press(app, "\t{right.repeat(7)}{down.repeat(4)} s", "Saved e.json.")
+    expect screen(app).contains("4 picked")
+    expect run_command("handout e.json class Ana Luis")
+      == CommandResult { stdout: "Kept class/Ana.json\nKept class/Luis.json\n" }
+
+    expect quit(app, "\t{choose(first_choice, dog)}esq") == 0
+    why = "it doesn't fit the exercise: its objects are different"
+    expect run_command("handout e.json class Ana Eva Luis") == CommandResult {
+      exit_code: 1,
+      stdout: "Kept class/Ana.json\nWrote class/Eva.json\nKept class/Luis.json\n",
+      stderr: "escena: can't grade class/Ana.json: {why}\nescena: can't grade class/Luis.json: {why}\n",
+    }
+
+    expect (text_of("class/Ana.json"), text_of("class/Luis.json")) == before
+
+    write_file("class/Luis.json", text_of("class/Eva.json"))
+    expect run_command("handout e.json class Luis") == CommandResult {
+      exit_code: 1,
+      stdout: "Kept class/Luis.json\n",
+      stderr: "escena: can't grade class/Luis.json: it has another name: Eva\n",
+    }
+  })
+}
