@@ -4,12 +4,14 @@ import server/scenarios {
   CommandResult, HostProcess, becomes_true, check_all_or_nothing, check_concurrent, main_host,
   read_file, run_command, write_file,
 }
+import ./attempt { Item }
 import ./exercise { Exercise }
 import ./keys { down, escape, left, right, up }
 import ./main
 import ./reader { rows_on }
 import ./rooms { a, is_at, room, the }
 import ./scene { Column, Spot, Thing }
+import ./sentence { Sentence }
 import ./sheet { Sheet }
 import ./terminals { press, quit, screen, start }
 
@@ -443,5 +445,53 @@ test "the report is as if only the sheets that count were given" (papers: List<P
 
     expect run_command(command) == CommandResult { stdout: graded.stdout }
     expect graded.stderr.lines().size == left_out and graded.exit_code == min(left_out, 1)
+  })
+}
+
+type Alteration =
+  | name(u8)
+  | drop_object(u8)
+  | add_object(Item)
+  | drop_sentence(u8)
+  | add_sentence(Sentence)
+  | place(Thing)
+  | answer
+  | reverse
+
+const some_names: List<Text> = ["ANA", "Ana ", "Aná", "Luis", "Ana!"]
+
+fn Sheet.alter(edit self, alteration: Alteration) {
+  match alteration {
+    :name(choice) => @name = some_names[choice % some_names.size]
+    :drop_object(choice) => _ = @objects.remove(choice % @objects.size)
+    :add_object(item) => @objects.push(item)
+    :drop_sentence(choice) => _ = @sentences.remove(choice % @sentences.size)
+    :add_sentence(said) => @sentences.push(said)
+    :place(thing) => @picture.push(thing)
+    :answer => @picture = anas_picture
+    :reverse => (@objects, @sentences) = (@objects.reversed(), @sentences.reversed())
+  }
+}
+
+test "a handout is quiet about a kept file just if it would be graded as that student's" (
+  alterations: List<Alteration>,
+  cut_at: u8?,
+) with scenarios {
+  var hers = Sheet.blank("Ana", Exercise.from_json(example))
+  for alteration in alterations.first_items(2) { hers.alter(alteration) }
+  whole = hers.to_json()
+  text = if cut_at is some(size) { whole.first_bytes(size) } else { whole }
+  in_class(() => {
+    write_file("class/Ana.json", text)
+    graded = run_command("grade e.json class/Ana.json")
+    is_hers = graded.stdout.cut(':').0.trim().lower_ascii() == "ana"
+    handed = run_command("handout e.json class Ana Zoe")
+    expect handed.stdout == "Kept class/Ana.json\nWrote class/Zoe.json\n"
+    expect handed.exit_code == Int(not is_hers) and text_of("class/Ana.json") == text
+    if is_hers or graded.exit_code == 1 {
+      expect handed.stderr == graded.stderr.replace("left out", "can't grade")
+    } else {
+      expect handed.stderr.contains("class/Ana.json: it has another name")
+    }
   })
 }
