@@ -47,7 +47,7 @@
 - After any save that fails, her work counts as not saved until one succeeds. If she was trying the exercise, she's taken back to the editor to see why.
 - A name's letters and digits may be of any script, and its apostrophes straight or curly. An accent counts with its letter, however it was typed. Invisible characters are refused.
 - Two names are the same if they differ only in case, in how an accent was typed, or in spaces at the end. "Jose" and "José" are different.
-- `handout` stops at the first write that fails, and the sheets before it stay. It doesn't look inside a file that it keeps, which may be from another exercise.
+- `handout` stops at the first write that fails, and the sheets before it stay. If a file that it keeps is a link, it checks what that leads to, as `grade` would.
 - The order of a sheet's objects doesn't matter. Fields that a student adds are ignored, and a save drops them. `grade` and `play` also ignore the order of its sentences, and any that the exercise doesn't have.
 - `grade` goes by the name inside a sheet, since files get renamed when they're handed in. A sheet is started if anything is placed in it. The files that are left out are named in the order given.
 - A folder, a pipe or a device counts as a sheet that can't be read, and a folder is called a folder.

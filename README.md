@@ -40,7 +40,7 @@ A spare duck makes "el pato" ambiguous. Adding one unpicks any such sentence and
     tmp/main grade my-room.json class/*.json                    # the report
     tmp/main play my-room.json class/Luis.json                  # go over his picture, with marks
 
-Give students their sheets, and keep the exercise, which holds your picture. `handout` never replaces a file, so it can be run again for a student who joins late. A name is 1 to 40 letters, digits, spaces, hyphens, apostrophes or periods, beginning with a letter.
+Give students their sheets, and keep the exercise, which holds your picture. `handout` never replaces a file, so it can be run again for a student who joins late. If `grade` wouldn't accept a file that it keeps as that student's sheet, it says why on standard error, goes on with the other names, and exits with 1. A name is 1 to 40 letters, digits, spaces, hyphens, apostrophes or periods, beginning with a letter.
 
 A quiz has no marks, and no English for nouns or prepositions. s saves the picture into the sheet, and quitting asks first if the one on the screen isn't saved. A save puts a carried thing down where it's drawn, and saves nothing if it can't go there. If the file has changed, a save asks as the teacher's does, but it replaces only a sheet with the same name, objects and sentences.
 

@@ -103,6 +103,22 @@ fn read_sheet(path: Path) -> Sheet {
   Sheet.from_json(io.read(path))
 }
 
+// Whose sheet a file holds, or else a line that names the file and says what's wrong with it.
+type Finding = good(name: Text) | bad(complaint: LogLine)
+
+fn examine(file: Path, verdict: LogLine, accept: fn(Sheet) fails BadSheet) -> Finding {
+  {
+    sheet = read_sheet(file)
+    accept(sheet)
+    :good(sheet.name)
+  } catch e {
+    match e {
+      io.Error(error) => :bad("escena: {verdict} {error}")
+      BadSheet(error) => :bad("escena: {verdict} {file.display()}: {error.reason}")
+    }
+  }
+}
+
 fn play(path: Path, sheet: Path?) -> u8 {
   // A student can't change the exercise, or their sheet.
   claim never uses files except [files.read]
@@ -134,12 +150,17 @@ fn handout(path: Path, folder: Path, students: [Text]) -> u8 {
   }
 
   io.make_folders(folder)
+  var exit_code: u8 = 0
   for name in students {
     file: Path = "{folder}/{name}.json"
     shown = "{folder.display().trim_suffix("/")}/{name}.json"
     blank = Sheet.blank(name, exercise)
     io.save_new(file, blank.to_json()) catch io.Error { reason: :exists, .. } {
       Console.print("Kept {shown}")
+
+      // `grade` would follow a link, even out of the folder.
+      finding = examine(file.any_links(), "can't grade", kept => kept.check_for(name, exercise))
+      if finding is :bad(complaint) { exit_code = io.report(1, complaint) }
       continue
     }
 
@@ -148,7 +169,7 @@ fn handout(path: Path, folder: Path, students: [Text]) -> u8 {
 
   // A sheet that was kept may be from a run that failed before its name had reached the disk.
   io.sync(folder)
-  0
+  exit_code
 }
 
 fn quiz(path: Path) -> u8 {
@@ -162,32 +183,18 @@ fn quiz(path: Path) -> u8 {
   })
 }
 
-// What was found in a file that was handed in.
-type HandedIn = good(name: Text) | bad(complaint: LogLine)
-
 fn grade(path: Path, sheets: [Path]) -> u8 {
   claim never uses files except [files.read]
 
-  var report = Report.new(read_exercise(path)), handed_in = List<HandedIn>()
+  var report = Report.new(read_exercise(path)), findings = List<Finding>()
   for position, file in sheets {
-    found: HandedIn = {
-      sheet = read_sheet(file)
-      report.add(sheet, position)
-      :good(sheet.name)
-    } catch e {
-      match e {
-        io.Error(error) => :bad("escena: left out {error}")
-        BadSheet(error) => :bad("escena: left out {file.display()}: {error.reason}")
-      }
-    }
-
-    handed_in.push(found)
+    findings.push(examine(file, "left out", sheet => report.add(sheet, position)))
   }
 
   // Which of a student's sheets counts isn't known until they've all been read.
   var exit_code: u8 = 0
-  for position, found in handed_in {
-    match found {
+  for position, finding in findings {
+    match finding {
       :bad(complaint) => exit_code = io.report(1, complaint)
       :good(name) => {
         counted = report.position_for(name) else panic("every good sheet was added")

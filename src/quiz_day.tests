@@ -68,10 +68,17 @@ test "a handout keeps any file that's already there" with scenarios {
   in_class(() => {
     hand_out()
     write_file("class/Ana.json", "her work")
-    expect run_command("handout e.json class Ana Zoe")
-      == CommandResult { stdout: "Kept class/Ana.json\nWrote class/Zoe.json\n" }
+    kept = run_command("handout e.json class Ana Zoe")
+    expect kept.exit_code == 1 and kept.stdout == "Kept class/Ana.json\nWrote class/Zoe.json\n"
+    expect kept.stderr.lines() is [line]
+      and line.starts_with("escena: can't grade class/Ana.json: it can't be read as a sheet")
     expect run_command("handout e.json class/ Zoe").stdout == "Kept class/Zoe.json\n"
-    expect run_command("handout e.json . e") == CommandResult { stdout: "Kept ./e.json\n" }
+    expect run_command("handout e.json . e") == CommandResult {
+      exit_code: 1,
+      stdout: "Kept ./e.json\n",
+      stderr: "escena: can't grade ./e.json: it's an exercise, not a sheet\n",
+    }
+
     expect text_of("class/Ana.json") == "her work" and text_of("e.json").bytes == example
   })
 }

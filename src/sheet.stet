@@ -130,6 +130,16 @@ pub fn Sheet.attempt_at(self, exercise: Exercise) -> Attempt {
   @resume(Attempt.new(exercise))
 }
 
+// Fails unless this would be graded as that student's sheet.
+pub fn Sheet.check_for(self, student: Str, exercise: Exercise) {
+  claim succeeds == (@can_be_marked(exercise) and names.key(@name) == names.key(student))
+
+  _ = @attempt_at(exercise)
+  if names.key(@name) != names.key(student) {
+    fail BadSheet { reason: "it has another name: {@name}" }
+  }
+}
+
 fn Sheet.resume(self, take blank: Attempt) -> Attempt {
   if not names.is_valid(@name) {
     fail BadSheet { reason: "it has a bad name: {names.rule()}" }

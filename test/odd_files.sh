@@ -1,0 +1,46 @@
+#!/bin/sh
+# Puts odd files in a sheet's place, on a real disk and under the built program's limits.
+set -eu
+
+cat > e.json <<'END'
+{
+  "things": [
+    {"noun": "mesa", "color": "marron", "column": 0, "level": 0},
+    {"noun": "gato", "color": "negro", "column": 0, "level": 1}
+  ],
+  "sentences": [{
+    "subject": {"article": "the_only", "noun": "gato"},
+    "place": {"at": ["on", {"article": "the_only", "noun": "mesa"}]}
+  }]
+}
+END
+
+# expect CODE REASON ARGUMENTS...
+# The program has to exit with CODE, and give REASON about Luis's file, or say nothing if it's empty.
+expect() {
+  wanted=$1 reason=$2 code=0
+  shift 2
+  timeout 10 "$PROGRAM" "$@" > out 2> err || code=$?
+  if [ -z "$reason" ]; then [ ! -s err ]; else grep -q "class/Luis.json.*$reason" err; fi &&
+    [ "$code" = "$wanted" ] && return
+  echo "$* exited with $code, and said: $(cat err)"
+  exit 1
+}
+
+printed() {
+  grep -qx "$1" out && return
+  echo "it didn't print \"$1\", but: $(cat out)"
+  exit 1
+}
+
+is_accepted() {
+  expect 0 "" grade e.json class/*.json
+  printed "Luis: not started"
+  expect 0 "" handout e.json class Luis
+  printed "Kept class/Luis.json"
+}
+
+expect 0 "" handout e.json class Ana Luis
+mv class/Luis.json Luis.json
+ln -s ../Luis.json class/Luis.json
+is_accepted
