@@ -5,8 +5,10 @@ import ./keys { down, escape, left, right, up }
 import ./picture as painter
 import ./questions { question_columns, question_rows }
 import ./reader { rows_on, understood }
-import ./rooms { a, spare, with_extras }
+import ./report { Report }
+import ./rooms { a, room, spare, with_extras }
 import ./scene { Thing }
+import ./sheet { Sheet }
 
 with Fs, Disk, FileInfo, FileControl = FakeDisk.new()
 
@@ -239,6 +241,10 @@ test "help explains e" {
   expect after("?", (80, 22)).1.contains("e        add it as an extra")
 }
 
+test "help explains [~]" {
+  expect after("?", (80, 22)).1.contains("[~] is picked in other words")
+}
+
 fn extras_after(keys: Str) -> List<Item> { after(keys).0.exercise.extras }
 
 test "e adds an extra or takes it out, and u undoes either" {
@@ -295,6 +301,80 @@ test "an extra cat unpicks a sentence about the cat, and she's offered one that'
 
 test "a table that's placed after an extra one isn't called the table" {
   expect picked_after("e{cat_on_table}\t ") == ["El gato está encima de una mesa."]
+}
+
+const colored_duck = "El pato amarillo está encima del sillón verde."
+
+fn Desk.picked(self) -> List<Text> { @teacher.exercise.sentences.map(said => said.spanish()) }
+
+test "a fact that's picked in other words has [~], and Space rewords it in its place" {
+  io.save("room.json", example)
+  var desk = Desk.new()
+  before = desk.picked()
+  listed = desk.press("\ta")
+  expect rows_on(listed, ["[x]", "[~]", "[ ]"])[0] == ("[~]", colored_duck)
+  expect listed.contains("[ ] El sillón verde está debajo del pato amarillo.")
+
+  reworded = desk.press(" ")
+  expect reworded.contains("[x] {colored_duck}") and reworded.contains("5 picked")
+  expect reworded.contains("Replaced 1 pick")
+  expect rows_on(desk.press(right.repeat(7)), ["[x]"]).map(((_, words)) => words)
+    == [colored_duck] + before[1..]
+
+  _ = desk.press("u")
+  expect desk.picked() == before
+}
+
+test "a pick that still names a color has [~] once the color isn't needed" {
+  io.save("room.json", example)
+  text = text_after("{right}{down}x")
+  expect text.contains("3 picked") and text.contains("[~] El gato está encima de la mesa.")
+}
+
+// Moves to the row that has these words, and presses Space.
+fn Desk.pick(edit self, words: Str) -> Text {
+  at = @teacher.listed.find_where(said => said.spanish() == words) else panic("{words} is missing")
+  @press("{up.repeat(@teacher.selected)}{down.repeat(at)} ")
+}
+
+test "the black cats aren't the cats while there's a spare gray one" {
+  picture = room([a(:gato, 0, 0, :negro), a(:gato, 1, 0, :negro), a(:lampara, 4)])
+  made = with_extras(Exercise.empty().with_picture(picture), [spare(:gato, :gris)])
+  io.save("room.json", made.to_json())
+  facts: List<Text> = [
+    "Los gatos negros están a la izquierda de la lámpara.",
+    "La lámpara está a la derecha de los gatos.",
+    "Los gatos están a la izquierda de la lámpara.",
+  ]
+
+  var desk = Desk.new()
+  _ = desk.press("\t")
+  for words in facts { expect not desk.pick(words).contains("Replaced") }
+  expect desk.picked() == facts
+
+  // Without the gray cat, the first and the last are one fact. Both stay until it's reworded.
+  expect not desk.press("\t{"n".repeat(7)}ccce\ta").contains("Extras") and desk.picked() == facts
+  third_wording = "Los gatos negros están a la izquierda de la lámpara marrón."
+  expect desk.pick(third_wording).contains("Replaced 2 picks")
+  expect desk.picked() == [third_wording, facts[1]]
+}
+
+test "an exercise that already has both wordings keeps both, until one is unpicked" {
+  duck = `{"article": "the_only", "noun": "pato", "color": "amarillo"}`
+  armchair = `{"article": "the_only", "noun": "sillon", "color": "verde"}`
+  sixth = `{"subject": ` + duck + `, "place": {"at": ["on", ` + armchair + "]}}"
+  io.save("room.json", concat([example.cut_last(']').0, ",{sixth}]}"]))
+
+  var desk = Desk.new()
+  expect desk.press("\t").contains("6 picked")
+  both = copy desk.teacher.exercise
+  var report = Report.new(both)
+  report.add(Sheet { ..Sheet.blank("Ana", both), picture: both.picture.things }, 0)
+  expect report.lines()[0] == "Ana: 6/6"
+
+  (keys, words) = each(("", "El pato está encima del sillón."), ("a", colored_duck))
+  others = desk.picked().filter(other => other != words)
+  expect desk.press("{keys} ").contains("[~] {words}") and desk.picked() == others
 }
 
 type Press = stamp | next_noun | next_color | go_left | go_right | go_up | go_down | other(u8)
