@@ -25,6 +25,16 @@ pub type Exercise {
   // None has a plural that can be read in two ways, so the file is never refused for one.
   claim every said in @sentences { said.has_one_reading() }
   claim @extras.size <= 3 and every extra in @extras { copies(extra, @extras) == 1 }
+  // Picking never gives it a second wording of a fact.
+  claim every method {
+    every said in @sentences {
+      (old @sentences).has(said) or @sentences.count(other => @is_one_fact(said, other)) == 1
+    }
+  }
+
+pub spec fn Exercise.is_one_fact(self, said: Sentence, other: Sentence) -> Bool {
+  meaning.is_one_fact(said, other, meaning.with_extras(@picture.things, @extras))
+}
 
 pub fn Exercise.empty() -> Exercise {
   Exercise { picture: Scene.empty(), sentences: [], extras: [] }

@@ -36,6 +36,23 @@ pub spec fn with_extras(things: [Thing], extras: [Item]) -> [Thing] {
   things + extras.map(extra => Thing { noun: extra.noun, color: extra.color, column: 0, level: 0 })
 }
 
+// The sentences differ only in color words, and each phrase fits the same things in both.
+pub spec fn is_one_fact(said: Sentence, other: Sentence, things: [Thing]) -> Bool {
+  names_the_same(said.subject, other.subject, things) and match said.place {
+    :at(relation, landmark) => other.place is :at(its_relation, its_landmark)
+      and relation == its_relation
+      and names_the_same(landmark, its_landmark, things)
+    :between(first, second) => other.place is :between(its_first, its_second)
+      and names_the_same(first, its_first, things)
+      and names_the_same(second, its_second, things)
+  }
+}
+
+pub spec fn names_the_same(named: Phrase, other: Phrase, things: [Thing]) -> Bool {
+  Phrase { ..named, color: other.color } == other
+    and every thing in things { describes(named, thing) == describes(other, thing) }
+}
+
 // The picture has a different thing for each one that the sentence names, wherever they stand.
 pub spec fn has_its_things(said: Sentence, things: [Thing]) -> Bool {
   has_enough(said.subject, said, things) and match said.place {

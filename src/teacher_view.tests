@@ -6,9 +6,11 @@ import ./picture as painter
 import ./questions { question_columns, question_rows }
 import ./reader { rows_on, understood }
 import ./report { Report }
-import ./rooms { a, room, spare, with_extras }
+import ./rooms { Stamp, a, room, spare, spares, stamped, with_extras }
 import ./scene { Thing }
+import ./sentence { Sentence }
 import ./sheet { Sheet }
+import ./words { Color }
 
 with Fs, Disk, FileInfo, FileControl = FakeDisk.new()
 
@@ -375,6 +377,49 @@ test "an exercise that already has both wordings keeps both, until one is unpick
   (keys, words) = each(("", "El pato está encima del sillón."), ("a", colored_duck))
   others = desk.picked().filter(other => other != words)
   expect desk.press("{keys} ").contains("[~] {words}") and desk.picked() == others
+}
+
+// Returns the sentence's words without its colors, and the objects that each phrase fits.
+fn fact(said: Sentence, made: Exercise) -> (Text, List<List<Item>>) {
+  text = said.spanish()
+  plain = text.trim_suffix(".").words().filter(word => not Color.all.any(color => {
+    [color.masculine, color.feminine, color.masculine_plural, color.feminine_plural].has(word)
+  }))
+
+  (
+    plain.join(" "),
+    said.phrases().map(named => made.objects().filter(item => named.fits_item(item))),
+  )
+}
+
+test "in any room, the marks and Space go by the facts that are picked" (
+  stamps: List<Stamp>,
+  extras: List<Stamp>,
+  choices: List<u8>,
+) {
+  made = with_extras(Exercise.empty(), spares(extras)).with_picture(stamped(stamps.first_items(5)))
+  io.save("room.json", made.to_json())
+  var desk = Desk.new(), picks = List<Sentence>()
+  _ = desk.press("\t")
+  for choice in choices.first_items(12) {
+    text = desk.press(["a", "a", down, up, ""][choice % 5])
+    for (mark, row) in rows_on(text, ["[x]", "[~]", "[ ]"]) {
+      // The last row may be cut short.
+      if not row.ends_with(".") { continue }
+      said = understood(row) else panic("{row} can't be read")
+      is_told = picks.any(pick => fact(pick, made) == fact(said, made))
+      expect mark == if picks.has(said) { "[x]" } else if is_told { "[~]" } else { "[ ]" }
+    }
+
+    chosen = copy (desk.teacher.listed.get(desk.teacher.selected) else return)
+    match picks.find_where(pick => fact(pick, made) == fact(chosen, made)) {
+      none => picks.push(chosen)
+      some(at) => if picks[at] == chosen { _ = picks.remove(at) } else { picks[at] = chosen }
+    }
+
+    _ = desk.press(" ")
+    expect desk.teacher.exercise.sentences == picks
+  }
 }
 
 type Press = stamp | next_noun | next_color | go_left | go_right | go_up | go_down | other(u8)
