@@ -18,6 +18,7 @@
 12. No student needs an extra: my own picture, with every extra left in the tray, gets full marks.
 13. A quiz counts as saved only if the sheet that it last opened or saved holds the very picture that's drawn, with every thing in its place.
 14. No blank or unreadable file costs a student their grade, and no later sheet changes the grade of one that's started.
+15. Picking never gives an exercise a second wording of a fact, and never changes another fact's pick.
 
 ## Other rules
 - The word list is built in.
@@ -33,7 +34,7 @@
 - A color is named only if it tells two things apart, unless the teacher asks for every color. Identical things are "un gato" (with *hay*), "otro gato", "dos gatos" or "los gatos". Extras count here, so her only cat is "el gato negro" if there's a spare gray one, and "un gato" if there's a spare black one.
 - "Los gatos" means all the cats in the picture, and needs at least two. For a student that's their own picture, even with a third cat in the tray. So an extra cat is one of them only once it's placed. "Entre los gatos" needs one of them on each side.
 - A plural that could be read in two ways isn't offered, such as "Los gatos están encima de las sillas" or "al lado de la mesa".
-- A change to the picture or the extras unpicks the sentences that it makes false or ambiguous, and says so.
+- A change to the picture or the extras unpicks the sentences that it makes false or ambiguous, and says so. It never rewords one, so that students get only words that the teacher picked. If it makes two picks one fact, both stay.
 - A sentence is marked · until the picture has a different thing for each one that it names, so "otro gato" waits for a second cat. A plural waits for two, even if there are more in the tray.
 - While a student carries a thing in `play`, the marks follow it, and there are none where it can't go. While the teacher carries one, her sentences are hidden, and a save puts it back first.
 - With only 16 colors, the backs of sofas and armchairs, and the covers of beds, are light gray, so that what's on them can be seen. The floor is gray too.

@@ -21,6 +21,8 @@ It needs a terminal of at least 80 columns by 22 rows, and looks best with 256 c
 
 The teacher also has c to change the color, e to add or take out an extra, s to save, u to undo, and t to try the exercise as a student. In the sentences, Space picks one, Left and Right show one preposition at a time, and a names every color, to practice adjectives.
 
+Two sentences are one fact if they differ only in color words, and each phrase fits the same objects, extras included. A row has [~] if its fact is picked in other words. Space there replaces those picks with this wording, in the first one's place. A file that already has both wordings keeps both.
+
 If someone else has changed the file, a save asks first: r replaces their work, and Esc goes back without saving.
 
 A student sees ✓ by a true sentence, ✗ by a false one, and · by one that names something still to be placed.

@@ -1,5 +1,7 @@
 // An exercise is the teacher's picture, the sentences that she picked, and the extras that students
 // get besides her objects. This module also reads and writes it as JSON.
+part proofs/exercise
+
 import json { Json }
 import ./attempt { Item, copies, given, in_order, item_of }
 import ./meaning
@@ -60,16 +62,63 @@ fn is_usable(said: Sentence, picture: Scene, extras: List<Item>) -> Bool {
   said.has_one_reading() and said.is_true_of(picture.things) and not said.could_mean_any(extras)
 }
 
-// Picks a sentence that describes the picture, or drops one that's already picked.
+// Returns the picked sentences that are one fact with this one, in any wording.
+pub fn Exercise.wordings_of(self, said: Sentence) -> List<Sentence> {
+  claim result == @sentences.filter(pick => @is_one_fact(said, pick))
+
+  objects = @objects()
+  prove every pick in @sentences {
+    said.means_the_same(pick, objects) == @is_one_fact(said, pick)
+  } by {
+    sentence.facts_go_by_objects(said, pick, objects, meaning.with_extras(@picture.things, @extras))
+  }
+
+  @sentences.filter(pick => said.means_the_same(pick, objects))
+}
+
+// Picks a sentence that describes the picture, or drops one that's already picked. If its fact is
+// picked in other words, it replaces those picks, and takes the first one's place.
 pub fn Exercise.toggle(edit self, said: Sentence) {
   require is_usable(said, @picture, @extras)
   proved require is_usable(said, @picture, @extras)
   claim @picture == old @picture and @extras == old @extras
-  claim every other: Sentence {
-    @sentences.has(other) == ((old @sentences).has(other) != (other == said))
+  claim @has_toggled(old self, said)
+
+  // It never changes another fact's pick, or the order of those.
+  claim @sentences.filter(pick => not @is_one_fact(said, pick))
+    == (old @sentences).filter(pick => not @is_one_fact(said, pick))
+
+  spec before = self
+  prove before.is_one_fact(said, said)
+  if @sentences.has(said) {
+    proof narrower_filter(
+      @sentences,
+      kept => kept != said,
+      pick => not before.is_one_fact(said, pick),
+    )
+    return @sentences.retain(kept => kept != said)
   }
 
-  if @sentences.has(said) { @sentences.retain(kept => kept != said) } else { @sentences.push(said) }
+  replaced = @wordings_of(said)
+  prove every pick in @sentences { replaced.has(pick) == before.is_one_fact(said, pick) }
+  at = @sentences.find_where(pick => replaced.has(pick)) else @sentences.size
+  prove at == (@sentences.find_where(pick => before.is_one_fact(said, pick)) else @sentences.size)
+  @sentences.retain(pick => not replaced.has(pick))
+  prove @sentences == before.sentences.filter(pick => not before.is_one_fact(said, pick))
+  prove @sentences.filter(pick => not before.is_one_fact(said, pick)) == @sentences
+  proof insert_filtered(@sentences, at, said, pick => not before.is_one_fact(said, pick))
+  @sentences.insert(at, said)
+}
+
+// Just this sentence was unpicked, or else it's now its fact's only pick, where the first one was.
+pub spec fn Exercise.has_toggled(self, before: Exercise, said: Sentence) -> Bool {
+  picks = before.sentences
+  if picks.has(said) { return @sentences == picks.filter(pick => pick != said) }
+  first = picks.find_where(pick => before.is_one_fact(said, pick)) else picks.size
+  @sentences.get(first) == said and every other: Sentence {
+    @sentences.has(other)
+      == (other == said or (picks.has(other) and not before.is_one_fact(said, other)))
+  }
 }
 
 // Returns the exercise with another picture, and only the sentences that are true of that one.

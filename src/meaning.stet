@@ -38,6 +38,7 @@ pub spec fn with_extras(things: [Thing], extras: [Item]) -> [Thing] {
 
 // The sentences differ only in color words, and each phrase fits the same things in both.
 pub spec fn is_one_fact(said: Sentence, other: Sentence, things: [Thing]) -> Bool {
+  opaque
   names_the_same(said.subject, other.subject, things) and match said.place {
     :at(relation, landmark) => other.place is :at(its_relation, its_landmark)
       and relation == its_relation

@@ -25,6 +25,13 @@ pub fn Phrase.could_mean_any(self, extras: [Item]) -> Bool {
   @article is :the_only and extras.any(extra => @fits_item(extra))
 }
 
+// Returns whether they differ only in color words, and fit the same objects.
+pub fn Phrase.means_the_same(self, other: Phrase, objects: [Item]) -> Bool {
+  @article == other.article
+    and @noun == other.noun
+    and objects.all(item => @fits_item(item) == other.fits_item(item))
+}
+
 // Returns whether everything that fits `other` fits this too, as a black cat is a cat.
 pub fn Phrase.includes(self, other: Phrase) -> Bool {
   other.noun == @noun and (@color is none or @color == other.color)

@@ -53,6 +53,33 @@ pub fn Sentence.could_mean_any(self, extras: [Item]) -> Bool {
   @phrases().any(named => named.could_mean_any(extras))
 }
 
+// Returns whether the two are wordings of one fact about these objects.
+pub fn Sentence.means_the_same(self, other: Sentence, objects: [Item]) -> Bool {
+  @subject.means_the_same(other.subject, objects) and match (@place, other.place) {
+    (:at(relation, landmark), :at(its_relation, its_landmark)) =>
+      relation == its_relation and landmark.means_the_same(its_landmark, objects)
+    (:between(first, second), :between(its_first, its_second)) =>
+      first.means_the_same(its_first, objects) and second.means_the_same(its_second, objects)
+    else => false
+  }
+}
+
+pub proof fn facts_go_by_objects(
+  said: Sentence,
+  other: Sentence,
+  objects: List<Item>,
+  things: [Thing],
+) {
+  require objects == things.map(thing => Item { noun: thing.noun, color: thing.color })
+  claim said.means_the_same(other, objects) == meaning.is_one_fact(said, other, things)
+
+  prove every named: Phrase {
+    every reworded: Phrase {
+      named.means_the_same(reworded, objects) == meaning.names_the_same(named, reworded, things)
+    }
+  }
+}
+
 pub proof fn ambiguous_by_extras(said: Sentence, things: [Thing], extras: List<Item>) {
   require meaning.is_true(said, things)
   claim said.could_mean_any(extras)

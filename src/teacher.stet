@@ -135,14 +135,20 @@ pub fn Teacher.toggle_extra(edit self) {
 
 pub fn Teacher.toggle_selected(edit self) {
   claim @exercise.picture == old @exercise.picture and @exercise.extras == old @exercise.extras
-  claim every said: Sentence {
-    (@exercise.sentences.has(said) != (old @exercise.sentences).has(said))
-      == ((old @listed).get(old @selected) == said)
+  claim if (old @listed).get(old @selected) is some(said) {
+    @exercise.has_toggled(old @exercise, said)
+  } else {
+    @exercise == old @exercise
   }
 
   claim @is_one_step_after(old self)
 
   said = @listed.get(@selected) else return
+  wordings = @exercise.wordings_of(said)
+  if not wordings.is_empty() and not wordings.has(said) {
+    @notice = "Replaced {wordings.size.with_noun("pick", "picks")} that said this in other words. Press u to undo."
+  }
+
   @earlier.push(Frozen.of(@exercise))
 
   // allow(slow-guard): It checks one sentence for each key press.

@@ -28,6 +28,7 @@ const more_help = """
   e        add it as an extra (a spare in the tray), or take it out
   In the sentences, Space picks one, Left and Right filter them, and
   a names every color, to practice adjectives.
+  [~] is picked in other words, and Space changes it to this wording.
   """
 
 pub fn show(edit teacher: Teacher, edit file: ExerciseFile, palette: ColorSupport) {
@@ -144,9 +145,10 @@ fn sentence_list(edit teacher: Teacher) {
     if teacher.listed.is_empty() { ui.label(why_empty(teacher), style: Style { dim: true }) }
     teacher.selected = ui.list("sentences", teacher.listed.size, teacher.selected, i => {
       said = teacher.listed[i]
-      is_picked = teacher.exercise.sentences.has(said)
-      widgets.sentence_row(if is_picked { "[x]" } else { "[ ]" }, said, Style {
-        color: if is_picked { :green } else { :usual },
+      wordings = teacher.exercise.wordings_of(said)
+      mark = if wordings.has(said) { "[x]" } else if wordings.is_empty() { "[ ]" } else { "[~]" }
+      widgets.sentence_row(mark, said, Style {
+        color: if wordings.is_empty() { :usual } else { :green },
       })
     })
 
