@@ -502,3 +502,20 @@ test "a handout is quiet about a kept file just if it would be graded as that st
     }
   })
 }
+
+test "a sheet may have 10,000,000 bytes, and one more costs only Luis his grade" with scenarios {
+  in_class(() => {
+    hand_out()
+    write_picture("class/Ana.json", with_lamp_at(6))
+    largest = text_of("class/Luis.json").pad_end(10_000_000)
+    grade_both = "grade e.json class/Ana.json class/Luis.json"
+    write_file("class/Luis.json", largest)
+    expect run_command(grade_both)
+      == CommandResult { stdout: report_on_one("Ana: 5/5\nLuis: not started", "1/1") }
+
+    write_file("class/Luis.json", "{largest} ")
+    graded = run_command(grade_both)
+    expect graded.exit_code == 1 and graded.stdout == report_on_one("Ana: 5/5", "1/1")
+    expect graded.stderr.contains("class/Luis.json") and graded.stderr.contains("too large")
+  })
+}

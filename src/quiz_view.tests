@@ -1,3 +1,4 @@
+import file_details
 import system { FakeDisk }
 import ./dictionary
 import ./exercise { Exercise }
@@ -167,6 +168,25 @@ test "a save that fails says why and doesn't quit, even in a small window" {
   desk.session.resize(each((80, 22), (60, 20)))
   Fs.free_bytes = 0
   expect desk.press("qs").contains("Not saved: \"Ana.json\"") and not desk.session.has_quit()
+}
+
+test "a save that finds a huge file, a pipe or a device says so, and leaves it there" {
+  var desk = Desk.new(sheet_with([]))
+  io.remove("Ana.json")
+  reason = each("too large", "a pipe", "a device")
+  match reason {
+    "too large" => io.open_to_write("Ana.json").resize(10_000_001)
+    "a pipe" => file_details.make_pipe("Ana.json", 0o600)
+    else => file_details.make_symlink("/dev/null", "Ana.json")
+  }
+
+  before = io.stat("Ana.json")
+  text = desk.press(" qs")
+  expect text.contains("Not saved: \"Ana.json\"") and text.contains(reason)
+  expect io.stat("Ana.json") == before and not desk.session.has_quit()
+
+  io.remove("Ana.json")
+  expect desk.press("s").contains("Saved Ana.json.") and on_disk() == sheet_with([a(:mesa, 3)])
 }
 
 const question = "someone else has changed the file"

@@ -44,3 +44,32 @@ expect 0 "" handout e.json class Ana Luis
 mv class/Luis.json Luis.json
 ln -s ../Luis.json class/Luis.json
 is_accepted
+
+is_refused() {
+  expect 1 "$1" grade e.json class/*.json
+  printed "Ana: not started"
+  expect 1 "$1" quiz class/Luis.json
+  expect 1 "$1" play e.json class/Luis.json
+  expect 1 "$1" handout e.json class Luis Ana
+  printed "Kept class/Luis.json"
+  printed "Kept class/Ana.json"
+}
+
+mv Luis.json class/Luis.json
+size=$(wc -c < class/Luis.json)
+head -c $((10000000 - size)) /dev/zero | tr '\0' ' ' >> class/Luis.json
+is_accepted
+
+printf ' ' >> class/Luis.json
+is_refused "too large"
+
+truncate -s 100G class/Luis.json
+is_refused "too large"
+
+rm class/Luis.json
+mkfifo class/Luis.json
+is_refused "a pipe"
+
+rm class/Luis.json
+ln -s /dev/zero class/Luis.json
+is_refused "a device"
