@@ -45,6 +45,9 @@ Command is cli.Cli
 // Nothing but a save or a handout ever writes a file.
 claim never uses files except [files.read, ExerciseFile.save, SheetFile.save, handout]
 
+// A sheet is read only by `sheet_file.read` or a quiz's save, which refuse a huge or endless one.
+claim never uses files except [sheet_file.read, SheetFile.save, read_exercise, ExerciseFile.open, ExerciseFile.save, io.make_folders, io.save_new, io.sync]
+
 // How long the program has to finish after a signal such as SIGTERM.
 const time_to_stop = 5s
 
@@ -94,14 +97,7 @@ fn read_exercise(path: Path) -> Exercise {
   exercise
 }
 
-fn read_sheet(path: Path) -> Sheet {
-  // A pipe or a device that a student left in its place might never end.
-  if io.stat(path) is some(found) and found.kind is not :file {
-    fail io.error(path, if found.kind is :folder { :is_folder } else { :not_file })
-  }
-
-  Sheet.from_json(io.read(path))
-}
+fn read_sheet(path: Path) -> Sheet { Sheet.from_json(sheet_file.read(path)) }
 
 // Whose sheet a file holds, or else a line that names the file and says what's wrong with it.
 type Finding = good(name: Text) | bad(complaint: LogLine)

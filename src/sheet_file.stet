@@ -1,8 +1,25 @@
-// The sheet that a student is filling in.
+// Reading a sheet's file, and the sheet that a student is filling in.
 import io
 import ./saving { ChangedElsewhere }
 import ./scene { Scene, Thing }
 import ./sheet { BadSheet, Sheet }
+
+pub fn read(path: Path) -> List<u8> {
+  claim before io.read(file, max_bytes) { max_bytes == 10_000_000 and check_kind(file) returned _ }
+  claim never uses files except [check_kind, io.read]
+
+  check_kind(path)
+  io.read(path)
+}
+
+// A pipe or a device that a student left in a sheet's place might never end.
+fn check_kind(path: Path) {
+  claim never uses files except [io.stat]
+
+  if io.stat(path) is some(found) and found.kind is not :file {
+    fail io.error(path, if found.kind is :folder { :is_folder } else { :not_file })
+  }
+}
 
 pub type SheetFile {
   pub readonly path: Path,
@@ -38,7 +55,8 @@ fn by_spot(things: [Thing]) -> List<Thing> {
 pub fn SheetFile.save(edit self, picture: Scene, replacing: List<u8>? = none) {
   claim @holds(picture) == succeeds
   claim if succeeds { saving.write returned _ } else { @last_seen == old @last_seen }
-  claim never uses files except [saving.write]
+  claim never uses files except [check_kind, saving.write]
+  claim before io.update(file, max_bytes, _, _) { max_bytes == 10_000_000 and check_kind(file) returned _ }
 
   // It writes this sheet with this picture, and permits nothing to be replaced but a version of it.
   claim before saving.write(path, written, seen, told) {
