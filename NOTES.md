@@ -51,7 +51,8 @@
 - `handout` stops at the first write that fails, and the sheets before it stay. If a file that it keeps is a link, it checks what that leads to, as `grade` would.
 - The order of a sheet's objects doesn't matter. Fields that a student adds are ignored, and a save drops them. `grade` and `play` also ignore the order of its sentences, and any that the exercise doesn't have.
 - `grade` goes by the name inside a sheet, since files get renamed when they're handed in. A sheet is started if anything is placed in it. The files that are left out are named in the order given.
-- A folder, a pipe or a device counts as a sheet that can't be read, and a folder is called a folder.
+- A folder counts as a sheet that can't be read, and is called a folder.
+- Neither `handout` nor a quiz's save writes a sheet that would be too large to read. That counts as a write that fails.
 - A quiz keeps the teacher's wording of *entre*, with its sides in her order.
 - To `quiz`, a sheet is damaged if it can't be read, has a bad name or a picture that couldn't be built, or has no sentences. So is one with a sentence that names something that isn't among its objects, or is ambiguous.
 - A quiz can replace its own sheet after asking, even if the picture there is damaged, but not if its sentences are in another order.

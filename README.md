@@ -60,6 +60,8 @@ A sheet fits if it has exactly the exercise's objects, extras included, and each
 
 Of the good sheets with one name, the first that's started counts, or the first of all if none is. The others are left out in the same way, each with the name of the file that counted.
 
+A sheet can have at most 10,000,000 bytes. A larger file, a pipe or a device counts at once as a sheet that can't be read, in every command, and a quiz's save doesn't replace one.
+
 ## What's proved
 The proofs compare the code with three definitions that are written apart from it: what a sentence means (src/meaning.stet), how it's worded (src/grammar.stet), and where things can be (src/layout.stet). They take the word list on trust, and say nothing of a call that panics. They stop short of the keys and the screen, and of the steps that join the proved parts into a command. So it's only tested that `handout` writes the blank sheet described below, that a quiz starts from its sheet's objects, and that `grade` reports every sheet that can be marked.
 

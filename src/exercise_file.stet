@@ -49,7 +49,7 @@ pub fn ExerciseFile.save(edit self, exercise: Exercise, replacing: List<u8>? = n
 
   claim @holds(exercise) == succeeds
   claim never uses files except [saving.write]
-  claim before saving.write(_, _, seen, told) { seen == old @last_seen and told == replacing }
+  claim before saving.write(_, _, seen, told, _) { seen == old @last_seen and told == replacing }
 
   // Being refused never lets a later save replace more.
   claim if fails { @last_seen == old @last_seen }

@@ -46,7 +46,16 @@ Command is cli.Cli
 claim never uses files except [files.read, ExerciseFile.save, SheetFile.save, handout]
 
 // A sheet is read only by `sheet_file.read` or a quiz's save, which refuse a huge or endless one.
-claim never uses files except [sheet_file.read, SheetFile.save, read_exercise, ExerciseFile.open, ExerciseFile.save, io.make_folders, io.save_new, io.sync]
+claim never uses files except [
+  sheet_file.read,
+  SheetFile.save,
+  read_exercise,
+  ExerciseFile.open,
+  ExerciseFile.save,
+  io.make_folders,
+  io.save_new,
+  io.sync,
+]
 
 // How long the program has to finish after a signal such as SIGTERM.
 const time_to_stop = 5s
@@ -150,8 +159,9 @@ fn handout(path: Path, folder: Path, students: [Text]) -> u8 {
   for name in students {
     file: Path = "{folder}/{name}.json"
     shown = "{folder.display().trim_suffix("/")}/{name}.json"
-    blank = Sheet.blank(name, exercise)
-    io.save_new(file, blank.to_json()) catch io.Error { reason: :exists, .. } {
+    blank = Sheet.blank(name, exercise).to_json()
+    if blank.size > sheet_file.max_sheet_bytes { fail io.error(file, :too_large) }
+    io.save_new(file, blank) catch io.Error { reason: :exists, .. } {
       Console.print("Kept {shown}")
 
       // `grade` would follow a link, even out of the folder.

@@ -1,5 +1,6 @@
 // Saving a file that someone else may have changed.
 import io
+import system
 
 // `theirs` is what the file holds now.
 pub data ChangedElsewhere { theirs: List<u8> }
@@ -7,14 +8,20 @@ pub data ChangedElsewhere { theirs: List<u8> }
 // Writes the bytes in one step. `last_seen` is what the file held when it was last opened or saved.
 // If someone else has saved it since, this fails with their version. Pass that back as `replacing`
 // to write over it, and over no other.
-pub fn write(path: Path, bytes: [u8], last_seen: List<u8>?, replacing: List<u8>?) {
+pub fn write(
+  path: Path,
+  bytes: [u8],
+  last_seen: List<u8>?,
+  replacing: List<u8>?,
+  max_bytes: Int = system.no_limit,
+) {
   claim if succeeds {
     any io.update(updated, _, _, _) returned _ { updated == path }
   }
 
   claim never uses files except [io.update]
 
-  io.update(path, wait: 2s, contents => {
+  io.update(path, max_bytes, wait: 2s, contents => {
     // It writes those bytes, and only over the version that it was told to replace. With none, it's
     // only over what was there at the last open or save.
     claim if succeeds {

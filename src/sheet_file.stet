@@ -4,12 +4,14 @@ import ./saving { ChangedElsewhere }
 import ./scene { Scene, Thing }
 import ./sheet { BadSheet, Sheet }
 
+pub const max_sheet_bytes = 10_000_000
+
 pub fn read(path: Path) -> List<u8> {
   claim before io.read(file, max_bytes) { max_bytes == 10_000_000 and check_kind(file) returned _ }
   claim never uses files except [check_kind, io.read]
 
   check_kind(path)
-  io.read(path)
+  io.read(path, max_sheet_bytes)
 }
 
 // A pipe or a device that a student left in a sheet's place might never end.
@@ -34,7 +36,7 @@ pub type SheetFile {
   claim every method { @saved == Sheet { ..old @saved, picture: @saved.picture } }
 
 pub fn SheetFile.open(path: Path) -> SheetFile {
-  bytes = io.read(path)
+  bytes = read(path)
   SheetFile { path, saved: Sheet.from_json(bytes), last_seen: bytes }
 }
 
@@ -56,10 +58,12 @@ pub fn SheetFile.save(edit self, picture: Scene, replacing: List<u8>? = none) {
   claim @holds(picture) == succeeds
   claim if succeeds { saving.write returned _ } else { @last_seen == old @last_seen }
   claim never uses files except [check_kind, saving.write]
-  claim before io.update(file, max_bytes, _, _) { max_bytes == 10_000_000 and check_kind(file) returned _ }
+  claim before io.update(file, max_bytes, _, _) {
+    max_bytes == 10_000_000 and check_kind(file) returned _
+  }
 
   // It writes this sheet with this picture, and permits nothing to be replaced but a version of it.
-  claim before saving.write(path, written, seen, told) {
+  claim before saving.write(path, written, seen, told, _) {
     path == old @path
       and Sheet { ..old @saved, picture: picture.things }.is_held_by(written)
       and seen == old @last_seen
@@ -69,11 +73,12 @@ pub fn SheetFile.save(edit self, picture: Scene, replacing: List<u8>? = none) {
 
   // This stays set unless the write succeeds.
   @has_failed = true
+  check_kind(@path)
   if replacing is some(theirs) { @saved.check_version(theirs) }
 
   filled = Sheet { ..@saved, picture: picture.things }
   bytes = filled.to_json().into_bytes()
-  saving.write(@path, bytes, @last_seen, replacing) catch ChangedElsewhere(found) {
+  saving.write(@path, bytes, @last_seen, replacing, max_sheet_bytes) catch ChangedElsewhere(found) {
     // The student isn't asked about a file that they may not replace.
     @saved.check_version(found.theirs)
     fail found

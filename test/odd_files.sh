@@ -73,3 +73,14 @@ is_refused "a pipe"
 rm class/Luis.json
 ln -s /dev/zero class/Luis.json
 is_refused "a device"
+
+# A sheet that nobody could open isn't handed out.
+rm class/Luis.json
+sentence=$(grep -e '"subject"' -e '"place"' e.json | tr -d '\n')
+{
+  sed '/"subject"/,$d' e.json
+  yes "$sentence}, {" | head -n 50000
+  echo "$sentence}]}"
+} > long.json
+expect 1 "too large" handout long.json class Luis
+[ ! -e class/Luis.json ]
