@@ -89,7 +89,6 @@ pub fn Exercise.toggle(edit self, said: Sentence) {
     == (old @sentences).filter(pick => not @is_one_fact(said, pick))
 
   spec before = self
-  prove before.is_one_fact(said, said)
   if @sentences.has(said) {
     proof narrower_filter(
       @sentences,

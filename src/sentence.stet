@@ -72,12 +72,6 @@ pub proof fn facts_go_by_objects(
 ) {
   require objects == things.map(thing => Item { noun: thing.noun, color: thing.color })
   claim said.means_the_same(other, objects) == meaning.is_one_fact(said, other, things)
-
-  prove every named: Phrase {
-    every reworded: Phrase {
-      named.means_the_same(reworded, objects) == meaning.names_the_same(named, reworded, things)
-    }
-  }
 }
 
 pub proof fn ambiguous_by_extras(said: Sentence, things: [Thing], extras: List<Item>) {
