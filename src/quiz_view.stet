@@ -74,6 +74,9 @@ fn progress(student: Student, is_saved: Bool) {
 }
 
 fn save(edit quiz: Quiz, asked: Save) {
+  // What's handed in is what was drawn when the student asked.
+  claim before SheetFile.save(_, handed_in, _) { (old quiz.student).sees(handed_in.things) }
+
   edit student = quiz.student
   if not student.put_down() {
     student.notice = "Not saved: put it down where it can go, or press Esc."

@@ -56,6 +56,7 @@ fn by_spot(things: [Thing]) -> List<Thing> {
 // that isn't a version of this sheet fails with BadSheet.
 pub fn SheetFile.save(edit self, picture: Scene, replacing: List<u8>? = none) {
   claim @holds(picture) == succeeds
+  claim @saved.picture == if succeeds { picture.things } else { old @saved.picture }
   claim if succeeds { saving.write returned _ } else { @last_seen == old @last_seen }
   claim never uses files except [check_kind, saving.write]
   claim before io.update(file, max_bytes, _, _) {
