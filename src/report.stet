@@ -94,6 +94,7 @@ pub fn Report.add(edit self, sheet: Sheet, position: Size) {
   } else {
     @counted.get(student) is some(added)
       and added.position == position
+      and added.grade.has_started == (sheet.picture.size > 0)
       and added.grade.score()
         == @exercise.sentences.count(said => meaning.is_true(said, sheet.picture))
   }
