@@ -1,7 +1,7 @@
 # Notes
 
 ## Open questions
-- **Should an extra reword a sentence that it makes ambiguous?** With a spare blue duck in the tray, "El pato está encima del sillón" would break rule 2. So e adds the duck, unpicks that sentence and says so, as it would for a second duck in my picture. I can undo that, or pick "El pato amarillo…" from the list.
+- **Is *entre* with its sides swapped the same fact?** If I pick "La mesa está entre el sillón y la lámpara" and those two later change sides, the list offers "…entre la lámpara y el sillón". That differs in more than color words, so it has [ ], and both can be picked.
 
 ## Rules that must always hold
 1. My picture is accepted if it makes all the sentences true, even if it isn't the teacher's, and never if one is false. *Al lado de* goes by the heights that are really drawn.
@@ -41,15 +41,16 @@
 - Where two things of one color touch, the edge between them is drawn in another shade of that color, on the lower thing, or else on the left one. With only 16 colors it's light gray, unless they're red, green or blue. With no colors there's no edge.
 - A student may leave objects unplaced. In `play`, their attempt isn't saved.
 - An exercise with no sentences can be saved, but not played. Its file holds the teacher's picture, unhidden.
-- The teacher's work is saved only when she asks. Quitting asks first, but closing the terminal doesn't, and writes no recovery file.
+- The teacher's work and a quiz are saved only when asked. Quitting asks first, but closing the terminal loses the rest, and writes no recovery file.
+- `make` doesn't create its folder, which has to exist by the time she saves.
 - If someone else has changed the file since she opened or saved it, each save asks, in a question that stays until it's answered. r replaces the file, and Esc goes back with her work not saved. If the file has changed once more by then, r replaces nothing, and she's asked again. When she's saving on the way out, she quits once r has succeeded.
 - That question is drawn once her typing pauses, and the keys that came before it are dropped. r counts as soon as it's drawn, but does nothing in a window that's too small to show it. Ctrl-C there asks about quitting, as in any dialog.
 - A file that has been deleted, or already holds just what she's saving, is saved without a question.
 - After any save that fails, her work counts as not saved until one succeeds. If she was trying the exercise, she's taken back to the editor to see why.
 - A name's letters and digits may be of any script, and its apostrophes straight or curly. An accent counts with its letter, however it was typed. Invisible characters are refused.
-- Two names are the same if they differ only in case, in how an accent was typed, or in spaces at the end. "Jose" and "José" are different.
+- Two names are the same if they differ only in case, in how an accent was typed, or in spaces at the end. "Jose" and "José" are different, as are Işık and IŞIK, and names that only look alike, such as O'Brien and O’Brien.
 - `handout` stops at the first write that fails, and the sheets before it stay. If a file that it keeps is a link, it checks what that leads to, as `grade` would.
-- The order of a sheet's objects doesn't matter. Fields that a student adds are ignored, and a save drops them. `grade` and `play` also ignore the order of its sentences, and any that the exercise doesn't have.
+- The order of a sheet's objects doesn't matter. Fields that a student adds are ignored, and a save drops them, but one inside a sentence may make the sheet unreadable. `grade` and `play` also ignore the order of its sentences, and any that the exercise doesn't have.
 - `grade` goes by the name inside a sheet, since files get renamed when they're handed in. A sheet is started if anything is placed in it. The files that are left out are named in the order given.
 - A folder counts as a sheet that can't be read, and is called a folder.
 - Neither `handout` nor a quiz's save writes a sheet that would be too large to read. That counts as a write that fails.

@@ -34,7 +34,7 @@ Extras are spare objects, so that a student has to tell *silla* from *sillón*. 
 
 Students get them sorted among the other objects, and their help always says that some objects may not be needed. An extra that's placed counts like anything else, so a spare cat becomes one of "los gatos".
 
-A spare duck makes "el pato" ambiguous. Adding one unpicks any such sentence and tells you, and the list then offers "el pato amarillo", or "un pato" if the two look alike.
+A spare duck makes "el pato" ambiguous. Adding one unpicks any such sentence and tells you, and the list then offers "el pato amarillo", or "un pato" if the two look alike. It doesn't reword the sentence, so students get only words that you picked.
 
 ## Quizzes
     tmp/main handout my-room.json class Ana Luis "María José"   # a sheet for each, as class/NAME.json
@@ -62,8 +62,14 @@ Of the good sheets with one name, the first that's started counts, or the first 
 
 A sheet can have at most 10,000,000 bytes. A larger file, a pipe or a device counts at once as a sheet that can't be read, in every command, and a quiz's save doesn't replace one.
 
+## Limits
+- A quiz saves only when asked, so closing the terminal loses the rest.
+- Names that only look alike are different, as are Işık and IŞIK.
+- A field added inside a sentence may make a sheet unreadable.
+- `make` needs its folder to exist by the time you save.
+
 ## What's proved
-The proofs compare the code with three definitions that are written apart from it: what a sentence means (src/meaning.stet), how it's worded (src/grammar.stet), and where things can be (src/layout.stet). They take the word list on trust, and say nothing of a call that panics. They stop short of the keys and the screen, and of the steps that join the proved parts into a command. So it's only tested that `handout` writes the blank sheet described below, that a quiz starts from its sheet's objects, and that `grade` reports every sheet that can be marked.
+The proofs compare the code with three definitions that are written apart from it: what a sentence means (src/meaning.stet), how it's worded (src/grammar.stet), and where things can be (src/layout.stet). They take the word list on trust, and say nothing of a call that panics. They stop short of the keys and the screen, and of the steps that join the proved parts into a command. So it's only tested that `handout` writes the blank sheet described below, that a quiz starts from its sheet's objects, that `handout` checks each file that it keeps, and that `grade` reports every sheet that counts and names the others.
 
 **Marks**
 - A student's picture counts as solved exactly when every sentence is true of it, wherever the teacher put things.
@@ -80,7 +86,8 @@ The proofs compare the code with three definitions that are written apart from i
 **Changes**
 - A thing that's placed or moved lands where it was put, and a move carries what's on it. A removal takes the thing and what's on it. Everything else stays where it was, except that a small thing goes under legs that are put over it, and comes out when they leave.
 - Placing or moving is refused exactly when something would float, overlap or stick out, or furniture would leave the floor. Removing is never refused.
-- A change keeps exactly the picked sentences that are still true and unambiguous, and sets a notice if it drops any. Picking changes just the selected sentence, and undo brings back the exercise as it was.
+- A change keeps exactly the picked sentences that are still true and unambiguous, and sets a notice if it drops any. Undo brings back the exercise as it was.
+- Picking never gives an exercise a second wording of a fact, and never changes another fact's pick. A new wording replaces its fact's picks, in the first one's place, and unpicking drops just the selected sentence. Showing [~] and the notice is only tested.
 
 **Extras**
 - No student needs an extra: the teacher's own picture gets full marks, on a sheet made from the exercise as it is now.
@@ -90,16 +97,18 @@ The proofs compare the code with three definitions that are written apart from i
 **Saving**
 - An exercise that's turned into a file's text opens again as the same exercise. That the teacher's save writes that text is only tested.
 - A save replaces someone else's changes only if it's told to replace that very version. Just trying again isn't enough. It's only tested that the program remembers what it opened, and that only r tells a save to replace. In any save, a change by another program at the same instant can be missed.
-- Work never counts as saved after a save has failed. The teacher's counts as saved only if it's what the file held when she last opened or saved it. That isn't proved of a quiz, and it's only tested that quitting asks first.
+- Work never counts as saved after a save has failed. The teacher's counts as saved only if it's what the file held when she last opened or saved it. A quiz counts as saved only if the sheet that it last opened or saved has every thing in its place, with a carried one where it's held. It's only tested that the screen draws that picture, that saved work does count as saved, and that quitting asks first.
 - Only a save or `handout` writes a file, and `play` and `grade` never do.
 
 **Quizzes**
 - A blank sheet and the starting tray give nothing away. They're the very same for any exercises with the same objects and sentences, wherever things were placed, in whatever order, and whichever are extras.
 - `quiz` never runs the code that works out whether a sentence is true. What its screen shows is only tested.
-- A score is exactly how many of the exercise's sentences are true of the sheet's picture, and each sentence gets the mark that it would in practice. A later sheet never changes an earlier one's grade. The report's lines, with the count for each sentence, are only tested.
+- A score is exactly how many of the exercise's sentences are true of the sheet's picture, and each sentence gets the mark that it would in practice. The report's lines, with their order and the count for each sentence, are only tested.
+- Of the good sheets with one name, the first that's started counts, or the first of all if none is. No later sheet changes the grade of one that's started, or another student's.
 - A sheet that has been read can be marked exactly when it fits, has a valid name, and has a sensible picture made from its objects. Which names are valid, or count as repeats, is only tested.
 - `handout` writes files only by a call that never replaces one.
-- A quiz's save writes the same sheet with the new picture, and replaces only a sheet with the same name, objects and sentences.
+- A quiz's save writes the same sheet with the new picture, which has a carried thing where it was held, and writes nothing if it can't go there. It replaces only a sheet with the same name, objects and sentences.
+- Every read of a sheet is limited to 10,000,000 bytes, and comes after a check of what kind of file it is. That the check refuses a pipe or a device is only tested, and it can miss one that's put there at that very instant.
 
 ## What's checked as it runs
 - Nothing floats, overlaps or sticks out of the room. That's checked on every change, and the check is proved to accept exactly the pictures that src/layout.stet allows.
@@ -118,6 +127,7 @@ The proofs compare the code with three definitions that are written apart from i
 - That someone else's work is replaced only by r, after the question about that version was shown.
 - That a quiz shows no marks and translates nothing, and that every sheet that's handed out opens in it.
 - That a full disk, a power cut or two runs at once leave no half-written sheet, and that a quiz asks before it quits or replaces another version.
+- That `handout` is quiet about a kept file just when `grade` would accept it as that student's.
 - That a sheet and an exercise aren't taken for each other, and that a folder is called a folder.
 - That only the teacher's screen lists the extras, and that an exercise from before there were extras opens with none.
 
