@@ -63,8 +63,9 @@ Of the good sheets with one name, the first that's started counts, or the first 
 A sheet can have at most 10,000,000 bytes. A larger file, a pipe or a device counts at once as a sheet that can't be read, in every command, and a quiz's save doesn't replace one.
 
 ## Limits
-- A quiz saves only when asked, so closing the terminal loses the rest.
-- Names that only look alike are different, as are Işık and IŞIK.
+- Work is saved only when asked, so closing the terminal loses the rest.
+- "Entre la silla y la flor" and "entre la flor y la silla" count as different facts, so both can be picked. A sheet keeps the sides in the order that you picked.
+- Names that only look alike are different, such as O'Brien and O’Brien, or Işık and IŞIK.
 - A field added inside a sentence may make a sheet unreadable.
 - `make` needs its folder to exist by the time you save.
 
