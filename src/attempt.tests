@@ -1,5 +1,5 @@
-import ./describe
-import ./rooms { Stamp, a, all, is_at, is_between, one, room, stamped, the, two_cats }
+import ./rooms { Stamp, a, all, is_at, is_between, one, room, stamped, the }
+import ./samples { cat_and_lamp, with_every_sentence }
 
 // Places the tray's item that looks like this thing, where this thing is.
 fn Attempt.put(edit self, thing: Thing) {
@@ -8,21 +8,8 @@ fn Attempt.put(edit self, thing: Thing) {
 
 fn Attempt.marks(self) -> List<Mark> { @sentences.map(said => @mark(said)) }
 
-fn cat_and_lamp() -> Attempt {
-  var made = Exercise.empty().with_picture(two_cats())
-  made.toggle(is_at(the(:gato, :negro), :on, the(:mesa)))
-  made.toggle(is_at(the(:lampara), :right_of, the(:mesa)))
-  Attempt.new(made)
-}
-
-fn with_every_sentence(picture: Scene) -> Attempt {
-  var made = Exercise.empty().with_picture(picture)
-  for said in describe.sentences(picture, :as_needed) { made.toggle(said) }
-  Attempt.new(made)
-}
-
 test "a picture that isn't the teacher's is accepted, with a cat left over" {
-  var attempt = cat_and_lamp()
+  var attempt = Attempt.new(cat_and_lamp())
   attempt.put(a(:mesa, 4))
   attempt.put(a(:lampara, 0, 0, :rojo))
   expect attempt.marks() == [:waiting, :wrong]
@@ -69,7 +56,7 @@ test "two cats are enough for los gatos, with a third in the tray" {
 }
 
 test "the wrong cat doesn't count" {
-  var attempt = cat_and_lamp()
+  var attempt = Attempt.new(cat_and_lamp())
   for thing in [a(:mesa, 0), a(:gato, 0, 1, :blanco), a(:gato, 0, -1, :negro)] {
     attempt.put(thing)
   }
@@ -78,19 +65,20 @@ test "the wrong cat doesn't count" {
 }
 
 test "a refused item stays in the tray, and a removed pile goes back to it" {
-  var attempt = cat_and_lamp()
+  var attempt = Attempt.new(cat_and_lamp())
+  full_tray = copy attempt.tray
   expect attempt.put(a(:mesa, 7)) fails :sticks_out
-  expect attempt.picture.things.is_empty() and attempt.tray == cat_and_lamp().tray
+  expect attempt.picture.things.is_empty() and attempt.tray == full_tray
 
   attempt.put(a(:mesa, 0))
   attempt.put(a(:gato, 0, 1, :negro))
   attempt.take_back(a(:mesa, 0))
-  expect attempt.picture.things.is_empty() and Set.of(attempt.tray) == Set.of(cat_and_lamp().tray)
+  expect attempt.picture.things.is_empty() and Set.of(attempt.tray) == Set.of(full_tray)
 }
 
 test "the teacher's picture can be rebuilt from the tray, and is accepted" (stamps: List<Stamp>) {
   picture = stamped(stamps)
-  var attempt = with_every_sentence(picture)
+  var attempt = Attempt.new(with_every_sentence(picture))
   for thing in picture.things.sorted_by(each_one => each_one.level.abs()) { attempt.put(thing) }
   expect attempt.is_solved() and attempt.tray.is_empty()
 }
@@ -98,7 +86,7 @@ test "the teacher's picture can be rebuilt from the tray, and is accepted" (stam
 // The teacher is offered "al lado de", and a student gets a tick for it, both ways round or not at
 // all.
 fn expect_beside(things: [Thing], first: Noun, second: Noun, is_beside: Bool) {
-  var attempt = with_every_sentence(room(things))
+  var attempt = Attempt.new(with_every_sentence(room(things)))
   for thing in things { attempt.put(thing) }
   for said in [is_at(the(first), :beside, the(second)), is_at(the(second), :beside, the(first))] {
     expect attempt.sentences.has(said) == is_beside

@@ -1,16 +1,14 @@
 // These tests run whole copies of the program on one simulated machine.
 import server/scenarios { becomes_true, read_file, run_command, write_file }
-import ./keys { down, escape, left, right, up }
+import ./keys { down, escape, left, pick_cat_on_table, right, up }
 import ./main
+import ./samples { example }
 import ./terminals { frame, press, quit, screen, start }
-
-// Stamps a table with a black cat on it, and picks "El gato está encima de la mesa."
-const cat_on_table = " w{down.repeat(7)}\rc{up} \t "
 
 test "a saved exercise can be opened again" with scenarios {
   scenarios.run(main.main, autostart: false, () => {
     teacher = start("make room.json")
-    press(teacher, cat_on_table, "1 picked, not saved")
+    press(teacher, pick_cat_on_table, "1 picked, not saved")
     press(teacher, "s", "Saved room.json.")
     expect quit(teacher, "q") == 0
     press(start("make room.json"), "", "[x] El gato está encima de la mesa.")
@@ -87,7 +85,7 @@ test "a file that isn't an exercise is left alone" with scenarios {
 
 test "students solve the teacher's exercise side by side, and don't change it" with scenarios {
   scenarios.run(main.main, autostart: false, () => {
-    press(start("make room.json"), "{cat_on_table}s", "Saved room.json.")
+    press(start("make room.json"), "{pick_cat_on_table}s", "Saved room.json.")
     saved = read_file("room.json")
 
     ana = start("play room.json")
@@ -123,8 +121,6 @@ test "a gray mouse can be seen on a gray sofa" with scenarios {
     }
   })
 }
-
-const example: [u8] = embed "../examples/two-cats.json"
 
 test "the example can be solved in a way that isn't the teacher's" with scenarios {
   scenarios.run(main.main, autostart: false, files: [("two-cats.json", example)], () => {

@@ -1,42 +1,41 @@
-import ./describe
 import ./rooms { Stamp, a, all, is_at, room, spare, spares, stamped, the, with_extras }
+import ./samples { example, with_every_sentence }
 import ./words { Noun }
 
-const cat_on_table = is_at(the(:gato), :on, the(:mesa))
+const the_cat_on_table = is_at(the(:gato), :on, the(:mesa))
 const table_by_lamp = is_at(the(:mesa), :beside, the(:lampara))
 
-fn sample() -> Exercise {
+// With just one cat, it needs no color.
+fn one_cat() -> Exercise {
   var made = Exercise.empty().with_picture(room([a(:mesa, 0), a(:gato, 0, 1), a(:lampara, 2)]))
-  made.toggle(cat_on_table)
+  made.toggle(the_cat_on_table)
   made.toggle(table_by_lamp)
   made
 }
 
 test "picking a sentence again drops it" {
-  var made = sample()
-  made.toggle(cat_on_table)
+  var made = one_cat()
+  made.toggle(the_cat_on_table)
   expect made.sentences == [table_by_lamp]
 }
 
 test "a sentence is dropped when it stops being true, or a second cat arrives" {
-  made = sample()
-  expect made.with_picture(made.picture.removing(a(:lampara, 2))).sentences == [cat_on_table]
+  made = one_cat()
+  expect made.with_picture(made.picture.removing(a(:lampara, 2))).sentences == [the_cat_on_table]
   expect made.with_picture(made.picture.adding(a(:gato, 6))).sentences == [table_by_lamp]
 }
 
 test "there are at most three extras, and choosing one again takes it out" {
-  made = with_extras(sample(), [spare(:perro, :azul), spare(:silla), spare(:perro)])
+  made = with_extras(one_cat(), [spare(:perro, :azul), spare(:silla), spare(:perro)])
   expect made.extras == [spare(:silla), spare(:perro), spare(:perro, :azul)]
-  expect made.picture == sample().picture and made.sentences == sample().sentences
+  expect made.picture == one_cat().picture and made.sentences == one_cat().sentences
   expect made.toggling_extra(spare(:flor)) is none
-  expect with_extras(made, made.extras) == sample()
+  expect with_extras(made, made.extras) == one_cat()
 }
 
 test "an extra cat of any color drops a sentence about the cat" {
-  expect with_extras(sample(), [spare(:gato, each(:marron, :gris))]).sentences == [table_by_lamp]
+  expect with_extras(one_cat(), [spare(:gato, each(:marron, :gris))]).sentences == [table_by_lamp]
 }
-
-const example: [u8] = embed "../examples/two-cats.json"
 
 test "a file from before there were extras has none, and is saved as it was" {
   made = Exercise.from_json(example)
@@ -44,8 +43,7 @@ test "a file from before there were extras has none, and is saved as it was" {
 }
 
 test "any exercise reads back the same" (stamps: List<Stamp>, extras: List<Stamp>) {
-  var made = with_extras(Exercise.empty(), spares(extras)).with_picture(stamped(stamps))
-  for said in describe.sentences(made.picture, :as_needed, made.extras) { made.toggle(said) }
+  made = with_every_sentence(stamped(stamps), spares(extras))
   expect Exercise.from_json(made.to_json()) == made
 }
 
@@ -55,7 +53,7 @@ fn reason(text: Str) -> Text {
 }
 
 test "an edited file is refused if it makes no sense" {
-  good = sample().to_json()
+  good = one_cat().to_json()
   expect reason(good.replace(`"level": 1`, `"level": 2`))
     == "its things can't stand where it puts them"
   expect reason(good.replace("beside", "under")) == "sentence 2 doesn't describe its picture"
@@ -81,7 +79,12 @@ test "a file can't bring in extras that the teacher couldn't have added" {
     ("flor pez perro", "it was read"),
   ] {
     extras = nouns.words().filter_map(name => Noun.from_name(name)).map(noun => spare(noun))
-    saved = SavedExercise { things: sample().picture.things, sentences: sample().sentences, extras }
+    saved = SavedExercise {
+      things: one_cat().picture.things,
+      sentences: one_cat().sentences,
+      extras,
+    }
+
     expect reason(json.encode(saved)) == expected
   }
 }

@@ -8,11 +8,10 @@ import ./main
 import ./picture
 import ./reader { rows_on }
 import ./rooms { a, room, spare }
+import ./samples { example }
 import ./teacher { Teacher }
 import ./terminals { frame, press, quit, screen, start }
 import ./words { Color, Noun }
-
-const example: [u8] = embed "../examples/two-cats.json"
 
 const first_choice = spare(:mesa)
 const dog = spare(:perro)

@@ -10,12 +10,11 @@ import ./keys { down, escape, left, right, up }
 import ./main
 import ./reader { rows_on }
 import ./rooms { a, is_at, room, the }
+import ./samples { example }
 import ./scene { Column, Spot, Thing }
 import ./sentence { Sentence }
 import ./sheet { Sheet }
 import ./terminals { press, quit, screen, start }
-
-const example: [u8] = embed "../examples/two-cats.json"
 
 // Runs the scene on a machine that has the example as e.json.
 fn in_class(scene: fn()) {

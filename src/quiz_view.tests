@@ -2,16 +2,15 @@ import file_details
 import system { FakeDisk }
 import ./dictionary
 import ./exercise { Exercise }
-import ./keys { down, escape, left, right, up }
+import ./keys { building_keys, down, escape, left, right, up }
 import ./picture as painter
 import ./rooms { a, is_at, room, the }
+import ./samples { example }
 import ./scene { Thing }
 import ./sheet { Sheet }
 import ./words { Noun }
 
 with Fs, Disk, FileInfo, FileControl = FakeDisk.new()
-
-const example: [u8] = embed "../examples/two-cats.json"
 
 fn sheet_with(picture: [Thing]) -> Sheet {
   Sheet { ..Sheet.blank("Ana", Exercise.from_json(example)), picture }
@@ -37,8 +36,6 @@ fn Desk.frame_after(edit self, keys: Str) -> tui.Frame {
 fn Desk.press(edit self, keys: Str) -> Text { @frame_after(keys).text() }
 
 fn on_disk() -> Sheet { Sheet.from_json(io.read("Ana.json")) }
-
-const building_keys: List<Str> = ["\r", left, right, up, down, " ", "n", "x"]
 
 test "the sentences look the same whatever is true, and the count is of what's placed" (
   choices: List<u8>,

@@ -1,20 +1,10 @@
-import ./describe
-import ./rooms { Stamp, a, is_at, stamped, the, two_cats }
+import ./rooms { Stamp, a, is_at, stamped, the }
+import ./samples { black_cat_on_table, cat_and_lamp, lamp_right_of_table, with_every_sentence }
 import ./scene { Spot }
 import ./student { Student }
 
-const cat_on_table = is_at(the(:gato, :negro), :on, the(:mesa))
-const lamp_by_table = is_at(the(:lampara), :right_of, the(:mesa))
-
-fn sample() -> Exercise {
-  var made = Exercise.empty().with_picture(two_cats())
-  made.toggle(cat_on_table)
-  made.toggle(lamp_by_table)
-  made
-}
-
 const anas = Sheet {
-  ..Sheet.blank("Ana", sample()),
+  ..Sheet.blank("Ana", cat_and_lamp()),
   picture: [a(:mesa, 0), a(:gato, 0, -1, :negro)],
 }
 
@@ -23,10 +13,10 @@ test "nothing but the picture changes a grade" {
   text = each(
     anas.to_json(),
     anas.to_json().replace(`"name"`, `"score": 2, "marks": ["right", "right"], "name"`),
-    Sheet { ..anas, sentences: [easy, easy, lamp_by_table, cat_on_table] }.to_json(),
+    Sheet { ..anas, sentences: [easy, easy, lamp_right_of_table, black_cat_on_table] }.to_json(),
   )
 
-  var report = Report.new(sample())
+  var report = Report.new(cat_and_lamp())
   report.add(Sheet.from_json(text), 0)
   expect report.lines() == [
     "Ana: 0/2, wrong 1, unplaced 2",
@@ -37,13 +27,13 @@ test "nothing but the picture changes a grade" {
 }
 
 test "a name is graded once in any case, and a sheet that's left out doesn't use it up" {
-  var report = Report.new(sample())
+  var report = Report.new(cat_and_lamp())
   expect report.add(Sheet { ..anas, sentences: [] }, 0) fails BadSheet { .. }
   expect report.lines().is_empty()
 
   report.add(anas, 1)
   before = report.lines()
-  report.add(Sheet.blank("ANA", sample()), 2)
+  report.add(Sheet.blank("ANA", cat_and_lamp()), 2)
   expect report.lines() == before and report.position_for("ANA") == 1
 }
 
@@ -51,9 +41,7 @@ test "a class's report agrees with the marks in practice" (
   stamps: List<Stamp>,
   class: List<List<Spot>>,
 ) {
-  var made = Exercise.empty().with_picture(stamped(stamps.first_items(5)))
-  for said in describe.sentences(made.picture, :as_needed) { made.toggle(said) }
-
+  made = with_every_sentence(stamped(stamps.first_items(5)))
   var report = Report.new(made), expected = List<Text>()
   var started = 0, right = List.filled(made.sentences.size, 0)
   for number, spots in [[]] + class.first_items(4) {

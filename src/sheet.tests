@@ -1,11 +1,5 @@
-import ./describe
-import ./rooms { Stamp, a, is_at, room, spare, spares, stamped, the, two_cats, with_extras }
-
-fn with_every_sentence(things: [Thing], extras: [Item] = []) -> Exercise {
-  var made = with_extras(Exercise.empty(), extras).with_picture(room(things))
-  for said in describe.sentences(made.picture, :as_needed, made.extras) { made.toggle(said) }
-  made
-}
+import ./rooms { Stamp, a, is_at, room, spare, spares, stamped, the, with_extras }
+import ./samples { black_cat_on_table, cat_and_lamp, lamp_right_of_table, with_every_sentence }
 
 test "a sheet doesn't tell where things were placed, or in what order" (stamps: List<Stamp>) {
   things = stamped(stamps.first_items(8)).things
@@ -13,36 +7,31 @@ test "a sheet doesn't tell where things were placed, or in what order" (stamps: 
     room(things.reversed().map(thing => Thing { ..thing, column: scene.columns - thing.end() }))
 
   // Both have just the sentences that are true of both pictures.
-  first = with_every_sentence(things).with_picture(mirrored)
+  first = with_every_sentence(room(things)).with_picture(mirrored)
   second = first.with_picture(room(things))
   expect Sheet.blank("Ana", first).to_json() == Sheet.blank("Ana", second).to_json()
 }
 
-const cat_on_table = is_at(the(:gato, :negro), :on, the(:mesa))
-const lamp_by_table = is_at(the(:lampara), :right_of, the(:mesa))
-
-fn sample() -> Exercise {
-  var made = Exercise.empty().with_picture(two_cats())
-  made.toggle(cat_on_table)
-  made.toggle(lamp_by_table)
-  made
-}
-
-const anas = Sheet.blank("Ana", sample())
+const anas = Sheet.blank("Ana", cat_and_lamp())
 
 fn reason(text: Str) -> Text {
-  _ = Sheet.from_json(text).attempt_at(sample()) catch e { return "{e.reason}" }
+  _ = Sheet.from_json(text).attempt_at(cat_and_lamp()) catch e { return "{e.reason}" }
   "it fits"
 }
 
 test "a sheet fits with the same objects and each sentence, in any order and among others" {
-  sentences = [lamp_by_table, is_at(the(:perro), :on, the(:gato)), cat_on_table, cat_on_table]
+  sentences = [
+    lamp_right_of_table,
+    is_at(the(:perro), :on, the(:gato)),
+    black_cat_on_table,
+    black_cat_on_table,
+  ]
   expect reason(Sheet { ..anas, objects: anas.objects.reversed(), sentences }.to_json())
     == "it fits"
 }
 
 test "a sheet doesn't fit if it lacks a sentence" {
-  expect reason(Sheet { ..anas, sentences: [cat_on_table, cat_on_table] }.to_json())
+  expect reason(Sheet { ..anas, sentences: [black_cat_on_table, black_cat_on_table] }.to_json())
     .ends_with("it doesn't have sentence 2")
 }
 
@@ -57,7 +46,8 @@ test "a sheet doesn't fit with an object more, less or in another color" {
 
 test "a sheet fits only with the exercise's own extras" {
   extras: List<List<Item>> = [[], [spare(:perro)], [spare(:perro, :azul)], [spare(:gato, :blanco)]]
-  (handed_out, graded) = (with_extras(sample(), each(extras)), with_extras(sample(), each(extras)))
+  (handed_out, graded) =
+    (with_extras(cat_and_lamp(), each(extras)), with_extras(cat_and_lamp(), each(extras)))
   blank = Sheet.blank("Ana", handed_out)
   if handed_out == graded {
     expect blank.attempt_at(graded).tray.size == 4 + graded.extras.size
@@ -88,7 +78,7 @@ test "a sheet with a bad name, or that isn't whole, is refused" {
 }
 
 test "any sheet that's handed out opens as a quiz, blank or filled in" (stamps: List<Stamp>) {
-  made = with_every_sentence(stamped(stamps.first_items(8)).things)
+  made = with_every_sentence(stamped(stamps.first_items(8)))
   if made.sentences.is_empty() { return }
   blank = Sheet.from_json(Sheet.blank("Ana", made).to_json())
   expect blank.attempt().tray == Attempt.new(made).tray
@@ -104,9 +94,9 @@ test "a sheet with extras opens as a quiz, and her picture solves it without the
 ) {
   things = stamped(stamps.first_items(8)).things
   made = if picks_first {
-    with_extras(with_every_sentence(things), spares(extras))
+    with_extras(with_every_sentence(room(things)), spares(extras))
   } else {
-    with_every_sentence(things, spares(extras))
+    with_every_sentence(room(things), spares(extras))
   }
 
   if made.sentences.is_empty() { return }

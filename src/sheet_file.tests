@@ -1,10 +1,10 @@
 import system { FakeDisk }
 import ./exercise { Exercise }
 import ./rooms { a, room }
+import ./samples { example }
 
 with Fs, Disk, FileInfo, FileControl = FakeDisk.new()
 
-const example: [u8] = embed "../examples/two-cats.json"
 const table_alone = room([a(:mesa, 0)])
 
 fn blank() -> Sheet { Sheet.blank("Luis", Exercise.from_json(example)) }

@@ -1,19 +1,14 @@
 import ./describe { ColorWords }
 import ./exercise { Exercise }
-import ./keys { down, left, right, up }
+import ./keys { building_keys, down, left, right, up }
 import ./picture as painter
 import ./reader { rows_on, understood }
-import ./rooms { Stamp, a, full_room, is_at, room, stamped, the, two_cats }
+import ./rooms { Stamp, a, full_room, room, stamped, two_cats }
+import ./samples { cat_and_lamp }
 import ./scene { Scene, Spot }
 
 // Returns the text on the screen after these keys are typed.
-fn text_after(keys: Str) -> Text {
-  var made = Exercise.empty().with_picture(two_cats())
-  made.toggle(is_at(the(:gato, :negro), :on, the(:mesa)))
-  made.toggle(is_at(the(:lampara), :right_of, the(:mesa)))
-
-  screen(Student.new(made), keys, rows: 24)
-}
+fn text_after(keys: Str) -> Text { screen(Student.new(cat_and_lamp()), keys, rows: 24) }
 
 fn press(edit student: Student, keys: Str, rows: Size = 24) -> tui.Frame {
   var session = ui.Session.new((80, rows))
@@ -151,8 +146,6 @@ test "the marks fit the words on the screen" (
 ) {
   expect_marks_all_along(stamped(stamps.first_items(7)), words, moves.first_items(3))
 }
-
-const building_keys: List<Str> = ["\r", left, right, up, down, " ", "n", "x"]
 
 test "whatever is pressed, the marks are about the picture that's drawn" (choices: List<u8>) {
   var student = student_for(two_cats(), :as_needed)

@@ -1,12 +1,13 @@
 import system { FakeDisk }
 import ./dictionary
 import ./exercise { Exercise }
-import ./keys { down, escape, left, right, up }
+import ./keys { down, escape, left, pick_cat_on_table, right, stamp_cat_on_table, up }
 import ./picture as painter
 import ./questions { question_columns, question_rows }
 import ./reader { rows_on, understood }
 import ./report { Report }
 import ./rooms { Stamp, a, room, spare, spares, stamped, with_extras }
+import ./samples { example }
 import ./scene { Thing }
 import ./sentence { Sentence }
 import ./sheet { Sheet }
@@ -46,9 +47,6 @@ fn text_after(keys: Str) -> Text { after(keys).1 }
 
 const question = "someone else has changed the file"
 
-// Stamps a table, and then a black cat on it.
-const cat_on_table = " w{down.repeat(7)}\rc{up} "
-
 test "the word list gives genders and plurals" {
   expect text_after("w").contains("el ratón     los ratones    m.  mouse")
 }
@@ -82,14 +80,14 @@ test "the footer mentions n, and still has room for the other keys" {
 }
 
 test "stamping on and under a table" {
-  expect things_after("{cat_on_table}{down}{down}{right}n ")
+  expect things_after("{stamp_cat_on_table}{down}{down}{right}n ")
     == [a(:mesa, 3), a(:gato, 3, 1, :negro), a(:perro, 4, -1, :negro)]
-  expect text_after(cat_on_table).contains("Here: un gato negro")
+  expect text_after(stamp_cat_on_table).contains("Here: un gato negro")
 }
 
 test "the cursor stays in the picture, and comes down at the end of a table" {
   expect things_after("{left.repeat(9)}{up}{down}{down} ") == [a(:mesa, 0)]
-  expect things_after("{cat_on_table}{up}{right}{right} ").last() == a(:gato, 5, 0, :negro)
+  expect things_after("{stamp_cat_on_table}{up}{right}{right} ").last() == a(:gato, 5, 0, :negro)
 }
 
 test "a refusal is shown until the next key" {
@@ -98,26 +96,26 @@ test "a refusal is shown until the next key" {
 }
 
 test "a table is carried with its cat, and Esc leaves it where it was" {
-  carrying = "{cat_on_table}{down}\r{right}{right}"
+  carrying = "{stamp_cat_on_table}{down}\r{right}{right}"
   expect text_after(carrying).contains("Moving: una mesa marrón")
   expect things_after("{carrying}\r") == [a(:mesa, 5), a(:gato, 5, 1, :negro)]
-  expect things_after("{carrying}{escape}") == things_after(cat_on_table)
+  expect things_after("{carrying}{escape}") == things_after(stamp_cat_on_table)
 }
 
 test "a cat is carried under a table, and a box isn't lifted onto itself" {
-  expect things_after("{cat_on_table}\r{right}{down}{down}\r")
+  expect things_after("{stamp_cat_on_table}\r{right}{down}{down}\r")
     == [a(:mesa, 3), a(:gato, 4, -1, :negro)]
   expect after("pp \r{up}").0.hand.cursor.level == 0
 }
 
 test "removing, and undoing it" {
-  expect things_after("{cat_on_table}x") == [a(:mesa, 3)]
-  expect things_after("{cat_on_table}xu") == things_after(cat_on_table)
+  expect things_after("{stamp_cat_on_table}x") == [a(:mesa, 3)]
+  expect things_after("{stamp_cat_on_table}xu") == things_after(stamp_cat_on_table)
   expect text_after(" uu").contains("There's nothing to undo.")
 }
 
 test "undo lets go of what she's carrying, which may be gone" {
-  expect things_after("{cat_on_table}\ru{right}\r") == [a(:mesa, 3)]
+  expect things_after("{stamp_cat_on_table}\ru{right}\r") == [a(:mesa, 3)]
 }
 
 test "a small window says how large it has to be" {
@@ -130,25 +128,25 @@ fn picked_after(keys: Str) -> List<Text> {
 
 test "sentences follow the picture" {
   expect text_after("").contains("Place two things")
-  expect text_after(cat_on_table).contains("[ ] El gato está encima de la mesa.")
+  expect text_after(stamp_cat_on_table).contains("[ ] El gato está encima de la mesa.")
 
-  two_cats = text_after("{cat_on_table}c{right} ")
+  two_cats = text_after("{stamp_cat_on_table}c{right} ")
   expect two_cats.contains("[ ] El gato negro está encima de la mesa.")
   expect not two_cats.contains("El gato está")
 }
 
 test "a cat that's carried off the table isn't said to be on it" {
-  carrying = "{cat_on_table}\r{right.repeat(3)}"
+  carrying = "{stamp_cat_on_table}\r{right.repeat(3)}"
   expect not text_after(carrying).contains("El gato está encima de la mesa.")
   expect picked_after("{carrying}\t ").is_empty()
   expect picked_after("{carrying}{escape}\t ") == ["El gato está encima de la mesa."]
 }
 
 test "picking and unpicking" {
-  expect picked_after("{cat_on_table}\t{down} ") == ["La mesa está debajo del gato."]
-  expect text_after("{cat_on_table}\t ").contains("[x] El gato está encima de la mesa.")
-  expect picked_after("{cat_on_table}\t  ").is_empty()
-  expect picked_after("{cat_on_table}\t u").is_empty()
+  expect picked_after("{stamp_cat_on_table}\t{down} ") == ["La mesa está debajo del gato."]
+  expect text_after(pick_cat_on_table).contains("[x] El gato está encima de la mesa.")
+  expect picked_after("{pick_cat_on_table} ").is_empty()
+  expect picked_after("{pick_cat_on_table}u").is_empty()
   expect picked_after("\t ").is_empty()
 }
 
@@ -166,26 +164,26 @@ test "the sentences that show a tick are the ones that are saved, and the longes
 }
 
 test "a second cat unpicks a sentence about the cat, and undo brings it back" {
-  keys = "{cat_on_table}\t \t{right} "
+  keys = "{pick_cat_on_table}\t{right} "
   expect picked_after(keys).is_empty() and text_after(keys).contains("Unpicked 1 sentence")
   expect picked_after("{keys}u") == ["El gato está encima de la mesa."]
 }
 
 test "the notice counts just the sentences that were unpicked" {
-  keys = "{cat_on_table}{left}n \t {down} {down} {down} \t"
+  keys = "{stamp_cat_on_table}{left}n \t {down} {down} {down} \t"
   expect picked_after(keys).size == 4
   expect picked_after("{keys}x").size == 2
     and text_after("{keys}x").contains("Unpicked 2 sentences")
 }
 
 test "a sentence that's picked after a save isn't lost without asking" {
-  expect text_after("{cat_on_table}s\t q").contains("Save your changes?")
+  expect text_after("{stamp_cat_on_table}s\t q").contains("Save your changes?")
 }
 
 test "a refused save is shown while she tries the exercise, or has a small window" {
   (keys, columns) = each(("t\x03s", 80), ("s", 60), ("qs", 60))
   var desk = Desk.new()
-  _ = desk.press("{cat_on_table}\t ")
+  _ = desk.press(pick_cat_on_table)
   io.save("room.json", "a colleague's work")
   desk.session.resize((columns, 24))
   expect desk.press(keys).contains(question)
@@ -193,23 +191,23 @@ test "a refused save is shown while she tries the exercise, or has a small windo
 
 test "quitting asks first once she's been told that her saved work was replaced" {
   var desk = Desk.new()
-  _ = desk.press("{cat_on_table}s")
+  _ = desk.press("{stamp_cat_on_table}s")
   io.save("room.json", "a colleague's work")
   expect desk.press("s").contains(question)
   expect desk.press("{escape}q").contains("Save your changes?") and not desk.session.has_quit()
 }
 
 test "the list can show one relation, or what's picked" {
-  under = text_after("{cat_on_table}\t{right}{right}")
+  under = text_after("{stamp_cat_on_table}\t{right}{right}")
   expect under.contains("La mesa está debajo") and not under.contains("está encima")
 
-  picked = "{cat_on_table}\t {right.repeat(7)}"
+  picked = "{pick_cat_on_table}{right.repeat(7)}"
   expect text_after(picked).contains("[x] El gato") and not text_after(picked).contains("[ ]")
   expect text_after("{picked} ").contains("No sentences are picked yet.")
 }
 
 test "each preposition's tab lists just the sentences that have its word" {
-  row = "{cat_on_table}{down}{left} {right.repeat(3)}n \t"
+  row = "{stamp_cat_on_table}{down}{left} {right.repeat(3)}n \t"
   tab = each(1..=6)
   word = filters[tab].1
   listed = after(row + right.repeat(tab)).0.listed
@@ -218,19 +216,20 @@ test "each preposition's tab lists just the sentences that have its word" {
 }
 
 test "a names every color" {
-  expect picked_after("{cat_on_table}\taa ") == ["El gato está encima de la mesa."]
-  expect picked_after("{cat_on_table}\ta ") == ["El gato negro está encima de la mesa marrón."]
+  expect picked_after("{stamp_cat_on_table}\taa ") == ["El gato está encima de la mesa."]
+  expect picked_after("{stamp_cat_on_table}\ta ")
+    == ["El gato negro está encima de la mesa marrón."]
 }
 
 test "trying the exercise leaves the teacher's picture alone" {
   expect text_after("t").contains("Pick some sentences first")
 
-  expect text_after("{cat_on_table}\t t").contains("· El gato está encima de la mesa.")
+  expect text_after("{pick_cat_on_table}t").contains("· El gato está encima de la mesa.")
 
-  trying = "{cat_on_table}\t t{left} {up} "
+  trying = "{pick_cat_on_table}t{left} {up} "
   expect text_after(trying).contains("¡Muy bien!")
   expect text_after("{trying}q").contains("[x] El gato está encima de la mesa.")
-  expect things_after("{trying}q") == things_after(cat_on_table)
+  expect things_after("{trying}q") == things_after(stamp_cat_on_table)
 }
 
 test "help says what the prepositions mean" {
@@ -267,8 +266,6 @@ test "the longest extras are listed whole, in the tray's order" {
   expect text.contains("Extras: un taburete amarillo, una tortuga amarilla, una lámpara amarilla")
 }
 
-const example: [u8] = embed "../examples/two-cats.json"
-
 test "saved extras are listed in the smallest window, with room left for the sentences" {
   extras = [spare(:perro), spare(:silla, :verde), spare(:gato, :gris)]
   io.save("room.json", with_extras(Exercise.from_json(example), extras).to_json())
@@ -288,21 +285,21 @@ test "an extra that's added or taken out isn't lost without asking" {
 }
 
 test "e does nothing in the sentences, a dialog or her trial, or while she carries a thing" {
-  expect extras_after("{cat_on_table}\t \t{each("\t", "w", "?", "q", "t", "\r")}e").is_empty()
+  expect extras_after("{pick_cat_on_table}\t{each("\t", "w", "?", "q", "t", "\r")}e").is_empty()
 }
 
 test "an extra cat unpicks a sentence about the cat, and she's offered one that's clear" {
   (color, clear) =
     each(("c", "El gato negro está encima de la mesa."), ("", "Hay un gato encima de la mesa."))
 
-  keys = "{cat_on_table}\t \t{color}e"
+  keys = "{pick_cat_on_table}\t{color}e"
   expect picked_after(keys).is_empty() and text_after(keys).contains("Unpicked 1 sentence")
   expect picked_after("{keys}u") == ["El gato está encima de la mesa."]
   expect picked_after("{keys}\t ") == [clear] and picked_after("{keys}\t \te") == [clear]
 }
 
 test "a table that's placed after an extra one isn't called the table" {
-  expect picked_after("e{cat_on_table}\t ") == ["El gato está encima de una mesa."]
+  expect picked_after("e{pick_cat_on_table}") == ["El gato está encima de una mesa."]
 }
 
 const colored_duck = "El pato amarillo está encima del sillón verde."
@@ -455,14 +452,14 @@ fn Press.bytes(self) -> Text {
 }
 
 test "any keys leave an exercise that reads back" (presses: List<Press>, is_trying: Bool) {
-  start = if is_trying { "{cat_on_table}\t t" } else { cat_on_table }
+  start = if is_trying { "{pick_cat_on_table}t" } else { stamp_cat_on_table }
   (teacher, _) = after(start + presses.first_items(60).map(press => press.bytes()).join(""))
   expect Exercise.from_json(teacher.exercise.to_json()) == teacher.exercise
 }
 
 test "nothing is saved unless she presses s" (presses: List<Press>) {
   keys = presses.first_items(60).map(press => press.bytes()).filter(key => key != "s")
-  _ = after(cat_on_table + keys.join(""))
+  _ = after(stamp_cat_on_table + keys.join(""))
   expect not Fs.files.has("room.json")
 }
 
@@ -470,7 +467,7 @@ const moving_keys: List<Str> = ["\r", left, right, up, down, " ", "\t", "u", "s"
 
 test "whatever is pressed, what's listed or saved is the picture that's drawn" (choices: List<u8>) {
   var desk = Desk.new()
-  _ = desk.press("{cat_on_table}\r{left}")
+  _ = desk.press("{stamp_cat_on_table}\r{left}")
   for choice in choices.first_items(20) {
     text = desk.press(moving_keys[choice % moving_keys.size])
     if text.contains("Saved") or not rows_on(text, ["[x]", "[ ]"]).is_empty() {
@@ -486,7 +483,7 @@ const detours: List<Str> = ["", "t", "w", "?", "q", "\x03", "\t", "\r"]
 
 test "whatever screen she's on, she's warned before a colleague's work is replaced" {
   var desk = Desk.new()
-  _ = desk.press("{cat_on_table}\t \t")
+  _ = desk.press("{pick_cat_on_table}\t")
   io.save("room.json", "a colleague's work")
   _ = desk.press("{each(detours)}{each(detours)}")
   desk.session.resize(each((80, 24), (60, 20)))
@@ -502,7 +499,7 @@ test "whatever screen she's on, she's warned before a colleague's work is replac
 // She has picked a sentence, and a colleague has replaced the file.
 fn desk_in_conflict() -> Desk {
   var desk = Desk.new()
-  _ = desk.press("{cat_on_table}s\t \t")
+  _ = desk.press("{stamp_cat_on_table}s\t \t")
   io.save("room.json", "a colleague's work")
   desk
 }
