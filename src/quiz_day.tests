@@ -5,9 +5,9 @@ import server/scenarios {
   read_file, run_command, write_file,
 }
 import ./attempt { Item }
+import ./classroom { in_class, text_of }
 import ./exercise { Exercise }
 import ./keys { down, escape, left, right, up }
-import ./main
 import ./reader { rows_on }
 import ./rooms { a, is_at, room, the }
 import ./samples { example }
@@ -15,13 +15,6 @@ import ./scene { Column, Spot, Thing }
 import ./sentence { Sentence }
 import ./sheet { Sheet }
 import ./terminals { press, quit, screen, start }
-
-// Runs the scene on a machine that has the example as e.json.
-fn in_class(scene: fn()) {
-  scenarios.run(main.main, autostart: false, files: [("e.json", example)], scene: scene)
-}
-
-fn text_of(path: Str) -> Text { read_file(path) else panic("{path} is missing") }
 
 fn hand_out() {
   expect run_command(`handout e.json class Ana Luis "María José"`) == CommandResult {
