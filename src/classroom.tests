@@ -1,5 +1,5 @@
 // Sets up a simulated machine, for tests that run whole copies of the program.
-import server/scenarios { read_file }
+import server/scenarios { read_file, run_command }
 import ./attempt { Item }
 import ./keys { down, left, right, up }
 import ./main
@@ -15,6 +15,13 @@ pub fn in_class(scene: fn()) {
 
 pub fn text_of(path: Str) -> Text { read_file(path) else panic("{path} is missing") }
 
+pub fn expect_refusal(command: Str, reason: Str) {
+  refused = run_command(command)
+  expect refused.exit_code == 1 and refused.stdout.is_empty()
+  expect refused.stderr.starts_with("escena: ") and refused.stderr.contains(reason)
+}
+
+// What "To place" starts at, and three things that she makes extras.
 pub const first_choice = spare(:mesa)
 pub const dog = spare(:perro)
 pub const chair = spare(:silla, :verde)

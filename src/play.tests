@@ -1,6 +1,7 @@
 // Tests of `play`, with whole copies of the program on one simulated machine.
 import server/scenarios { read_file, run_command }
-import ./classroom { duck_and_lamp, in_class, table_and_cats, with_three_extras }
+import ./class_sheets { after_the_quiz }
+import ./classroom { duck_and_lamp, in_class, table_and_cats, text_of, with_three_extras }
 import ./keys { down, left, pick_cat_on_table, right, up }
 import ./reader { rows_on }
 import ./terminals { frame, press, quit, screen, start }
@@ -97,5 +98,19 @@ test "an extra cat that's placed is one of the cats" with scenarios {
     press(app, "{answer}{right}n ", "Here: un gato gris")
     expect rows_on(screen(app), ["✓", "✗", "·"]).map(((mark, _)) => mark).join(" ") == "✓ ✓ ✓ ✗ ✓"
     press(app, "\r{left}{left}\r", "¡Muy bien!")
+  })
+}
+
+test "Luis goes over his mistakes, and his sheet stays as it was" with scenarios {
+  after_the_quiz(() => {
+    saved = text_of("class/Luis.json")
+    luis = start("play e.json class/Luis.json")
+    press(luis, "", "1 of 5 true")
+    expect screen(luis).contains("To place: una lámpara roja (1 of 1)")
+    expect rows_on(screen(luis), ["✓", "✗", "·"]).map(((mark, _)) => mark).join(" ") == "✓ ✗ ✗ · ·"
+
+    swap_cats = "{up}\r{down}{down}\r{left}\r{up}{up}\r"
+    press(luis, "{swap_cats}{right.repeat(5)} s", "¡Muy bien!")
+    expect quit(luis, "q") == 0 and text_of("class/Luis.json") == saved
   })
 }
