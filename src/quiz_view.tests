@@ -7,6 +7,7 @@ import ./picture as painter
 import ./rooms { a, is_at, room, the }
 import ./samples { example }
 import ./scene { Thing }
+import ./sessions { conflict_question }
 import ./sheet { Sheet }
 import ./words { Noun }
 
@@ -16,24 +17,21 @@ fn sheet_with(picture: [Thing]) -> Sheet {
   Sheet { ..Sheet.blank("Ana", Exercise.from_json(example)), picture }
 }
 
-// A student at their screen.
-type Desk { quiz: Quiz, session: ui.Session = ui.Session.new((80, 22)) }
+// Ana at her quiz, which is in Ana.json.
+type Sitting { quiz: Quiz, session: ui.Session = ui.Session.new((80, 22)) }
 
-fn Desk.new(sheet: Sheet) -> Desk {
+fn Sitting.new(sheet: Sheet) -> Sitting {
   io.save("Ana.json", sheet.to_json())
-  Desk { quiz: Quiz.open("Ana.json") }
+  Sitting { quiz: Quiz.open("Ana.json") }
 }
 
-fn Desk.frame_after(edit self, keys: Str) -> tui.Frame {
-  @session.send_keys(keys, uses_alt: false)
-  frame =
-    @session.render((edit provider) => with ui.View = edit provider { show(edit @quiz, :ansi256) })
-
-  // As in the real program, the screen is drawn again after a hand-over.
-  if @session.take_hand_over() { @frame_after("") } else { frame }
+fn Sitting.frame_after(edit self, keys: Str) -> tui.Frame {
+  sessions.frame_after(edit @session, keys, (edit provider) => with ui.View = edit provider {
+    show(edit @quiz, :ansi256)
+  })
 }
 
-fn Desk.press(edit self, keys: Str) -> Text { @frame_after(keys).text() }
+fn Sitting.press(edit self, keys: Str) -> Text { @frame_after(keys).text() }
 
 fn on_disk() -> Sheet { Sheet.from_json(io.read("Ana.json")) }
 
@@ -41,18 +39,18 @@ test "the sentences look the same whatever is true, and the count is of what's p
   choices: List<u8>,
 ) {
   count_row = painter.rows + 2
-  var empty = Desk.new(sheet_with([]))
+  var empty = Sitting.new(sheet_with([]))
   unanswered = empty.frame_after("").runs()
 
   // It starts with every sentence true, and the cursor on the table.
-  var desk = Desk.new(sheet_with(Exercise.from_json(example).picture.things))
+  var sitting = Sitting.new(sheet_with(Exercise.from_json(example).picture.things))
   for key in [""]
       + choices.first_items(20).map(choice => building_keys[choice % building_keys.size]) {
-    frame = desk.frame_after(key)
+    frame = sitting.frame_after(key)
     expect frame.runs()[0] == unanswered[0]
     expect frame.runs()[count_row + 1..21] == unanswered[count_row + 1..21]
 
-    placed = desk.quiz.student.attempt.picture.things.size
+    placed = sitting.quiz.student.attempt.picture.things.size
     rest = frame.text()
       .lines()[count_row]
       .trim_prefix("{placed} of 6 placed")
@@ -66,54 +64,56 @@ test "the word list has each noun's gender and plural, and not its English" {
   noun = each(Noun.all)
   var made = Exercise.empty().with_picture(room([a(noun, 0), a(noun, 4, 0, :azul)]))
   made.toggle(is_at(the(noun, :marron), :left_of, the(noun, :azul)))
-  var desk = Desk.new(Sheet.blank("Ana", made))
-  text = desk.press("w")
+  var sitting = Sitting.new(Sheet.blank("Ana", made))
+  text = sitting.press("w")
   expect text.contains(noun.plural) and text.contains(" {noun.gender.abbreviation} ")
-  for shown in [text, desk.press("\r "), desk.press("\r"), desk.press("?")] {
+  for shown in [text, sitting.press("\r "), sitting.press("\r"), sitting.press("?")] {
     expect not shown.contains(dictionary.entry(noun).english)
   }
 }
 
 test "the help has the keys, and no prepositions or marks" {
-  var desk = Desk.new(sheet_with([]))
-  help = desk.press("?").lines().filter_map(line => line.split_text("│").get(1)).join("\n")
+  var sitting = Sitting.new(sheet_with([]))
+  help = sitting.press("?").lines().filter_map(line => line.split_text("│").get(1)).join("\n")
   expect help.contains("place a thing") and help.contains("save your picture")
   expect help.contains("Some objects may not be needed.")
   for word in ["encima", "debajo", "al lado", "izquierda", "derecha", "entre", "✓", "✗", "·"] {
     expect not help.contains(word)
   }
 
-  expect not desk.press("?").contains("place a thing")
+  expect not sitting.press("?").contains("place a thing")
 }
 
 test "the longest name is shown whole" {
-  var desk = Desk.new(Sheet { ..sheet_with([]), name: "Á".repeat(40) })
-  expect desk.press(" ").contains("Á".repeat(40))
+  var sitting = Sitting.new(Sheet { ..sheet_with([]), name: "Á".repeat(40) })
+  expect sitting.press(" ").contains("Á".repeat(40))
 }
 
 test "quitting asks first from any screen, and only s saves" {
-  var desk = Desk.new(sheet_with([]))
-  expect desk.press(each(" q", " \tq", " \x03", " w\x03", " ?\x03")).contains("Save your changes?")
+  var sitting = Sitting.new(sheet_with([]))
+  expect sitting.press(each(" q", " \tq", " \x03", " w\x03", " ?\x03"))
+    .contains("Save your changes?")
   answer = each("s", "d", escape)
-  expect not desk.press(answer).contains("Help")
-  expect desk.session.has_quit() == (answer != escape)
+  expect not sitting.press(answer).contains("Help")
+  expect sitting.session.has_quit() == (answer != escape)
   expect on_disk() == if answer == "s" { sheet_with([a(:mesa, 3)]) } else { sheet_with([]) }
 }
 
 test "a save puts down what's being carried" {
-  var desk = Desk.new(sheet_with([]))
-  text = desk.press(" \r{right}s")
+  var sitting = Sitting.new(sheet_with([]))
+  text = sitting.press(" \r{right}s")
   expect text.contains("Saved Ana.json.") and not text.contains("Moving")
   expect on_disk() == sheet_with([a(:mesa, 4)])
 }
 
 test "Esc works after a save that says to press it, even from the sentences" {
-  var desk = Desk.new(sheet_with([a(:mesa, 3)]))
-  _ = desk.press("\r{right.repeat(4)}{each("", "\t")}")
-  expect desk.press(each("s", "qs", "\x03s")).contains("put it down where it can go, or press Esc")
-  text = desk.press(escape)
+  var sitting = Sitting.new(sheet_with([a(:mesa, 3)]))
+  _ = sitting.press("\r{right.repeat(4)}{each("", "\t")}")
+  expect sitting.press(each("s", "qs", "\x03s"))
+    .contains("put it down where it can go, or press Esc")
+  text = sitting.press(escape)
   expect not text.contains("Moving") and not text.contains("not saved")
-  expect on_disk() == sheet_with([a(:mesa, 3)]) and not desk.session.has_quit()
+  expect on_disk() == sheet_with([a(:mesa, 3)]) and not sitting.session.has_quit()
 }
 
 const carrying_keys: List<Str> = [
@@ -136,39 +136,40 @@ test "whatever is pressed, the work counts as saved just when the sheet has what
   quits_by_q: Bool,
 ) {
   // It starts by picking up the table, which has a cat on it and one under it.
-  var desk = Desk.new(sheet_with(Exercise.from_json(example).picture.things)), is_on_disk = true
+  var sitting = Sitting.new(sheet_with(Exercise.from_json(example).picture.things))
+  var is_on_disk = true
   for key in ["\r"]
       + choices.first_items(20).map(choice => carrying_keys[choice % carrying_keys.size]) {
     before = on_disk()
-    frame = desk.frame_after(key)
+    frame = sitting.frame_after(key)
     is_hovering = frame.text().contains("It can't go there.")
-    handed_in = painter.paint(room(on_disk().picture), desk.quiz.student.hand.cursor, :ansi256)
+    handed_in = painter.paint(room(on_disk().picture), sitting.quiz.student.hand.cursor, :ansi256)
     is_on_disk = not is_hovering and frame.runs()[1..=painter.rows] == handed_in.runs()
     expect frame.text().contains(", not saved") != is_on_disk
     expect if key == "s" and not is_hovering { is_on_disk } else { on_disk() == before }
   }
 
-  _ = desk.press(if quits_by_q { "q" } else { "\x03" })
-  expect desk.session.has_quit() == is_on_disk
+  _ = sitting.press(if quits_by_q { "q" } else { "\x03" })
+  expect sitting.session.has_quit() == is_on_disk
 }
 
 test "a save never changes the picture that's drawn" (choices: List<u8>) {
-  var desk = Desk.new(sheet_with(Exercise.from_json(example).picture.things))
+  var sitting = Sitting.new(sheet_with(Exercise.from_json(example).picture.things))
   keys = choices.first_items(20).map(choice => carrying_keys[choice % carrying_keys.size])
-  drawn = desk.frame_after("\r{keys.join("")}").runs()
-  expect desk.frame_after("s").runs()[1..=painter.rows] == drawn[1..=painter.rows]
+  drawn = sitting.frame_after("\r{keys.join("")}").runs()
+  expect sitting.frame_after("s").runs()[1..=painter.rows] == drawn[1..=painter.rows]
 }
 
 test "a save that fails says why and doesn't quit, even in a small window" {
-  var desk = Desk.new(sheet_with([]))
-  _ = desk.press(" ")
-  desk.session.resize(each((80, 22), (60, 20)))
+  var sitting = Sitting.new(sheet_with([]))
+  _ = sitting.press(" ")
+  sitting.session.resize(each((80, 22), (60, 20)))
   Fs.free_bytes = 0
-  expect desk.press("qs").contains("Not saved: \"Ana.json\"") and not desk.session.has_quit()
+  expect sitting.press("qs").contains("Not saved: \"Ana.json\"") and not sitting.session.has_quit()
 }
 
 test "a save that finds a huge file, a pipe or a device says so, and leaves it there" {
-  var desk = Desk.new(sheet_with([]))
+  var sitting = Sitting.new(sheet_with([]))
   io.remove("Ana.json")
   reason = each("too large", "a pipe", "a device")
   match reason {
@@ -178,22 +179,20 @@ test "a save that finds a huge file, a pipe or a device says so, and leaves it t
   }
 
   before = io.stat("Ana.json")
-  text = desk.press(" qs")
+  text = sitting.press(" qs")
   expect text.contains("Not saved: \"Ana.json\"") and text.contains(reason)
-  expect io.stat("Ana.json") == before and not desk.session.has_quit()
+  expect io.stat("Ana.json") == before and not sitting.session.has_quit()
 
   io.remove("Ana.json")
-  expect desk.press("s").contains("Saved Ana.json.") and on_disk() == sheet_with([a(:mesa, 3)])
+  expect sitting.press("s").contains("Saved Ana.json.") and on_disk() == sheet_with([a(:mesa, 3)])
 }
 
-const question = "someone else has changed the file"
-
 test "r doesn't replace an exercise that arrives while the question is showing" {
-  var desk = Desk.new(sheet_with([]))
+  var sitting = Sitting.new(sheet_with([]))
   io.save("Ana.json", sheet_with([a(:mesa, 0)]).to_json())
-  expect desk.press(" qs").contains(question)
+  expect sitting.press(" qs").contains(conflict_question)
   io.save("Ana.json", example)
-  expect desk.press("r").contains("now it's an exercise") and not desk.session.has_quit()
+  expect sitting.press("r").contains("now it's an exercise") and not sitting.session.has_quit()
   expect io.read("Ana.json") == example
 }
 
@@ -204,7 +203,7 @@ const other_keys: List<Str> = [escape, " ", "x", "q", "\x03", "w", "sr"]
 test "whatever is pressed, only a version of the sheet is replaced, and only by r after the question" (
   turns: List<Turn>,
 ) {
-  var desk = Desk.new(sheet_with([])), is_showing = false
+  var sitting = Sitting.new(sheet_with([])), is_showing = false
   version = sheet_with([a(:lampara, 7, 0, :rojo)]).to_json()
   others = [
     Sheet { ..sheet_with([]), name: "Luis" }.to_json(),
@@ -225,14 +224,14 @@ test "whatever is pressed, only a version of the sheet is replaced, and only by 
     }
 
     before = io.read_text("Ana.json")
-    text = desk.press(keys)
+    text = sitting.press(keys)
     if io.read_text("Ana.json") != before {
       expect not others.has(before)
       expect before != version or (keys.contains("r") and is_showing)
-      expect on_disk() == sheet_with(desk.quiz.student.attempt.picture.things)
+      expect on_disk() == sheet_with(sitting.quiz.student.attempt.picture.things)
     }
 
-    if desk.session.has_quit() { return }
-    is_showing = text.contains(question)
+    if sitting.session.has_quit() { return }
+    is_showing = text.contains(conflict_question)
   }
 }

@@ -6,14 +6,14 @@ import ./reader { rows_on, understood }
 import ./rooms { Stamp, a, full_room, room, stamped, two_cats }
 import ./samples { cat_and_lamp }
 import ./scene { Scene, Spot }
+import ./sessions
 
 // Returns the text on the screen after these keys are typed.
 fn text_after(keys: Str) -> Text { screen(Student.new(cat_and_lamp()), keys, rows: 24) }
 
 fn press(edit student: Student, keys: Str, rows: Size = 24) -> tui.Frame {
   var session = ui.Session.new((80, rows))
-  session.send_keys(keys)
-  session.render((edit provider) => with ui.View = edit provider {
+  sessions.frame_after(edit session, keys, (edit provider) => with ui.View = edit provider {
     _ = show(edit student, :ansi256)
   })
 }

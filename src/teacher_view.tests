@@ -10,6 +10,7 @@ import ./rooms { Stamp, a, room, spare, spares, stamped, with_extras }
 import ./samples { example }
 import ./scene { Thing }
 import ./sentence { Sentence }
+import ./sessions { conflict_question }
 import ./sheet { Sheet }
 import ./words { Color }
 
@@ -25,13 +26,11 @@ fn Desk.new() -> Desk {
 
 // Returns the text on the screen afterwards.
 fn Desk.press(edit self, keys: Str) -> Text {
-  @session.send_keys(keys, uses_alt: false)
-  frame = @session.render((edit provider) => with ui.View = edit provider {
-    show(edit @teacher, edit @file, :ansi256)
-  })
-
-  // As in the real program, the screen is drawn again after a hand-over.
-  if @session.take_hand_over() { @press("") } else { frame.text() }
+  sessions
+    .frame_after(edit @session, keys, (edit provider) => with ui.View = edit provider {
+      show(edit @teacher, edit @file, :ansi256)
+    })
+    .text()
 }
 
 // Returns the state and the text on the screen after these keys are typed.
@@ -44,8 +43,6 @@ fn after(keys: Str, size: (Int, Int) = (80, 24)) -> (Teacher, Text) {
 
 fn things_after(keys: Str) -> List<Thing> { after(keys).0.exercise.picture.things }
 fn text_after(keys: Str) -> Text { after(keys).1 }
-
-const question = "someone else has changed the file"
 
 test "the word list gives genders and plurals" {
   expect text_after("w").contains("el ratón     los ratones    m.  mouse")
@@ -186,14 +183,14 @@ test "a refused save is shown while she tries the exercise, or has a small windo
   _ = desk.press(pick_cat_on_table)
   io.save("room.json", "a colleague's work")
   desk.session.resize((columns, 24))
-  expect desk.press(keys).contains(question)
+  expect desk.press(keys).contains(conflict_question)
 }
 
 test "quitting asks first once she's been told that her saved work was replaced" {
   var desk = Desk.new()
   _ = desk.press("{stamp_cat_on_table}s")
   io.save("room.json", "a colleague's work")
-  expect desk.press("s").contains(question)
+  expect desk.press("s").contains(conflict_question)
   expect desk.press("{escape}q").contains("Save your changes?") and not desk.session.has_quit()
 }
 
@@ -492,7 +489,7 @@ test "whatever screen she's on, she's warned before a colleague's work is replac
   for key in ["r", "s", "\x03", "s", "\x03", "s", "r"] {
     text = desk.press(key)
     expect is_warned or io.read_text("room.json") == "a colleague's work"
-    if text.contains(question) { is_warned = true }
+    if text.contains(conflict_question) { is_warned = true }
   }
 }
 
@@ -508,17 +505,20 @@ test "a double tap of s leaves a colleague's work alone" {
   var desk = desk_in_conflict()
   text = desk.press(each("ss", "ss\r s", "qss"))
   expect io.read_text("room.json") == "a colleague's work"
-  expect text.contains(question)
+  expect text.contains(conflict_question)
 }
 
 fn Desk.is_on_disk(self) -> Bool { io.read_text("room.json") == @teacher.exercise.to_json() }
 
 test "the question stays until it's answered, each save asks again, and r replaces the file" {
   var desk = desk_in_conflict()
-  for keys in ["ss\r s", "s", "\r", " ", "q", "t"] { expect desk.press(keys).contains(question) }
+  for keys in ["ss\r s", "s", "\r", " ", "q", "t"] {
+    expect desk.press(keys).contains(conflict_question)
+  }
+
   back = desk.press(escape)
-  expect back.contains("1 picked, not saved") and not back.contains(question)
-  expect desk.press("rs").contains("{question}.")
+  expect back.contains("1 picked, not saved") and not back.contains(conflict_question)
+  expect desk.press("rs").contains("{conflict_question}.")
   expect io.read_text("room.json") == "a colleague's work"
 
   expect desk.press("r").contains("Saved room.json.")
@@ -532,11 +532,11 @@ test "a third version is asked about too, and on the way out she quits once r ha
   (keys, quits) = each(("s", false), ("qs", true), ("t\x03s", true))
   _ = desk.press(keys)
   io.save("room.json", "a third version")
-  expect desk.press(each("r", "rr")).contains("{question} again.")
+  expect desk.press(each("r", "rr")).contains("{conflict_question} again.")
   expect io.read_text("room.json") == "a third version" and not desk.session.has_quit()
 
   io.save("room.json", "a fourth version")
-  expect desk.press("r").contains("{question} again (3 times).")
+  expect desk.press("r").contains("{conflict_question} again (3 times).")
 
   _ = desk.press("r")
   expect desk.is_on_disk() and desk.session.has_quit() == quits
@@ -556,7 +556,8 @@ test "if r fails she's told why and doesn't quit, and the next save asks again" 
   expect failed.contains("Not saved: \"room.json\"") and not desk.session.has_quit()
 
   Fs.free_bytes = 1 << 20
-  expect desk.press("s").contains(question) and io.read_text("room.json") == "a colleague's work"
+  expect desk.press("s").contains(conflict_question)
+    and io.read_text("room.json") == "a colleague's work"
 }
 
 test "r replaces the file just if the window shows the whole question" {
@@ -570,7 +571,7 @@ test "r replaces the file just if the window shows the whole question" {
     )
   )
   text = desk.press("r")
-  is_whole = "Replace their work? {question} again. replace and quit".words()
+  is_whole = "Replace their work? {conflict_question} again. replace and quit".words()
     .all(word => text.contains(word))
   _ = desk.press("r")
   expect desk.is_on_disk() == is_whole
@@ -623,7 +624,7 @@ test "a colleague's work is replaced only by r, after the question about it was 
     }
 
     if desk.session.has_quit() { return }
-    is_showing = text.contains(question)
+    is_showing = text.contains(conflict_question)
     if ["r", escape, "\x03"].any(answer => keys.contains(answer)) { is_stale = false }
   }
 }
