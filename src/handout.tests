@@ -4,7 +4,7 @@ import server/scenarios {
   write_file,
 }
 import ./attempt { Item }
-import ./class_sheets { anas_picture, hand_out, with_lamp_moved }
+import ./class_sheets { anas_picture, hand_out, report_on_one, with_lamp_moved }
 import ./classroom {
   choose, dog, expect_refusal, first_choice, in_class, text_of, with_three_extras,
 }
@@ -50,6 +50,19 @@ test "a bad or repeated name is refused before anything is written" with scenari
     }
 
     expect_refusal("play other", "no such file or folder")
+  })
+}
+
+test "names that only look alike are different students" with scenarios {
+  in_class(() => {
+    students: List<Text> = ["Işık", "IŞIK", "O'Brien", "O’Brien"]
+    expect run_command(`handout e.json other Işık IŞIK "O'Brien" "O’Brien"`)
+      == CommandResult { stdout: students.map(name => "Wrote other/{name}.json\n").join("") }
+
+    files = students.map(name => "\"other/{name}.json\"").join(" ")
+    lines = students.map(name => "{name}: not started").join("\n")
+    expect run_command("grade e.json {files}")
+      == CommandResult { stdout: report_on_one(lines, "0/0") }
   })
 }
 

@@ -2,7 +2,7 @@
 import server/scenarios { becomes_true, read_file, run_command, write_file }
 import ./classroom { cat, chair, choose, dog, first_choice, in_class, text_of }
 import ./exercise { Exercise }
-import ./keys { escape, pick_cat_on_table, right }
+import ./keys { escape, left, pick_cat_on_table, right }
 import ./picture
 import ./rooms { spare }
 import ./samples { example }
@@ -114,5 +114,32 @@ test "she adds three extras, but not a fourth, and they're there when she comes 
     // She's offered just the sentences that she was without them.
     expect Teacher.new(Exercise.from_json(text_of("e.json"))).listed
       == Teacher.new(Exercise.from_json(example)).listed
+  })
+}
+
+test "a removal and an extra each say what they unpicked, and each is one step to undo"
+    with scenarios {
+  in_class(() => {
+    app = start("make e.json")
+    press(
+      app,
+      "{right.repeat(3)}x",
+      "Unpicked 2 sentences that the picture no longer fits. Press u to undo.",
+    )
+    press(app, "ue", "Unpicked 3 sentences that the extra makes ambiguous. Press u to undo.")
+    press(app, "u", "5 picked")
+    expect not screen(app).contains("not saved")
+    press(app, "u", "There's nothing to undo.")
+  })
+}
+
+test "a save puts back the lamp that she's carrying" with scenarios {
+  in_class(() => {
+    app = start("make e.json")
+    press(app, "{right.repeat(3)}\r{right}", "Moving: una lámpara roja")
+    press(app, "s", "Saved e.json.")
+    expect not screen(app).contains("Moving") and not screen(app).contains("Here")
+    press(app, left, "Here: una lámpara roja")
+    expect quit(app, "q") == 0 and text_of("e.json").bytes == example
   })
 }

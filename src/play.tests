@@ -114,3 +114,21 @@ test "Luis goes over his mistakes, and his sheet stays as it was" with scenarios
     expect quit(luis, "q") == 0 and text_of("class/Luis.json") == saved
   })
 }
+
+test "a pile that's taken back goes to the end of the tray" with scenarios {
+  in_class(() => {
+    app = start("play e.json")
+    press(app, " {up}n ", "✓ El gato negro está encima de la mesa.")
+    press(app, "{down}x", "To place: un gato blanco (2 of 6)")
+    press(app, "w", "Left to place")
+    rows = screen(app).lines().filter_map(line => line.split_text("│").get(1))
+    expect rows.filter(row => row.contains(".  ")).map(row => row.trim().cut_text("  ").0) == [
+      "un sillón verde",
+      "un gato blanco",
+      "un pato amarillo",
+      "una lámpara roja",
+      "una mesa marrón",
+      "un gato negro",
+    ]
+  })
+}

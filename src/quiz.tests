@@ -1,4 +1,5 @@
 // Tests of `quiz`, with whole copies of the program on one simulated machine.
+import json
 import server/scenarios {
   CommandResult, HostProcess, becomes_true, read_file, run_command, write_file,
 }
@@ -128,5 +129,38 @@ test "nothing is saved while the lamp is held where it can't go" with scenarios 
     press(ana, "{right.repeat(6)}s", "Saved class/Ana.json.")
     expect screen(ana).contains("Here: una lámpara roja") and anas_grade() == "Ana: 5/5"
     expect Sheet.from_json(text_of("class/Ana.json")).picture == with_lamp_at(6)
+  })
+}
+
+test "a sheet with its sentences reordered isn't replaced, and one with a damaged picture can be"
+    with scenarios {
+  in_class(() => {
+    hand_out()
+    blank = Sheet.from_json(text_of("class/Ana.json"))
+    ana = start("quiz class/Ana.json")
+    press(ana, " ", "1 of 6 placed")
+    reordered = Sheet { ..blank, sentences: blank.sentences.reversed() }.to_json()
+    write_file("class/Ana.json", reordered)
+    press(ana, "s", "Not saved: the file has changed, and now it's a sheet for another quiz.")
+    expect text_of("class/Ana.json") == reordered
+
+    write_file("class/Ana.json", Sheet { ..blank, picture: [a(:pato, 0, 1, :amarillo)] }.to_json())
+    press(ana, "s", "Replace their work?")
+    press(ana, "r", "Saved class/Ana.json.")
+    expect anas_grade() == "Ana: 0/5, unplaced 1 2 3 4 5"
+  })
+}
+
+test "a sheet that opens, but would be too large once it's saved, is left as it is" with scenarios {
+  in_class(() => {
+    hand_out()
+    var long = Sheet.from_json(text_of("class/Ana.json"))
+    long.sentences.grow_by(50_000, long.sentences[0])
+    unspaced = json.encode(long)
+    write_file("class/Ana.json", unspaced)
+    ana = start("quiz class/Ana.json")
+    press(ana, " s", `Not saved: "class/Ana.json": it's too large`)
+    expect text_of("class/Ana.json") == unspaced
+    press(ana, "q", "Save your changes?")
   })
 }

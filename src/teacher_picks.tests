@@ -7,7 +7,7 @@ import ./exercise_file { ExerciseFile }
 import ./keys { down, left, pick_cat_on_table, right, stamp_cat_on_table, up }
 import ./reader { rows_on, understood }
 import ./report { Report }
-import ./rooms { Stamp, a, room, spare, spares, stamped, with_extras }
+import ./rooms { Stamp, a, is_between, room, spare, spares, stamped, the, with_extras }
 import ./samples { example }
 import ./sentence { Sentence }
 import ./sheet { Sheet }
@@ -120,6 +120,18 @@ test "an exercise that already has both wordings keeps both, until one is unpick
   (keys, words) = each(("", "El pato está encima del sillón."), ("a", colored_duck))
   others = desk.picked().filter(other => other != words)
   expect desk.press("{keys} ").contains("[~] {words}") and desk.picked() == others
+}
+
+test "entre with its sides swapped is another fact" {
+  var made = Exercise.empty().with_picture(room([a(:silla, 1), a(:gato, 3), a(:flor, 5)]))
+  made.toggle(is_between(the(:gato), the(:flor), the(:silla)))
+  io.save("room.json", made.to_json())
+  swapped = "El gato está entre la silla y la flor."
+  var desk = Desk.new()
+  expect desk.press("\t{right.repeat(6)}").contains("[ ] {swapped}")
+  expect desk.press(" ").contains("2 picked")
+  expect rows_on(desk.press(right), ["[x]"]).map(((_, words)) => words)
+    == ["El gato está entre la flor y la silla.", swapped]
 }
 
 // Returns the sentence's words without its colors, and the objects that each phrase fits.

@@ -84,3 +84,15 @@ sentence=$(grep -e '"subject"' -e '"place"' e.json | tr -d '\n')
 } > long.json
 expect 1 "too large" handout long.json class Luis
 [ ! -e class/Luis.json ]
+
+# A link to nothing and a folder are both kept, and nothing is written through the link.
+rm class/Ana.json
+ln -s ../gone.json class/Ana.json
+mkdir class/Luis.json
+expect 1 "it's a folder" handout e.json class Ana Luis Eva
+printf '%s\n' "Kept class/Ana.json" "Kept class/Luis.json" "Wrote class/Eva.json" | diff - out
+diff - err <<'END'
+escena: can't grade "class/Ana.json": no such file or folder
+escena: can't grade "class/Luis.json": it's a folder
+END
+[ ! -e gone.json ]
