@@ -1,13 +1,11 @@
 // A student's attempt at an exercise. It has the teacher's objects, but not where she put them or
 // which are extras, so it can only be marked by its sentences.
 import ./exercise { Exercise }
+import ./item { Item, copies, in_order, is_made_from, item_of, placed }
 import ./meaning
 import ./phrase { Phrase }
 import ./scene { Scene, Spot, Thing }
 import ./sentence { Sentence }
-import ./words { Color, Noun }
-
-pub data Item { noun: Noun, color: Color }
 
 pub type Attempt {
   pub readonly sentences: List<Sentence>,
@@ -54,31 +52,9 @@ spec fn in_tray(named: Phrase, tray: [Item]) -> Int {
   tray.count(item => item.noun == named.noun and (named.color is none or named.color == item.color))
 }
 
-pub fn item_of(thing: Thing) -> Item { Item { noun: thing.noun, color: thing.color } }
-
 // These things are only counted, so any spot will do.
 fn to_count(items: [Item]) -> List<Thing> {
   items.map(item => Thing { noun: item.noun, color: item.color, column: 0, level: 0 })
-}
-
-// This is the word list's order, which gives nothing away.
-pub fn in_order(items: [Item]) -> List<Item> {
-  claim every item: Item { copies(item, result) == copies(item, items) }
-
-  items.sorted_by(item => (Int(item.noun), Int(item.color)))
-}
-
-pub proof fn order_is_forgotten(first: List<Item>, second: List<Item>) {
-  claim (in_order(first) == in_order(second))
-    == every item: Item { copies(item, first) == copies(item, second) }
-
-  if every item: Item { copies(item, first) == copies(item, second) } {
-    permutation_sorted(
-      in_order(first),
-      in_order(second),
-      (a, b) => (Int(a.noun), Int(a.color)) < (Int(b.noun), Int(b.color)),
-    )
-  }
 }
 
 pub fn Attempt.new(exercise: Exercise) -> Attempt {
@@ -153,21 +129,6 @@ pub fn Attempt.restore(edit self, picture: Scene) {
 
   (@picture, @tray) = (picture, left)
 }
-
-// There's an item for each thing, with none used twice.
-pub spec fn is_made_from(things: [Thing], items: [Item]) -> Bool {
-  every item: Item { placed(item, things) <= copies(item, items) }
-}
-
-pub spec fn placed(item: Item, things: [Thing]) -> Int {
-  things.count(thing => thing.noun == item.noun and thing.color == item.color)
-}
-
-pub spec fn given(item: Item, exercise: Exercise) -> Int {
-  placed(item, exercise.picture.things) + copies(item, exercise.extras)
-}
-
-pub spec fn copies(item: Item, items: [Item]) -> Int { items.count(other => other == item) }
 
 // Returns a thing to the tray, with whatever is on it.
 pub fn Attempt.take_back(edit self, thing: Thing) {

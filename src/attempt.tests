@@ -1,5 +1,6 @@
 import ./rooms { Stamp, a, all, is_at, is_between, one, room, stamped, the }
 import ./samples { cat_and_lamp, with_every_sentence }
+import ./words { Noun }
 
 // Places the tray's item that looks like this thing, where this thing is.
 fn Attempt.put(edit self, thing: Thing) {

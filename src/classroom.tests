@@ -1,6 +1,6 @@
 // Sets up a simulated machine, for tests that run whole copies of the program.
 import server/scenarios { read_file, run_command }
-import ./attempt { Item }
+import ./item { Item }
 import ./keys { down, left, right, up }
 import ./main
 import ./rooms { spare }

@@ -1,7 +1,7 @@
 // Writes the sentences that are true of a picture.
 part proofs/describe
 
-import ./attempt { Item }
+import ./item { Item }
 import ./meaning
 import ./phrase { Phrase }
 import ./scene { Scene, Thing }

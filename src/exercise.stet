@@ -3,7 +3,7 @@
 part proofs/exercise
 
 import json { Json }
-import ./attempt { Item, copies, given, in_order, item_of }
+import ./item { Item, copies, in_order, item_of, placed }
 import ./meaning
 import ./scene { Scene, Thing }
 import ./sentence { Sentence }
@@ -40,6 +40,11 @@ pub spec fn Exercise.is_one_fact(self, said: Sentence, other: Sentence) -> Bool 
 
 pub fn Exercise.empty() -> Exercise {
   Exercise { picture: Scene.empty(), sentences: [], extras: [] }
+}
+
+// How many of this item a student gets.
+pub spec fn given(item: Item, exercise: Exercise) -> Int {
+  placed(item, exercise.picture.things) + copies(item, exercise.extras)
 }
 
 // Everything that a student gets. The extras come last, so it's only ever shown by `in_order`.

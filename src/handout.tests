@@ -3,12 +3,12 @@ import server/scenarios {
   CommandResult, check_all_or_nothing, check_concurrent, main_host, read_file, run_command,
   write_file,
 }
-import ./attempt { Item }
 import ./class_sheets { anas_picture, hand_out, report_on_one, with_lamp_moved }
 import ./classroom {
   choose, dog, expect_refusal, first_choice, in_class, text_of, with_three_extras,
 }
 import ./exercise { Exercise }
+import ./item { Item }
 import ./keys { down, right }
 import ./rooms { a, room }
 import ./samples { example }

@@ -1,7 +1,7 @@
 // What makes a picture sensible, and what each change does to it, for claims to refer to. It goes
 // spot by spot, and calls none of scene's code, so that a slip there can't change both.
-import ./attempt { Item }
 import ./hand { Change }
+import ./item { Item }
 import ./scene { Spot, Thing }
 
 // Level 0 is the floor, and -1 is the floor under a piece of furniture.

@@ -2,7 +2,7 @@
 // sentences, and calls none of it, so that a slip there can't change both.
 part proofs/meaning
 
-import ./attempt { Item }
+import ./item { Item }
 import ./layout
 import ./phrase { Phrase }
 import ./scene { Scene, Thing }

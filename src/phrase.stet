@@ -1,6 +1,6 @@
 // Noun phrases, such as "el gato", "una mesa roja" and "los peces azules".
-import ./attempt { Item }
 import ./grammar
+import ./item { Item }
 import ./scene { Thing }
 import ./words { Color, Gender, Noun }
 

@@ -1,6 +1,6 @@
 // Pictures and sentences for other tests to use.
-import ./attempt { Item }
 import ./exercise { Exercise }
+import ./item { Item }
 import ./phrase { Phrase }
 import ./scene { Column, Level, Scene, Thing }
 import ./sentence { Relation, Sentence }

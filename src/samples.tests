@@ -1,7 +1,7 @@
 // Exercises for other tests to use.
-import ./attempt { Item }
 import ./describe
 import ./exercise { Exercise }
+import ./item { Item }
 import ./rooms { is_at, the, two_cats, with_extras }
 import ./scene { Scene }
 

@@ -1,7 +1,7 @@
 // Sentences about where things are, and when they're true. A sentence has only words, and doesn't
 // know which picture it was written for.
-import ./attempt { Item }
 import ./grammar
+import ./item { Item }
 import ./meaning
 import ./phrase { Phrase }
 import ./scene { Thing }

@@ -1,8 +1,9 @@
 // A student's sheet for a quiz, as it's saved in JSON. Students can edit their files, so nothing in
 // a sheet is trusted until it has been turned into an Attempt.
 import json { Json }
-import ./attempt { Attempt, Item, copies, given, in_order }
-import ./exercise { Exercise, is_exercise }
+import ./attempt { Attempt }
+import ./exercise { Exercise, given, is_exercise }
+import ./item { Item, copies, in_order, is_made_from, order_is_forgotten }
 import ./layout
 import ./names
 import ./scene { Scene, Thing }
@@ -27,7 +28,7 @@ pub proof fn gives_nothing_away(name: Text, first: Exercise, second: Exercise) {
   claim Sheet.blank(name, first).to_json() == Sheet.blank(name, second).to_json()
   claim Attempt.new(first).tray == Attempt.new(second).tray
 
-  attempt.order_is_forgotten(first.objects(), second.objects())
+  order_is_forgotten(first.objects(), second.objects())
 }
 
 // It has exactly the exercise's objects, and each of its sentences.
@@ -101,7 +102,7 @@ pub spec fn Sheet.can_be_marked(self, exercise: Exercise) -> Bool {
   @fits(exercise)
     and names.is_valid(@name)
     and layout.is_sensible(@picture)
-    and attempt.is_made_from(@picture, @objects)
+    and is_made_from(@picture, @objects)
 }
 
 // Returns the student's picture with the exercise's sentences, to be marked.
@@ -117,7 +118,7 @@ pub fn Sheet.attempt_at(self, exercise: Exercise) -> Attempt {
     every said in result.sentences { @sentences.has(said) }
   }
 
-  proof attempt.order_is_forgotten(@objects, exercise.objects())
+  proof order_is_forgotten(@objects, exercise.objects())
   if in_order(@objects) != in_order(exercise.objects()) {
     fail BadSheet { reason: "it doesn't fit the exercise: its objects are different" }
   }

@@ -1,7 +1,8 @@
 // What a student is working on, and what they can do to it.
-import ./attempt { Attempt, Item }
+import ./attempt { Attempt }
 import ./exercise { Exercise }
 import ./hand { Change, Hand }
+import ./item { Item }
 import ./layout
 import ./scene { Thing }
 

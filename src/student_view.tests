@@ -1,5 +1,6 @@
 import ./describe { ColorWords }
 import ./exercise { Exercise }
+import ./item { item_of }
 import ./keys { building_keys, down, left, right, up }
 import ./picture as painter
 import ./reader { rows_on, understood }
@@ -106,10 +107,7 @@ fn student_for(picture: Scene, color_words: ColorWords) -> Student {
 fn expect_marks_all_along(picture: Scene, color_words: ColorWords, moves: [Spot]) {
   var student = student_for(picture, color_words)
   for thing in picture.things.sorted_by(each_one => each_one.level.abs()) {
-    student.chosen = student.attempt.tray.find(attempt.Item {
-      noun: thing.noun,
-      color: thing.color,
-    }) else panic("it isn't in the tray")
+    student.chosen = student.attempt.tray.find(item_of(thing)) else panic("it isn't in the tray")
 
     student.apply(:place(thing.spot()))
     expect_marks_to_fit_the_words(student)
@@ -181,8 +179,7 @@ test "a tick is green, and a cross is red" {
 fn expect_solvable_by_keys(picture: Scene) {
   var student = student_for(picture, :as_needed)
   for thing in picture.things.sorted_by(each_one => each_one.level.abs()) {
-    at = student.attempt.tray.find(attempt.Item { noun: thing.noun, color: thing.color })
-      else panic("it isn't in the tray")
+    at = student.attempt.tray.find(item_of(thing)) else panic("it isn't in the tray")
     choose = "n".repeat((at - student.chosen).floor_mod(student.attempt.tray.size))
     _ = press(edit student, "{choose}{left.repeat(7)}{right.repeat(thing.column)}{down.repeat(3)}")
     _ = press(edit student, "{up.repeat(max(thing.level - student.hand.cursor.level, 0))} ")

@@ -1,8 +1,8 @@
 // What the teacher is working on, and what she can do to it.
-import ./attempt { Item }
 import ./describe { ColorWords }
 import ./exercise { Exercise, max_extras }
 import ./hand { Change, Hand }
+import ./item { Item }
 import ./layout
 import ./meaning
 import ./questions { Question }

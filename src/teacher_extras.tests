@@ -1,8 +1,8 @@
 // Tests of adding and taking out extras on the teacher's screen.
 import io
 import system { FakeDisk }
-import ./attempt { Item }
 import ./exercise { Exercise }
+import ./item { Item }
 import ./keys { pick_cat_on_table }
 import ./rooms { spare, with_extras }
 import ./samples { example }

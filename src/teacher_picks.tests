@@ -1,9 +1,9 @@
 // Tests of picking sentences on the teacher's screen, and of which of them are one fact.
 import io
 import system { FakeDisk }
-import ./attempt { Item }
 import ./exercise { Exercise }
 import ./exercise_file { ExerciseFile }
+import ./item { Item }
 import ./keys { down, left, pick_cat_on_table, right, stamp_cat_on_table, up }
 import ./reader { rows_on, understood }
 import ./report { Report }

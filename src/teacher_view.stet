@@ -3,8 +3,8 @@ import colors { ColorSupport }
 import io
 import extra/term_ui as ui
 import extra/tui { Style }
-import ./attempt { Item, in_order }
 import ./exercise_file { ExerciseFile }
+import ./item { Item, in_order }
 import ./questions { Save }
 import ./saving { ChangedElsewhere }
 import ./student_view
