@@ -1,5 +1,5 @@
-// A student's attempt at an exercise. It has the teacher's objects, but not where she put them or
-// which are extras, so it can only be marked by its sentences.
+// A student's attempt at an exercise or a quiz. It has the objects, but not where the teacher put
+// them or which are extras, so it can only be marked by its sentences.
 import ./exercise { Exercise }
 import ./item { Item, copies, in_order, is_made_from, item_of, placed }
 import ./meaning
@@ -12,15 +12,16 @@ pub type Attempt {
   pub readonly picture: Scene,
   // What's left to place.
   pub readonly tray: List<Item>,
-  original: ProofOnly<List<Thing>>,
+  // All that the student started with. They're only counted, so their spots mean nothing.
+  objects: ProofOnly<List<Thing>>,
 }
-  // The picture and the tray always add up to the teacher's things and her extras.
+  // The picture and the tray always add up to the objects.
   claim every named: Phrase {
-    supply(named, @picture, @tray) == meaning.how_many(named, @original)
+    supply(named, @picture, @tray) == meaning.how_many(named, @objects)
   }
-  claim every said in @sentences { meaning.is_unambiguous(said, @original) }
-  claim every said in @sentences { meaning.has_its_things(said, @original) }
-  claim every method { @sentences == old @sentences and @original == old @original }
+  claim every said in @sentences { meaning.is_unambiguous(said, @objects) }
+  claim every said in @sentences { meaning.has_its_things(said, @objects) }
+  claim every method { @sentences == old @sentences and @objects == old @objects }
 
 // Whatever the student does, no sentence says "el gato" while two cats in their picture fit.
 pub proof fn no_second_cat(attempt: Attempt, said: Sentence) {
@@ -28,19 +29,19 @@ pub proof fn no_second_cat(attempt: Attempt, said: Sentence) {
   claim meaning.is_unambiguous(said, attempt.picture.things)
 
   // Each phrase fits no more things here than among all the objects, where it was unambiguous.
-  at_most_the_teachers(attempt, said.subject)
+  at_most_its_objects(attempt, said.subject)
   match said.place {
-    :at(_, landmark) => at_most_the_teachers(attempt, landmark)
+    :at(_, landmark) => at_most_its_objects(attempt, landmark)
     :between(first, second) => {
       // "Entre" has a phrase for each side.
-      at_most_the_teachers(attempt, first)
-      at_most_the_teachers(attempt, second)
+      at_most_its_objects(attempt, first)
+      at_most_its_objects(attempt, second)
     }
   }
 }
 
-proof fn at_most_the_teachers(attempt: Attempt, named: Phrase) {
-  claim meaning.how_many(named, attempt.picture.things) <= meaning.how_many(named, attempt.original)
+proof fn at_most_its_objects(attempt: Attempt, named: Phrase) {
+  claim meaning.how_many(named, attempt.picture.things) <= meaning.how_many(named, attempt.objects)
 }
 
 // How many things fit a phrase, whether they're placed or not.
@@ -60,7 +61,7 @@ fn to_count(items: [Item]) -> List<Thing> {
 pub fn Attempt.new(exercise: Exercise) -> Attempt {
   claim result.sentences == exercise.sentences
   claim result.tray == in_order(exercise.objects())
-  claim result.original == meaning.with_extras(exercise.picture.things, exercise.extras)
+  claim result.objects == meaning.with_extras(exercise.picture.things, exercise.extras)
 
   prove every said in exercise.sentences {
     meaning.has_its_things(said, exercise.picture.things)
@@ -72,7 +73,7 @@ pub fn Attempt.new(exercise: Exercise) -> Attempt {
     sentences: exercise.sentences,
     picture: Scene.empty(),
     tray: in_order(exercise.objects()),
-    original: proof_only(exercise.picture.things + to_count(exercise.extras)),
+    objects: proof_only(exercise.picture.things + to_count(exercise.extras)),
   }
 }
 
@@ -93,7 +94,7 @@ pub fn Attempt.of(objects: [Item], sentences: [Sentence]) -> Attempt? {
     return none
   }
 
-  Attempt { sentences, picture: Scene.empty(), tray, original: proof_only(things) }
+  Attempt { sentences, picture: Scene.empty(), tray, objects: proof_only(things) }
 }
 
 pub fn Attempt.place(edit self, index: Size, spot: Spot) {

@@ -1,6 +1,6 @@
 // Noun phrases, such as "el gato", "una mesa roja" and "los peces azules".
 import ./grammar
-import ./item { Item }
+import ./item { Item, item_of }
 import ./scene { Thing }
 import ./words { Color, Gender, Noun }
 
@@ -12,9 +12,7 @@ pub type Article =
 
 pub data Phrase { article: Article, noun: Noun, color: Color? = none }
 
-pub fn Phrase.fits(self, thing: Thing) -> Bool {
-  thing.noun == @noun and (@color is none or @color == thing.color)
-}
+pub fn Phrase.fits(self, thing: Thing) -> Bool { @fits_item(item_of(thing)) }
 
 pub fn Phrase.fits_item(self, item: Item) -> Bool {
   item.noun == @noun and (@color is none or @color == item.color)
