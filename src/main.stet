@@ -130,7 +130,7 @@ fn play(path: Path, sheet: Path?) -> u8 {
 
   exercise = read_exercise(path)
   student = if sheet is some(theirs) {
-    Student.resume(read_sheet(theirs).attempt_at(exercise))
+    Student.resume(read_sheet(theirs).open_for_marking(exercise))
   } else {
     Student.new(exercise)
   }
@@ -165,7 +165,8 @@ fn handout(path: Path, folder: Path, students: [Text]) -> u8 {
       Console.print("Kept {shown}")
 
       // `grade` would follow a link, even out of the folder.
-      finding = examine(file.any_links(), "can't grade", kept => kept.check_for(name, exercise))
+      finding =
+        examine(file.any_links(), "can't grade", kept => kept.check_kept_by_handout(name, exercise))
       if finding is :bad(complaint) { exit_code = io.report(1, complaint) }
       continue
     }

@@ -16,7 +16,7 @@ pub type Quiz { student: Student, file: SheetFile, question: Question? = none }
 
 pub fn Quiz.open(path: Path) -> Quiz {
   file = SheetFile.open(path)
-  Quiz { student: Student.resume(file.saved.attempt()), file }
+  Quiz { student: Student.resume(file.saved.open_for_quiz()), file }
 }
 
 // Returns whether the student could quit now without losing anything that's on the screen.

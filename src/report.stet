@@ -35,7 +35,7 @@ fn Grade.of(sheet: Sheet, exercise: Exercise) -> Grade {
     }
   }
 
-  attempt = sheet.attempt_at(exercise)
+  attempt = sheet.open_for_marking(exercise)
   Grade {
     name: sheet.name,
     has_started: not attempt.picture.things.is_empty(),

@@ -76,7 +76,8 @@ pub spec fn Sheet.has_version_in(self, bytes: [u8]) -> Bool {
   }
 }
 
-pub fn Sheet.check_version(self, bytes: [u8]) {
+// Fails unless the bytes, which a quiz's save found in its file, are a version of this sheet.
+pub fn Sheet.check_quiz_may_replace(self, bytes: [u8]) {
   claim if succeeds { @has_version_in(bytes) }
 
   other = Sheet.from_json(bytes)
@@ -86,8 +87,9 @@ pub fn Sheet.check_version(self, bytes: [u8]) {
   }
 }
 
-// Returns the student's picture with the sheet's own objects and sentences, to go on with.
-pub fn Sheet.attempt(self) -> Attempt {
+// Returns the student's picture with the sheet's own objects and sentences, since `quiz` has no
+// exercise.
+pub fn Sheet.open_for_quiz(self) -> Attempt {
   claim if succeeds {
     result.sentences == @sentences and result.picture.things == @picture
   }
@@ -95,7 +97,7 @@ pub fn Sheet.attempt(self) -> Attempt {
   if @sentences.is_empty() { fail BadSheet { reason: "it has no sentences" } }
   blank = Attempt.of(@objects, @sentences)
     else fail BadSheet { reason: "its sentences don't go with its objects" }
-  @resume(blank)
+  @fill_in(blank)
 }
 
 pub spec fn Sheet.can_be_marked(self, exercise: Exercise) -> Bool {
@@ -105,8 +107,8 @@ pub spec fn Sheet.can_be_marked(self, exercise: Exercise) -> Bool {
     and is_made_from(@picture, @objects)
 }
 
-// Returns the student's picture with the exercise's sentences, to be marked.
-pub fn Sheet.attempt_at(self, exercise: Exercise) -> Attempt {
+// Returns the student's picture with the exercise's sentences, for `grade` and `play` to mark.
+pub fn Sheet.open_for_marking(self, exercise: Exercise) -> Attempt {
   claim if succeeds {
     result.sentences == exercise.sentences and result.picture.things == @picture
   }
@@ -128,20 +130,21 @@ pub fn Sheet.attempt_at(self, exercise: Exercise) -> Attempt {
     fail BadSheet { reason: "it doesn't fit the exercise: it doesn't have sentence {at + 1}" }
   }
 
-  @resume(Attempt.new(exercise))
+  @fill_in(Attempt.new(exercise))
 }
 
-// Fails unless this would be graded as that student's sheet.
-pub fn Sheet.check_for(self, student: Str, exercise: Exercise) {
+// Fails unless this sheet, which `handout` found in that student's file, would be graded as theirs.
+pub fn Sheet.check_kept_by_handout(self, student: Str, exercise: Exercise) {
   claim succeeds == (@can_be_marked(exercise) and names.key(@name) == names.key(student))
 
-  _ = @attempt_at(exercise)
+  _ = @open_for_marking(exercise)
   if names.key(@name) != names.key(student) {
     fail BadSheet { reason: "it has another name: {@name}" }
   }
 }
 
-fn Sheet.resume(self, take blank: Attempt) -> Attempt {
+// Checks the name, and puts the sheet's picture into an attempt that has nothing placed.
+fn Sheet.fill_in(self, take blank: Attempt) -> Attempt {
   if not names.is_valid(@name) {
     fail BadSheet { reason: "it has a bad name: {names.rule()}" }
   }

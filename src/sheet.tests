@@ -15,7 +15,7 @@ test "a sheet doesn't tell where things were placed, or in what order" (stamps: 
 const anas = Sheet.blank("Ana", cat_and_lamp())
 
 fn reason(text: Str) -> Text {
-  _ = Sheet.from_json(text).attempt_at(cat_and_lamp()) catch e { return "{e.reason}" }
+  _ = Sheet.from_json(text).open_for_marking(cat_and_lamp()) catch e { return "{e.reason}" }
   "it fits"
 }
 
@@ -50,9 +50,9 @@ test "a sheet fits only with the exercise's own extras" {
     (with_extras(cat_and_lamp(), each(extras)), with_extras(cat_and_lamp(), each(extras)))
   blank = Sheet.blank("Ana", handed_out)
   if handed_out == graded {
-    expect blank.attempt_at(graded).tray.size == 4 + graded.extras.size
+    expect blank.open_for_marking(graded).tray.size == 4 + graded.extras.size
   } else {
-    expect blank.attempt_at(graded) fails BadSheet { .. }
+    expect blank.open_for_marking(graded) fails BadSheet { .. }
   }
 }
 
@@ -81,9 +81,9 @@ test "any sheet that's handed out opens as a quiz, blank or filled in" (stamps: 
   made = with_every_sentence(stamped(stamps.first_items(8)))
   if made.sentences.is_empty() { return }
   blank = Sheet.from_json(Sheet.blank("Ana", made).to_json())
-  expect blank.attempt().tray == Attempt.new(made).tray
+  expect blank.open_for_quiz().tray == Attempt.new(made).tray
 
-  filled = Sheet { ..blank, picture: made.picture.things }.attempt()
+  filled = Sheet { ..blank, picture: made.picture.things }.open_for_quiz()
   expect filled.tray.is_empty() and filled.is_solved()
 }
 
@@ -101,7 +101,7 @@ test "a sheet with extras opens as a quiz, and her picture solves it without the
 
   if made.sentences.is_empty() { return }
   filled = Sheet { ..Sheet.from_json(Sheet.blank("Ana", made).to_json()), picture: things }
-  for opened in [filled.attempt(), filled.attempt_at(made)] {
+  for opened in [filled.open_for_quiz(), filled.open_for_marking(made)] {
     expect opened.tray == made.extras and opened.is_solved()
   }
 }
@@ -114,5 +114,5 @@ test "a quiz needs sentences, and they have to go with its objects" {
     Sheet { ..anas, objects: anas.objects[1..] },
   )
 
-  expect edited.attempt() fails BadSheet { .. }
+  expect edited.open_for_quiz() fails BadSheet { .. }
 }

@@ -75,13 +75,13 @@ pub fn SheetFile.save(edit self, picture: Scene, replacing: List<u8>? = none) {
   // This stays set unless the write succeeds.
   @has_failed = true
   check_kind(@path)
-  if replacing is some(theirs) { @saved.check_version(theirs) }
+  if replacing is some(theirs) { @saved.check_quiz_may_replace(theirs) }
 
   filled = Sheet { ..@saved, picture: picture.things }
   bytes = filled.to_json().into_bytes()
   saving.write(@path, bytes, @last_seen, replacing, max_sheet_bytes) catch ChangedElsewhere(found) {
     // The student isn't asked about a file that they may not replace.
-    @saved.check_version(found.theirs)
+    @saved.check_quiz_may_replace(found.theirs)
     fail found
   }
 
