@@ -45,9 +45,9 @@ Command is cli.Cli
 // Nothing but a save or a handout ever writes a file.
 claim never uses files except [files.read, ExerciseFile.save, SheetFile.save, handout]
 
-// A sheet is read only by `sheet_file.read` or a quiz's save, which refuse a huge or endless one.
+// A sheet is read only by `read_bytes` or a quiz's save, which refuse a huge or endless one.
 claim never uses files except [
-  sheet_file.read,
+  sheet_file.read_bytes,
   SheetFile.save,
   read_exercise,
   ExerciseFile.open,
@@ -106,14 +106,12 @@ fn read_exercise(path: Path) -> Exercise {
   exercise
 }
 
-fn read_sheet(path: Path) -> Sheet { Sheet.from_json(sheet_file.read(path)) }
-
 // Whose sheet a file holds, or else a line that names the file and says what's wrong with it.
 type Finding = good(name: Text) | bad(complaint: LogLine)
 
 fn examine(file: Path, verdict: LogLine, accept: fn(Sheet) fails BadSheet) -> Finding {
   {
-    sheet = read_sheet(file)
+    sheet = sheet_file.read(file)
     accept(sheet)
     :good(sheet.name)
   } catch e {
@@ -130,7 +128,7 @@ fn play(path: Path, sheet: Path?) -> u8 {
 
   exercise = read_exercise(path)
   student = if sheet is some(theirs) {
-    Student.resume(read_sheet(theirs).open_for_marking(exercise))
+    Student.resume(sheet_file.read(theirs).open_for_marking(exercise))
   } else {
     Student.new(exercise)
   }
@@ -159,9 +157,7 @@ fn handout(path: Path, folder: Path, students: [Text]) -> u8 {
   for name in students {
     file: Path = "{folder}/{name}.json"
     shown = "{folder.display().trim_suffix("/")}/{name}.json"
-    blank = Sheet.blank(name, exercise).to_json()
-    if blank.size > sheet_file.max_sheet_bytes { fail io.error(file, :too_large) }
-    io.save_new(file, blank) catch io.Error { reason: :exists, .. } {
+    sheet_file.create(file, Sheet.blank(name, exercise)) catch io.Error { reason: :exists, .. } {
       Console.print("Kept {shown}")
 
       // `grade` would follow a link, even out of the folder.

@@ -8,6 +8,9 @@ pub data ChangedElsewhere { theirs: List<u8> }
 // Writes the bytes in one step. `last_seen` is what the file held when it was last opened or saved.
 // If someone else has saved it since, this fails with their version. Pass that back as `replacing`
 // to write over it, and over no other.
+//
+// `max_bytes` limits both reading and writing: this fails with `too_large` if the file or `bytes`
+// has more. Someone else's version is reported before `bytes` is measured.
 pub fn write(
   path: Path,
   bytes: [u8],

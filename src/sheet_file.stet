@@ -1,12 +1,15 @@
-// Reading a sheet's file, and the sheet that a student is filling in.
+// Reading and creating a sheet's file, and the sheet that a student is filling in.
 import io
 import ./saving { ChangedElsewhere }
 import ./scene { Scene, Thing }
 import ./sheet { BadSheet, Sheet }
 
-pub const max_sheet_bytes = 10_000_000
+// No larger sheet is read, so none is written either, by `create` or by a save.
+const max_sheet_bytes = 10_000_000
 
-pub fn read(path: Path) -> List<u8> {
+pub fn read(path: Path) -> Sheet { Sheet.from_json(read_bytes(path)) }
+
+fn read_bytes(path: Path) -> List<u8> {
   claim before io.read(file, max_bytes) { max_bytes == 10_000_000 and check_kind(file) returned _ }
   claim never uses files except [check_kind, io.read]
 
@@ -23,6 +26,13 @@ fn check_kind(path: Path) {
   }
 }
 
+// Writes a new file in one step. This fails with `exists` if the name is taken.
+pub fn create(path: Path, sheet: Sheet) {
+  text = sheet.to_json()
+  if text.size > max_sheet_bytes { fail io.error(path, :too_large) }
+  io.save_new(path, text)
+}
+
 pub type SheetFile {
   pub readonly path: Path,
   // What was last opened or saved, and what the file held then.
@@ -36,7 +46,7 @@ pub type SheetFile {
   claim every method { @saved == Sheet { ..old @saved, picture: @saved.picture } }
 
 pub fn SheetFile.open(path: Path) -> SheetFile {
-  bytes = read(path)
+  bytes = read_bytes(path)
   SheetFile { path, saved: Sheet.from_json(bytes), last_seen: bytes }
 }
 
@@ -79,6 +89,8 @@ pub fn SheetFile.save(edit self, picture: Scene, replacing: List<u8>? = none) {
 
   filled = Sheet { ..@saved, picture: picture.things }
   bytes = filled.to_json().into_bytes()
+
+  // The limit is on the file that's there, and on the one that's written.
   saving.write(@path, bytes, @last_seen, replacing, max_sheet_bytes) catch ChangedElsewhere(found) {
     // The student isn't asked about a file that they may not replace.
     @saved.check_quiz_may_replace(found.theirs)
