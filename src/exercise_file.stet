@@ -1,7 +1,16 @@
-// The file that a teacher is working on.
+// Reading an exercise's file, and the one that a teacher is working on.
 import io
 import ./exercise { Exercise }
 import ./saving
+
+pub data NoSentences {}
+
+// Reads an exercise for students to do.
+pub fn read(path: Path) -> Exercise {
+  exercise = Exercise.from_json(io.read(path))
+  if exercise.sentences.is_empty() { fail NoSentences {} }
+  exercise
+}
 
 pub type ExerciseFile {
   pub readonly path: Path,

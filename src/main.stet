@@ -10,13 +10,13 @@ import io
 import screen_io { ScreenIo }
 import terminal
 import extra/term_ui as ui
-import ./exercise { Exercise, Unreadable }
-import ./exercise_file { ExerciseFile }
-import ./names
+import ./exercise { Unreadable }
+import ./exercise_file { ExerciseFile, NoSentences }
+import ./grade
+import ./handout { BadName }
 import ./quiz_view { Quiz }
-import ./report { Report }
 import ./sentence { Sentence }
-import ./sheet { BadSheet, Sheet }
+import ./sheet { BadSheet }
 import ./sheet_file { SheetFile }
 import ./student { Student }
 import ./student_view
@@ -43,13 +43,13 @@ type Files = List<cli.File> where it.size > 0
 Command is cli.Cli
 
 // Nothing but a save or a handout ever writes a file.
-claim never uses files except [files.read, ExerciseFile.save, SheetFile.save, handout]
+claim never uses files except [files.read, ExerciseFile.save, SheetFile.save, handout.run]
 
 // A sheet is read only by `read_bytes` or a quiz's save, which refuse a huge or endless one.
 claim never uses files except [
   sheet_file.read_bytes,
   SheetFile.save,
-  read_exercise,
+  exercise_file.read,
   ExerciseFile.open,
   ExerciseFile.save,
   io.make_folders,
@@ -98,35 +98,11 @@ fn make(path: Path) -> u8 {
   })
 }
 
-data NoSentences {}
-
-fn read_exercise(path: Path) -> Exercise {
-  exercise = Exercise.from_json(io.read(path))
-  if exercise.sentences.is_empty() { fail NoSentences {} }
-  exercise
-}
-
-// Whose sheet a file holds, or else a line that names the file and says what's wrong with it.
-type Finding = good(name: Text) | bad(complaint: LogLine)
-
-fn examine(file: Path, verdict: LogLine, accept: fn(Sheet) fails BadSheet) -> Finding {
-  {
-    sheet = sheet_file.read(file)
-    accept(sheet)
-    :good(sheet.name)
-  } catch e {
-    match e {
-      io.Error(error) => :bad("escena: {verdict} {error}")
-      BadSheet(error) => :bad("escena: {verdict} {file.display()}: {error.reason}")
-    }
-  }
-}
-
 fn play(path: Path, sheet: Path?) -> u8 {
   // A student can't change the exercise, or their sheet.
   claim never uses files except [files.read]
 
-  exercise = read_exercise(path)
+  exercise = exercise_file.read(path)
   student = if sheet is some(theirs) {
     Student.resume(sheet_file.read(theirs).open_for_marking(exercise))
   } else {
@@ -137,42 +113,6 @@ fn play(path: Path, sheet: Path?) -> u8 {
   on_screen(student, (edit draft, edit provider) => with ui.View = edit provider {
     if student_view.show(edit draft, palette) { ui.quit() }
   })
-}
-
-data BadName { name: Text, reason: LogLine }
-
-fn handout(path: Path, folder: Path, students: [Text]) -> u8 {
-  // It only adds files, each in one step, and never replaces one.
-  claim never uses files except [files.read, io.make_folders, io.save_new, io.sync]
-
-  exercise = read_exercise(path)
-  var seen = Set<Text>()
-  for name in students {
-    if not names.is_valid(name) { fail BadName { name, reason: names.rule() } }
-    if not seen.add(names.key(name)) { fail BadName { name, reason: "that name is repeated" } }
-  }
-
-  io.make_folders(folder)
-  var exit_code: u8 = 0
-  for name in students {
-    file: Path = "{folder}/{name}.json"
-    shown = "{folder.display().trim_suffix("/")}/{name}.json"
-    sheet_file.create(file, Sheet.blank(name, exercise)) catch io.Error { reason: :exists, .. } {
-      Console.print("Kept {shown}")
-
-      // `grade` would follow a link, even out of the folder.
-      finding =
-        examine(file.any_links(), "can't grade", kept => kept.check_kept_by_handout(name, exercise))
-      if finding is :bad(complaint) { exit_code = io.report(1, complaint) }
-      continue
-    }
-
-    Console.print("Wrote {shown}")
-  }
-
-  // A sheet that was kept may be from a run that failed before its name had reached the disk.
-  io.sync(folder)
-  exit_code
 }
 
 fn quiz(path: Path) -> u8 {
@@ -186,41 +126,15 @@ fn quiz(path: Path) -> u8 {
   })
 }
 
-fn grade(path: Path, sheets: [Path]) -> u8 {
-  claim never uses files except [files.read]
-
-  var report = Report.new(read_exercise(path)), findings = List<Finding>()
-  for position, file in sheets {
-    findings.push(examine(file, "left out", sheet => report.add(sheet, position)))
-  }
-
-  // Which of a student's sheets counts isn't known until they've all been read.
-  var exit_code: u8 = 0
-  for position, finding in findings {
-    match finding {
-      :bad(complaint) => exit_code = io.report(1, complaint)
-      :good(name) => {
-        counted = report.position_for(name) else panic("every good sheet was added")
-        if counted == position { continue }
-        why: LogLine = "the sheet that counts for {name} is {sheets[counted].display()}"
-        exit_code = io.report(1, "escena: left out {sheets[position].display()}: {why}")
-      }
-    }
-  }
-
-  for line in report.lines() { Console.print(line) }
-  exit_code
-}
-
 fn main() -> u8 {
   command = cli.read<Command>("escena") catch e { return cli.report(e) }
   match command {
     :make(file) => make(file.path())
     :play(file, sheet) => play(file.path(), sheet?.path())
     :handout(file, folder, students) =>
-      handout(file.path(), folder.path(), students.map(name => name.text()))
+      handout.run(file.path(), folder.path(), students.map(name => name.text()))
     :quiz(sheet) => quiz(sheet.path())
-    :grade(file, sheets) => grade(file.path(), sheets.map(sheet => sheet.path()))
+    :grade(file, sheets) => grade.run(file.path(), sheets.map(sheet => sheet.path()))
   } catch e {
     return match e {
       io.Error(error) => io.report(1, "escena: {error}")

@@ -1,4 +1,4 @@
-// The grades of a class, and the report that the teacher gets.
+// The grades of a class, which sheets are left out, and the report that the teacher gets.
 import ./attempt { Mark }
 import ./exercise { Exercise }
 import ./meaning
@@ -57,17 +57,31 @@ fn Grade.listing(self, title: Str, wanted: Mark) -> Text {
   if numbers.is_empty() { "" } else { ", {title}{numbers}" }
 }
 
-// The sheet that counts for a student, and its position among those that were given.
-data Counted { position: Size, grade: Grade }
+// A good sheet, and its position among the files that were given.
+data Graded { position: Size, grade: Grade }
 
-pub type Report { exercise: Exercise, counted: Map<Text, Counted> = Map() }
+// One student's good sheets. All but one are left out.
+data HandedIn { counted: Graded, others: List<Graded> = [] }
+
+// A file that isn't graded, and the line that says why.
+data LeftOut { position: Size, complaint: LogLine }
+
+pub type Report {
+  exercise: Exercise,
+  // These are by the key of each name.
+  students: Map<Text, HandedIn> = Map(),
+  bad_files: List<LeftOut> = [],
+}
   claim every method { @exercise == old @exercise }
+  claim every method except [add] { identical(@students, old @students) }
   // No later sheet changes the grade of one that's started.
   claim every method {
-    every key, earlier in old @counted {
-      if earlier.grade.has_started { @counted.get(key) == earlier }
+    every student, earlier in old @students {
+      if earlier.counted.grade.has_started { @counted_for(student) == earlier.counted }
     }
   }
+
+spec fn Report.counted_for(self, student: Text) -> Graded? { @students.get(student)?.counted }
 
 pub fn Report.new(exercise: Exercise) -> Report { Report { exercise } }
 
@@ -79,42 +93,68 @@ pub fn Report.add(edit self, sheet: Sheet, position: Size) {
 
   // A student who hands in a good sheet with anything placed is never "not started".
   claim if succeeds and sheet.picture.size > 0 {
-    @counted.get(student) is some(theirs) and theirs.grade.has_started
+    @counted_for(student) is some(theirs) and theirs.grade.has_started
   }
 
-  // A sheet can't change anyone else's grade, and one that's left out changes nothing.
+  // A sheet can't change anyone else's grade, and one that's left out changes no grade.
   claim every other: Text {
-    if other != student { @counted.get(other) == (old @counted).get(other) }
+    if other != student { @students.get(other) == (old @students).get(other) }
   }
 
-  claim if fails
-      or ((old @counted).get(student) is some(earlier)
-        and (earlier.grade.has_started or sheet.picture.is_empty())) {
+  claim if fails {
     identical(self, old self)
+  } else if (old self).counted_for(student) is some(earlier)
+      and (earlier.grade.has_started or sheet.picture.is_empty()) {
+    @counted_for(student) == earlier
   } else {
-    @counted.get(student) is some(added)
+    @counted_for(student) is some(added)
       and added.position == position
       and added.grade.has_started == (sheet.picture.size > 0)
       and added.grade.score()
         == @exercise.sentences.count(said => meaning.is_true(said, sheet.picture))
   }
 
-  grade = Grade.of(sheet, @exercise)
+  graded = Graded { position, grade: Grade.of(sheet, @exercise) }
   key = names.key(sheet.name)
-  if @counted.get(key) is some(earlier) and (earlier.grade.has_started or not grade.has_started) {
+  edit theirs = @students.get(key) else {
+    @students[key] = HandedIn { counted: graded }
     return
   }
 
-  @counted[key] = Counted { position, grade }
+  if graded.grade.has_started and not theirs.counted.grade.has_started {
+    theirs.others.push(replace(edit theirs.counted, graded))
+  } else {
+    theirs.others.push(graded)
+  }
 }
 
-// Returns the position of the sheet that counts for this student.
-pub fn Report.position_for(self, name: Str) -> Size? { @counted.get(names.key(name))?.position }
+// Notes a file that can't be read, or that `add` refused.
+pub fn Report.leave_out(edit self, position: Size, complaint: LogLine) {
+  @bad_files.push(LeftOut { position, complaint })
+}
+
+// Returns a line for each of the files that isn't graded, in their order.
+pub fn Report.left_out(self, files: [Path]) -> List<LogLine> {
+  var all = copy @bad_files
+  for _, theirs in @students {
+    counted = files[theirs.counted.position].display()
+    for other in theirs.others {
+      why: LogLine = "the sheet that counts for {other.grade.name} is {counted}"
+      all.push(LeftOut {
+        position: other.position,
+        complaint: "escena: left out {files[other.position].display()}: {why}",
+      })
+    }
+  }
+
+  all.sorted_by(file => file.position).map(file => file.complaint)
+}
 
 // There are none if nobody was graded.
 pub fn Report.lines(self) -> List<Text> {
-  if @counted.is_empty() { return [] }
-  grades = @counted.values().sorted_by(counted => counted.position).map(counted => counted.grade)
+  if @students.is_empty() { return [] }
+  counted = @students.map((_, theirs) => theirs.counted).sorted_by(graded => graded.position)
+  grades = counted.map(graded => graded.grade)
   var lines = grades.map(grade => grade.line()) + [""]
   started = grades.filter(grade => grade.has_started)
   for at, said in @exercise.sentences {

@@ -34,7 +34,9 @@ test "a name is graded once in any case, and a sheet that's left out doesn't use
   report.add(anas, 1)
   before = report.lines()
   report.add(Sheet.blank("ANA", cat_and_lamp()), 2)
-  expect report.lines() == before and report.position_for("ANA") == 1
+  expect report.lines() == before
+  expect report.left_out(["0.json", "1.json", "2.json"]).map(line => "{line}")
+    == ["escena: left out 2.json: the sheet that counts for ANA is 1.json"]
 }
 
 test "a class's report agrees with the marks in practice" (
