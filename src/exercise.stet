@@ -68,7 +68,7 @@ fn is_usable(said: Sentence, picture: Scene, extras: List<Item>) -> Bool {
 }
 
 // Returns the picked sentences that are one fact with this one, in any wording.
-pub fn Exercise.wordings_of(self, said: Sentence) -> List<Sentence> {
+fn Exercise.wordings_of(self, said: Sentence) -> List<Sentence> {
   claim result == @sentences.filter(pick => @is_one_fact(said, pick))
 
   objects = @objects()
@@ -79,6 +79,15 @@ pub fn Exercise.wordings_of(self, said: Sentence) -> List<Sentence> {
   }
 
   @sentences.filter(pick => said.means_the_same(pick, objects))
+}
+
+// `in_other_words` has the number of picks that say the same.
+pub type PickState = picked | in_other_words(Size) | unpicked
+
+pub fn Exercise.pick_state(self, said: Sentence) -> PickState {
+  wordings = @wordings_of(said)
+  if wordings.has(said) { return :picked }
+  if wordings.is_empty() { :unpicked } else { :in_other_words(wordings.size) }
 }
 
 // Picks a sentence that describes the picture, or drops one that's already picked. If its fact is

@@ -44,7 +44,7 @@ pub type Teacher {
     meaning.is_unambiguous(said, meaning.with_extras(@exercise.picture.things, @exercise.extras))
   }
   // Nothing else that she does changes her exercise.
-  claim every method except [apply, toggle_extra, toggle_selected, undo, show] {
+  claim every method except [apply, toggle_extra, toggle_selected, undo, record, switch_to] {
     @exercise == old @exercise and @earlier == old @earlier
   }
 
@@ -91,13 +91,7 @@ pub fn Teacher.apply(edit self, change: Change) {
   }
 
   changed = @exercise.with_picture(picture)
-  dropped = @exercise.sentences.size - changed.sentences.size
-  if dropped > 0 {
-    @notice = "Unpicked {dropped.with_noun("sentence", "sentences")} that the picture no longer fits. Press u to undo."
-  }
-
-  @earlier.push(Frozen.of(@exercise))
-  @show(changed)
+  @record(changed, @unpicked_by(changed, "the picture no longer fits"))
 }
 
 // Either nothing has changed, or the exercise that she had is the next one that undo goes back to.
@@ -124,13 +118,7 @@ pub fn Teacher.toggle_extra(edit self) {
     return
   }
 
-  dropped = @exercise.sentences.size - changed.sentences.size
-  if dropped > 0 {
-    @notice = "Unpicked {dropped.with_noun("sentence", "sentences")} that the extra makes ambiguous. Press u to undo."
-  }
-
-  @earlier.push(Frozen.of(@exercise))
-  @show(changed)
+  @record(changed, @unpicked_by(changed, "the extra makes ambiguous"))
 }
 
 pub fn Teacher.toggle_selected(edit self) {
@@ -144,16 +132,17 @@ pub fn Teacher.toggle_selected(edit self) {
   claim @is_one_step_after(old self)
 
   said = @listed.get(@selected) else return
-  wordings = @exercise.wordings_of(said)
-  if not wordings.is_empty() and not wordings.has(said) {
-    @notice = "Replaced {wordings.size.with_noun("pick", "picks")} that said this in other words. Press u to undo."
+  loss: Text? = match @exercise.pick_state(said) {
+    :in_other_words(picks) =>
+      "Replaced {picks.with_noun("pick", "picks")} that said this in other words."
+    :picked | :unpicked => none
   }
 
-  @earlier.push(Frozen.of(@exercise))
+  var changed = @exercise
 
   // allow(slow-guard): It checks one sentence for each key press.
-  @exercise.toggle(said)
-  if @filter is :picked { @listed = @exercise.sentences }
+  changed.toggle(said)
+  @record(changed, loss)
 }
 
 pub fn Teacher.set_filter(edit self, filter: Filter) {
@@ -188,11 +177,33 @@ pub fn Teacher.undo(edit self) {
     return
   }
 
-  @show(previous)
+  @switch_to(previous)
 }
 
-fn Teacher.show(edit self, take exercise: Exercise) {
-  @listed = listing(exercise, @color_words, @filter)
+// Makes a change to her exercise, as one step for undo. `loss` tells her of any picks that it
+// costs.
+fn Teacher.record(edit self, take changed: Exercise, loss: Text?) {
+  if loss is some(told) { @notice = "{told} Press u to undo." }
+  @earlier.push(Frozen.of(@exercise))
+  @switch_to(changed)
+}
+
+// Says how many of her picks the changed exercise lacks, if any, and why.
+fn Teacher.unpicked_by(self, changed: Exercise, reason: Str) -> Text? {
+  dropped = @exercise.sentences.size - changed.sentences.size
+  if dropped <= 0 { return none }
+  "Unpicked {dropped.with_noun("sentence", "sentences")} that {reason}."
+}
+
+// Makes this her exercise, and brings the list and her hand up to date with it.
+fn Teacher.switch_to(edit self, take exercise: Exercise) {
+  // Working out a full room's sentences is slow, and a pick changes just the list of picks.
+  if @filter is :picked
+      or exercise.picture != @exercise.picture
+      or exercise.extras != @exercise.extras {
+    @listed = listing(exercise, @color_words, @filter)
+  }
+
   @exercise = exercise
   @hand.let_go(@exercise.picture)
 }

@@ -3,6 +3,7 @@ import colors { ColorSupport }
 import io
 import extra/term_ui as ui
 import extra/tui { Style }
+import ./exercise { PickState }
 import ./exercise_file { ExerciseFile }
 import ./item { Item, in_order }
 import ./questions { Save }
@@ -145,11 +146,8 @@ fn sentence_list(edit teacher: Teacher) {
     if teacher.listed.is_empty() { ui.label(why_empty(teacher), style: Style { dim: true }) }
     teacher.selected = ui.list("sentences", teacher.listed.size, teacher.selected, i => {
       said = teacher.listed[i]
-      wordings = teacher.exercise.wordings_of(said)
-      mark = if wordings.has(said) { "[x]" } else if wordings.is_empty() { "[ ]" } else { "[~]" }
-      widgets.sentence_row(mark, said, Style {
-        color: if wordings.is_empty() { :usual } else { :green },
-      })
+      (mark, color) = pick_mark(teacher.exercise.pick_state(said))
+      widgets.sentence_row(mark, said, Style { color })
     })
 
     if ui.is_pressed(:char(' '), help: "pick") or ui.is_pressed(:enter) {
@@ -159,6 +157,12 @@ fn sentence_list(edit teacher: Teacher) {
     if ui.is_pressed(:char('a'), help: "adjectives") { teacher.toggle_color_words() }
     if ui.is_pressed(:tab, help: "picture") { ui.focus("picture") }
   })
+}
+
+table pick_mark(state: PickState) -> (Str, tui.Color) {
+  :picked            => ("[x]", :green)
+  :in_other_words(_) => ("[~]", :green)
+  :unpicked          => ("[ ]", :usual)
 }
 
 fn why_empty(teacher: Teacher) -> Str {
