@@ -1,6 +1,8 @@
 // What's asked before work is lost: whether to save it on the way out, and whether to replace
-// someone else's.
+// someone else's. The teacher's screen and a quiz's both save and quit through here.
+import io
 import extra/term_ui as ui
+import ./saving { ChangedElsewhere }
 
 pub type Question = unsaved | replace(Conflict)
 
@@ -26,11 +28,37 @@ pub fn fit_over(screen: fn()) -> Bool {
   fits
 }
 
+// Makes the save, and returns the notice that says how it went. `write` is given the version that
+// it may replace, if any, and returns the notice for a success.
+pub fn Save.carry_out<E>(
+  self,
+  edit question: Question?,
+  write: fn(List<u8>?) -> Text fails ChangedElsewhere | io.Error | E,
+) -> Text fails E {
+  notice = write(@answered?.theirs) catch e {
+    match e {
+      ChangedElsewhere(found) => {
+        question = @ask_about(found.theirs)
+        return "Not saved."
+      }
+      io.Error(reason) => return "Not saved: {reason}"
+      else => fail e
+    }
+  }
+
+  if @then_quits { ui.quit() }
+  notice
+}
+
 // Returns the question for a save that has found someone else's work.
-pub fn Save.ask_about(self, theirs: [u8]) -> Question {
+fn Save.ask_about(self, theirs: [u8]) -> Question {
   // This drops the keys that were typed ahead, so that none of them answers the question.
   ui.hand_over()
   :replace(Conflict { theirs, times: (@answered?.times else 0) + 1, then_quits: @then_quits })
+}
+
+pub fn quit_or_ask(edit question: Question?, is_saved: Bool) {
+  if is_saved { ui.quit() } else { question = :unsaved }
 }
 
 // Draws the question, if there is one, and returns the save that its answer asks for.

@@ -1,11 +1,9 @@
 // The student's screen in a quiz, which has no marks and translates nothing.
 import colors { ColorSupport }
-import io
 import extra/term_ui as ui
 import extra/tui { Style }
 import ./picture
 import ./questions { Question, Save }
-import ./saving { ChangedElsewhere }
 import ./sheet { BadSheet }
 import ./sheet_file { SheetFile }
 import ./student { Student }
@@ -44,9 +42,7 @@ pub fn show(edit quiz: Quiz, palette: ColorSupport) {
   }))
 
   if ui.is_pressed(:char('s')) { save(edit quiz, Save {}) }
-  if ui.is_pressed(:char('q')) {
-    if is_saved { ui.quit() } else { quiz.question = :unsaved }
-  }
+  if ui.is_pressed(:char('q')) { questions.quit_or_ask(edit quiz.question, is_saved) }
 
   if questions.show(edit quiz.question, is_saved, question_fits) is some(asked) {
     save(edit quiz, asked)
@@ -77,6 +73,7 @@ fn save(edit quiz: Quiz, asked: Save) {
   // What's handed in is what was drawn when the student asked.
   claim before SheetFile.save(_, handed_in, _) { (old quiz.student).sees(handed_in.things) }
 
+  // What the student is carrying is put down where it's drawn, and doesn't go back.
   edit student = quiz.student
   if not student.put_down() {
     student.notice = "Not saved: put it down where it can go, or press Esc."
@@ -86,19 +83,10 @@ fn save(edit quiz: Quiz, asked: Save) {
     return
   }
 
-  quiz.file.save(student.attempt.picture, replacing: asked.answered?.theirs) catch e {
-    match e {
-      ChangedElsewhere(found) => {
-        student.notice = "Not saved."
-        quiz.question = asked.ask_about(found.theirs)
-      }
-      BadSheet(other) => student.notice = "Not saved: the file has changed, and now {other.reason}."
-      io.Error(reason) => student.notice = "Not saved: {reason}"
-    }
-
-    return
+  student.notice = asked.carry_out(edit quiz.question, replacing => {
+    quiz.file.save(student.attempt.picture, replacing)
+    "Saved {quiz.file.path.display()}."
+  }) catch BadSheet(other) {
+    "Not saved: the file has changed, and now {other.reason}."
   }
-
-  student.notice = "Saved {quiz.file.path.display()}."
-  if asked.then_quits { ui.quit() }
 }

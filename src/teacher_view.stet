@@ -1,13 +1,11 @@
 // The teacher's screen and its keys.
 import colors { ColorSupport }
-import io
 import extra/term_ui as ui
 import extra/tui { Style }
 import ./exercise { PickState }
 import ./exercise_file { ExerciseFile }
 import ./item { Item, in_order }
 import ./questions { Save }
-import ./saving { ChangedElsewhere }
 import ./student_view
 import ./teacher { Filter, Teacher }
 import ./widgets
@@ -78,33 +76,20 @@ fn editor(edit teacher: Teacher, edit file: ExerciseFile, is_saved: Bool, palett
   if ui.is_pressed(:char('t')) { teacher.start_trial() }
   if ui.is_pressed(:char('?')) { teacher.dialog = :help }
   if ui.is_pressed(:char('u')) { teacher.undo() }
-  if ui.is_pressed(:char('q')) {
-    if is_saved { ui.quit() } else { teacher.question = :unsaved }
-  }
+  if ui.is_pressed(:char('q')) { questions.quit_or_ask(edit teacher.question, is_saved) }
 }
 
 fn save(edit teacher: Teacher, edit file: ExerciseFile, asked: Save) {
   // What she's carrying goes back, so that the screen shows the picture that's saved.
   teacher.hand.let_go(teacher.exercise.picture)
-  file.save(teacher.exercise, replacing: asked.answered?.theirs) catch e {
-    match e {
-      ChangedElsewhere(found) => {
-        teacher.notice = "Not saved."
-        teacher.question = asked.ask_about(found.theirs)
-      }
-      io.Error(reason) => teacher.notice = "Not saved: {reason}"
+  teacher.notice = asked.carry_out(edit teacher.question, replacing => {
+    file.save(teacher.exercise, replacing)
+    if teacher.exercise.sentences.is_empty() {
+      "Saved. Pick some sentences before you give it to students."
+    } else {
+      "Saved {file.path.display()}."
     }
-
-    return
-  }
-
-  teacher.notice = if teacher.exercise.sentences.is_empty() {
-    "Saved. Pick some sentences before you give it to students."
-  } else {
-    "Saved {file.path.display()}."
-  }
-
-  if asked.then_quits { ui.quit() }
+  })
 }
 
 fn picture(edit teacher: Teacher, palette: ColorSupport) {
