@@ -1,6 +1,7 @@
 // A student's attempt at an exercise or a quiz. It has the objects, but not where the teacher put
 // them or which are extras, so it can only be marked by its sentences.
 import ./exercise { Exercise }
+import ./hand { Hand }
 import ./item { Item, copies, in_order, is_made_from, item_of, placed }
 import ./meaning
 import ./phrase { Phrase }
@@ -138,6 +139,11 @@ pub fn Attempt.take_back(edit self, thing: Thing) {
 }
 
 pub fn Attempt.move(edit self, thing: Thing, to: Spot) { @picture = @picture.moving(thing, to) }
+
+// Returns the attempt with its picture as it's drawn, or none if what's carried can't go there.
+pub fn Attempt.as_drawn(self, hand: Hand) -> Attempt? {
+  Attempt { ..self, picture: try hand.as_drawn(@picture) }
+}
 
 // A sentence is waiting until the things that it names are in the picture.
 pub type Mark = right | wrong | waiting

@@ -13,9 +13,8 @@ pub type ColorWords = as_needed | always
 
 // Returns them grouped by relation, and within that from the left of the picture to the right.
 // None is about an extra, but each thing is named so as to tell it from the extras too.
-pub fn sentences(picture: Scene, color_words: ColorWords, extras: [Item] = []) -> List<Sentence> {
+pub fn sentences(picture: Scene, color_words: ColorWords, extras: [Item]) -> List<Sentence> {
   claim every said in result { meaning.is_true(said, picture.things) }
-  claim every said in result { meaning.is_unambiguous(said, picture.things) }
   claim every said in result {
     meaning.is_unambiguous(said, meaning.with_extras(picture.things, extras))
   } by {

@@ -1,7 +1,7 @@
 import ./rooms { Stamp, a, full_room, is_at, is_between, room, stamped, two_cats }
 
 fn spanish(picture: Scene, color_words: ColorWords = :as_needed) -> List<Text> {
-  sentences(picture, color_words).map(said => said.spanish())
+  sentences(picture, color_words, []).map(said => said.spanish())
 }
 
 test "a table, two cats and a lamp" {
@@ -52,7 +52,7 @@ test "a cat is told apart from an extra cat, and nothing is said about an extra"
 
 test "los gatos is still offered with a third cat as an extra" {
   expect sentences(two_cats(), :as_needed, [Item { noun: :gato, color: :gris }])
-    == sentences(two_cats(), :as_needed)
+    == sentences(two_cats(), :as_needed, [])
 }
 
 test "the words never say the cat when two cats fit" (stamps: List<Stamp>, words: ColorWords) {
@@ -81,7 +81,7 @@ test "a color is named just where it tells things apart, and twins are un gato" 
   words: ColorWords,
 ) {
   picture = stamped(stamps.first_items(12))
-  for named in sentences(picture, words).flat_map(said => said.phrases()) {
+  for named in sentences(picture, words, []).flat_map(said => said.phrases()) {
     colors =
       Set.of(picture.things.filter(thing => thing.noun == named.noun).map(thing => thing.color))
 
@@ -97,7 +97,7 @@ fn exactly(thing: Thing) -> Phrase { rooms.one(thing.noun, thing.color) }
 
 test "no relation goes unsaid" (stamps: List<Stamp>, words: ColorWords) {
   picture = stamped(stamps.first_items(12))
-  offered = sentences(picture, words)
+  offered = sentences(picture, words, [])
   for thing in picture.things {
     about = offered.filter(said => said.subject.fits(thing))
     for other in picture.things {
@@ -129,7 +129,7 @@ test "no relation goes unsaid" (stamps: List<Stamp>, words: ColorWords) {
 
 test "a full room" {
   // Each of the 56 choices of three columns has 4 * 4 * 4 choices of things.
-  said = sentences(full_room(), :as_needed)
+  said = sentences(full_room(), :as_needed, [])
   expect said.count(each_one => each_one.place is :between(_, second) and not second.is_plural())
     == 56 * 64
 }

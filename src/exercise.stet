@@ -18,9 +18,7 @@ pub type Exercise {
 }
   // It can be solved, since the teacher's picture solves it.
   claim every said in @sentences { meaning.is_true(said, @picture.things) }
-  // None of its sentences says "el gato" where two cats fit.
-  claim every said in @sentences { meaning.is_unambiguous(said, @picture.things) }
-  // That holds even if a student places every extra.
+  // None of its sentences says "el gato" where two cats fit, even if a student places every extra.
   claim every said in @sentences {
     meaning.is_unambiguous(said, meaning.with_extras(@picture.things, @extras))
   }

@@ -12,6 +12,13 @@ pub type Hand {
 
 pub fn Hand.new() -> Hand { Hand {} }
 
+// Returns the picture as it's drawn, with what's being carried put down at the cursor. That's none
+// if it can't go there.
+pub fn Hand.as_drawn(self, picture: Scene) -> Scene? {
+  thing = @carried else return picture
+  picture.moving(thing, @cursor) catch _ { return none }
+}
+
 // Returns the picture without what's being carried.
 pub fn Hand.left_behind(self, picture: Scene) -> Scene {
   if @carried is some(thing) { picture.removing(thing) } else { picture }

@@ -49,7 +49,8 @@ pub fn show(edit quiz: Quiz, palette: ColorSupport) {
   }
 
   if quiz.question is not none { quiz.student.dialog = none }
-  student_view.dialogs(edit quiz.student, more_help, has_english: false)
+  student_view.tray_dialog(edit quiz.student, widgets.word_entry)
+  student_view.help_dialog(edit quiz.student, more_help, glossary: none)
 }
 
 fn progress(student: Student, is_saved: Bool) {
@@ -61,11 +62,9 @@ fn progress(student: Student, is_saved: Bool) {
       style: Style { bold: true },
       width: :fill,
     )
-    if student.as_drawn() is none {
-      ui.label("It can't go there.", style: Style { bold: true })
-    } else {
+    student_view.status(student.as_drawn(), _ => {
       ui.label(student_view.instructions, style: Style { dim: true })
-    }
+    })
   })
 }
 

@@ -91,7 +91,9 @@ pub fn Report.add(edit self, sheet: Sheet, position: Size) {
   spec student = names.key(sheet.name)
   claim succeeds == sheet.can_be_marked(@exercise)
 
-  // A student who hands in a good sheet with anything placed is never "not started".
+  // A student who hands in a good sheet with anything placed is never "not started". The last claim
+  // implies this, but it restates the rule. This one names the harm, and stands if that rule
+  // changes.
   claim if succeeds and sheet.picture.size > 0 {
     @counted_for(student) is some(theirs) and theirs.grade.has_started
   }

@@ -27,14 +27,8 @@ pub fn Student.new(exercise: Exercise) -> Student {
 
 pub fn Student.resume(take attempt: Attempt) -> Student { Student { attempt } }
 
-// Returns the attempt as it's drawn, with what's being carried at the cursor. That's none if it
-// can't be put down there.
-pub fn Student.as_drawn(self) -> Attempt? {
-  thing = @hand.carried else return @attempt
-  var moved = @attempt
-  moved.move(thing, @hand.cursor) catch _ { return none }
-  moved
-}
+// This is none while a thing is held where it can't go.
+pub fn Student.as_drawn(self) -> Attempt? { @attempt.as_drawn(@hand) }
 
 // Just these things are drawn, and none is held where it can't go.
 pub spec fn Student.sees(self, things: [Thing]) -> Bool {

@@ -7,6 +7,7 @@ import ./attempt { Attempt, Mark }
 import ./sentence { Sentence }
 import ./student { Student }
 import ./widgets
+import ./words { Noun }
 
 table symbol(mark: Mark) -> Str {
   :right   => "✓"
@@ -32,7 +33,7 @@ pub fn show(edit student: Student, palette: ColorSupport, q_does: Str = "quit") 
     widgets.title(instructions, "? help  q {q_does}")
     picture(edit student, palette)
     drawn = student.as_drawn()
-    score(drawn)
+    status(drawn, score)
     sentence_list(edit student, said => {
       mark = drawn?.mark(said) else return widgets.sentence_row(" ", said, Style {})
       widgets.sentence_row(symbol(mark), said, style(mark))
@@ -41,17 +42,15 @@ pub fn show(edit student: Student, palette: ColorSupport, q_does: Str = "quit") 
     widgets.footer(edit student.notice)
   })
 
-  dialogs(edit student, marks_help, has_english: true)
+  tray_dialog(edit student, widgets.translated_entry)
+  help_dialog(edit student, marks_help, widgets.prepositions)
   ui.is_pressed(:char('q'))
 }
 
-pub fn dialogs(edit student: Student, more_help: Str, has_english: Bool) {
-  match student.dialog {
-    some(:tray) => tray_list(edit student, has_english)
-    some(:help) => if widgets.help_dialog("{more_help}\n{extras_help}", has_english) {
-      student.dialog = none
-    }
-    none => {}
+// Draws the help if it's open, and opens it at ?.
+pub fn help_dialog(edit student: Student, more_help: Str, glossary: Str?) {
+  if student.dialog == :help and widgets.help_dialog("{more_help}\n{extras_help}", glossary) {
+    student.dialog = none
   }
 
   if ui.is_pressed(:char('?')) { student.dialog = :help }
@@ -79,8 +78,13 @@ pub fn picture(edit student: Student, palette: ColorSupport) {
   widgets.caption(student.attempt.picture, student.hand, next)
 }
 
-fn score(drawn: Attempt?) {
+// Says so if a thing is held where it can't go, and otherwise draws the usual label.
+pub fn status(drawn: Attempt?, usual: fn(Attempt)) {
   attempt = drawn else return ui.label("It can't go there.", style: Style { bold: true })
+  usual(attempt)
+}
+
+fn score(attempt: Attempt) {
   if attempt.is_solved() {
     banner = Style { color: :green, bold: true, reverse: true }
     return ui.label(" ¡Muy bien! Your picture makes every sentence true. ", style: banner)
@@ -100,12 +104,14 @@ pub fn sentence_list(edit student: Student, row: fn(Sentence)) {
   })
 }
 
-fn tray_list(edit student: Student, has_english: Bool) {
+// Draws the list of what's left to place, if it's open.
+pub fn tray_dialog(edit student: Student, entry: fn(Noun) -> Text) {
+  if student.dialog != :tray { return }
   ui.dialog("tray", "Left to place", width: :fixed(72), height: :percent(60), () => {
     tray = student.attempt.tray
     student.chosen = ui.list("tray", tray.size, student.chosen, i => {
       name = widgets.name(tray[i].noun, tray[i].color)
-      ui.label("{unicode.pad_end(name, 24)}{widgets.word_entry(tray[i].noun, has_english)}")
+      ui.label("{unicode.pad_end(name, 24)}{entry(tray[i].noun)}")
     })
 
     if ui.is_pressed(:enter, help: "choose") or ui.is_pressed(:escape) { student.dialog = none }

@@ -69,6 +69,10 @@ test "nothing more can be placed once the tray is empty" {
 
 test "help explains the marks" { expect text_after("?").contains("isn't placed yet") }
 
+test "help says what the prepositions mean" {
+  expect text_after("?").contains("next to it with no gap")
+}
+
 test "help says that some objects may not be needed, even with no extras" {
   help = screen(student_for(two_cats(), :as_needed), "?", rows: 22)
   expect help.contains("Some objects may not be needed.") and help.contains("│ escape close")
@@ -95,7 +99,7 @@ fn expect_marks_to_fit_the_words(student: Student) {
 // Returns a student whose exercise has some 20 sentences, from all through the teacher's list.
 fn student_for(picture: Scene, color_words: ColorWords) -> Student {
   var made = Exercise.empty().with_picture(picture)
-  offered = describe.sentences(picture, color_words)
+  offered = describe.sentences(picture, color_words, [])
   for i, said in offered {
     if i % (offered.size / 20 + 1) == 0 { made.toggle(said) }
   }

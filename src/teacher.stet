@@ -39,7 +39,6 @@ pub type Teacher {
   claim @listed == listing(@exercise, @color_words, @filter)
   claim every said in @listed { said.has_one_reading() }
   claim every said in @listed { meaning.is_true(said, @exercise.picture.things) }
-  claim every said in @listed { meaning.is_unambiguous(said, @exercise.picture.things) }
   claim every said in @listed {
     meaning.is_unambiguous(said, meaning.with_extras(@exercise.picture.things, @exercise.extras))
   }

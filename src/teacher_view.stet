@@ -49,7 +49,7 @@ pub fn show(edit teacher: Teacher, edit file: ExerciseFile, palette: ColorSuppor
   if teacher.question is not none { teacher.dialog = none }
   match teacher.dialog {
     some(:words) => word_list(edit teacher)
-    some(:help) => if widgets.help_dialog(more_help) { teacher.dialog = none }
+    some(:help) => if widgets.help_dialog(more_help, widgets.prepositions) { teacher.dialog = none }
     none => {}
   }
 }
@@ -161,7 +161,7 @@ fn why_empty(teacher: Teacher) -> Str {
 fn word_list(edit teacher: Teacher) {
   ui.dialog("words", "Word list", height: :percent(90), () => {
     chosen = ui.list("words", Noun.all.size, Int(teacher.noun), i => {
-      ui.label(widgets.word_entry(Noun.all[i]))
+      ui.label(widgets.translated_entry(Noun.all[i]))
     })
 
     teacher.noun = Noun.all[chosen]

@@ -70,15 +70,16 @@ pub fn room(shown: Scene, edit hand: Hand, palette: ColorSupport) -> Change? {
   change
 }
 
-// While a thing is carried, this shows what putting it down would do, if that's possible.
+// A carried thing that can't be put down hovers at the cursor, over the rest.
 fn paint(shown: Scene, hand: Hand, palette: ColorSupport) -> tui.Frame {
-  thing = hand.carried else return picture.paint(shown, hand.cursor, palette)
-  moved = shown.moving(thing, hand.cursor) catch _ {
-    hovering = Thing { ..thing, column: hand.cursor.column, level: hand.cursor.level }
-    return picture.paint(hand.left_behind(shown), hand.cursor, palette, hovering)
-  }
+  if hand.as_drawn(shown) is some(drawn) { return picture.paint(drawn, hand.cursor, palette) }
+  hovering = hand.carried.map(thing => Thing {
+    ..thing,
+    column: hand.cursor.column,
+    level: hand.cursor.level,
+  })
 
-  picture.paint(moved, hand.cursor, palette)
+  picture.paint(hand.left_behind(shown), hand.cursor, palette, hovering)
 }
 
 pub fn name(noun: Noun, color: Color) -> Text { Phrase { article: :one_of, noun, color }.spanish() }
@@ -110,13 +111,14 @@ pub fn sentence_row(mark: Str, said: Sentence, style: Style) {
   })
 }
 
-// A line of the word list.
-pub fn word_entry(noun: Noun, has_english: Bool = true) -> Text {
+// A line of the word list, in Spanish alone.
+pub fn word_entry(noun: Noun) -> Text {
   singular = Phrase { article: :the_only, noun }.spanish()
   plural = Phrase { article: :all_of, noun }.spanish()
-  english = if has_english { "  {noun.english}" } else { "" }
-  "{unicode.pad_end(singular, 13)}{unicode.pad_end(plural, 15)}{noun.gender.abbreviation}{english}"
+  "{unicode.pad_end(singular, 13)}{unicode.pad_end(plural, 15)}{noun.gender.abbreviation}"
 }
+
+pub fn translated_entry(noun: Noun) -> Text { "{word_entry(noun)}  {noun.english}" }
 
 // The last rows, which have the keys, or a notice until the next key is pressed.
 pub fn footer(edit notice: Text) {
@@ -136,7 +138,7 @@ const picture_keys = """
   x        remove a thing      Tab    go to the sentences, and back
   """
 
-const prepositions = """
+pub const prepositions = """
   encima de          on it, or on a pile that's on it
   debajo de          anywhere directly below it
   al lado de         next to it with no gap: at the same level in a
@@ -148,11 +150,11 @@ const prepositions = """
   """
 
 // Returns true when it's closed.
-pub fn help_dialog(more_keys: Str, has_english: Bool = true) -> Bool {
+pub fn help_dialog(more_keys: Str, glossary: Str?) -> Bool {
   var is_closed = false
   ui.dialog("help", "Help", width: :fixed(74), gap: 1, () => {
     ui.text("{picture_keys}\n{more_keys}")
-    if has_english { ui.text(prepositions) }
+    if glossary is some(text) { ui.text(text) }
     is_closed =
       ui.is_pressed(:escape, help: "close") or ui.is_pressed(:enter) or ui.is_pressed(:char('?'))
     ui.key_help()

@@ -62,7 +62,10 @@ const between = Lesson {
 // Returns each preposition's explanation, from the help in the smallest window.
 fn explanations() -> Map<Text, Text> {
   var session = ui.Session.new((picture.width, min_rows))
-  frame = session.render((edit provider) => with ui.View = edit provider { _ = help_dialog("") })
+  frame = session.render((edit provider) => with ui.View = edit provider {
+    _ = help_dialog("", prepositions)
+  })
+
   lines = frame.text()
     .lines()
     .filter_map(line => line.split_text("│ ").get(1))
