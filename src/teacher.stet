@@ -182,6 +182,9 @@ pub fn Teacher.undo(edit self) {
 // Makes a change to her exercise, as one step for undo. `loss` tells her of any picks that it
 // costs.
 fn Teacher.record(edit self, take changed: Exercise, loss: Text?) {
+  claim @exercise == changed and @earlier == old @earlier + [Frozen.of(old @exercise)]
+  claim if loss is some(told) { @notice.starts_with(told) }
+
   if loss is some(told) { @notice = "{told} Press u to undo." }
   @earlier.push(Frozen.of(@exercise))
   @switch_to(changed)
@@ -196,6 +199,8 @@ fn Teacher.unpicked_by(self, changed: Exercise, reason: Str) -> Text? {
 
 // Makes this her exercise, and brings the list and her hand up to date with it.
 fn Teacher.switch_to(edit self, take exercise: Exercise) {
+  claim @exercise == exercise and @earlier == old @earlier and @notice == old @notice
+
   // Working out a full room's sentences is slow, and a pick changes just the list of picks.
   if @filter is :picked
       or exercise.picture != @exercise.picture
