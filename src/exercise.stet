@@ -91,8 +91,11 @@ pub fn Exercise.pick_state(self, said: Sentence) -> PickState {
 // Picks a sentence that describes the picture, or drops one that's already picked. If its fact is
 // picked in other words, it replaces those picks, and takes the first one's place.
 pub fn Exercise.toggle(edit self, said: Sentence) {
+  // A plain `require` is tested when it runs, which covers the tests' calls too. A proved one never
+  // runs, but makes each caller in the program prove it, so that the test can't fail there.
   require is_usable(said, @picture, @extras)
   proved require is_usable(said, @picture, @extras)
+
   claim @picture == old @picture and @extras == old @extras
   claim @has_toggled(old self, said)
 
@@ -100,24 +103,15 @@ pub fn Exercise.toggle(edit self, said: Sentence) {
   claim @sentences.filter(pick => not @is_one_fact(said, pick))
     == (old @sentences).filter(pick => not @is_one_fact(said, pick))
 
-  spec before = self
   if @sentences.has(said) {
-    proof narrower_filter(
-      @sentences,
-      kept => kept != said,
-      pick => not before.is_one_fact(said, pick),
-    )
+    proof unpicking_spares_other_facts(self, said)
     return @sentences.retain(kept => kept != said)
   }
 
   replaced = @wordings_of(said)
-  prove every pick in @sentences { replaced.has(pick) == before.is_one_fact(said, pick) }
   at = @sentences.find_where(pick => replaced.has(pick)) else @sentences.size
-  prove at == (@sentences.find_where(pick => before.is_one_fact(said, pick)) else @sentences.size)
+  proof picking_replaces_one_fact(self, said, replaced, at)
   @sentences.retain(pick => not replaced.has(pick))
-  prove @sentences == before.sentences.filter(pick => not before.is_one_fact(said, pick))
-  prove @sentences.filter(pick => not before.is_one_fact(said, pick)) == @sentences
-  proof insert_filtered(@sentences, at, said, pick => not before.is_one_fact(said, pick))
   @sentences.insert(at, said)
 }
 
