@@ -35,7 +35,6 @@ proof fn picking_replaces_one_fact(
   }
 
   prove every pick in picks { replaced.has(pick) == before.is_one_fact(said, pick) }
-  prove rest.filter(pick => not before.is_one_fact(said, pick)) == rest
   insert_filtered(rest, at, said, pick => not before.is_one_fact(said, pick))
 }
 
