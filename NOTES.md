@@ -31,8 +31,10 @@
 - A plural that could be read in two ways isn't offered, such as "Los gatos están encima de las sillas" or "al lado de la mesa".
 
 ### Making an exercise
-- A change to the picture or the extras unpicks the sentences that it makes false or ambiguous, and says so. It never rewords one. If it makes two picks one fact, both stay.
+- Two sentences are one fact if they differ only in color words, and each phrase fits the same objects, extras included. A new wording replaces all of its fact's picks, in the first one's place. If a file or a change leaves two picks of one fact, both stay until then.
+- A change to the picture or the extras unpicks the sentences that it makes false or ambiguous, and says so. It never rewords one.
 - An extra may look just like a thing in the picture, and it counts when things are named. So her only cat is "el gato negro" if there's a spare gray one, and "un gato" if there's a spare black one. A file is damaged if it has more than three extras, the same one twice, or one that makes a sentence ambiguous.
+- Only the teacher's screen lists the extras. Students get them sorted among the other objects, and their help always says that some objects may not be needed. One that's placed counts like anything else.
 - e works only in the picture. While the teacher carries a thing, e does nothing, her sentences are hidden, and a save puts the thing back first.
 - An exercise with no sentences can be saved, but not played.
 
@@ -45,8 +47,8 @@
 - Work is saved only when asked, and quitting asks first. After a save that fails, it counts as not saved until one succeeds. A teacher who was trying the exercise is taken back to the editor to see why.
 - If someone else has changed the file since it was opened or saved, each save asks, in a question that stays until it's answered. If the file has changed once more by then, r replaces nothing, and it asks again. A save on the way out quits once r has succeeded. A file that has been deleted, or already holds just what's being saved, needs no question.
 - That question is drawn once typing pauses, and the keys that came before it are dropped. r counts as soon as it's drawn, but does nothing in a window that's too small to show it. Ctrl-C there asks about quitting, as in any dialog.
-- A quiz can replace its own sheet even if the picture there is damaged, but not if its sentences are in another order.
-- While a thing is held where it can't go, a quiz says so beside the count, and a save takes the student back to the picture, where Esc works. A quiz counts as saved again once every thing is back in its saved place, even if one is still held there.
+- A quiz can replace its own sheet even if the picture there is damaged, but not if its sentences are in another order, or if the file is too large, a pipe or a device.
+- A quiz's save puts a carried thing down where it's drawn. If it can't go there, the quiz says so beside the count, and a save writes nothing and takes the student back to the picture, where Esc works. A quiz counts as saved again once every thing is back in its saved place, even if one is still held there.
 
 ### Sheets and grades
 - A name's letters and digits may be of any script, and its apostrophes straight or curly. An accent counts with its letter, and invisible characters are refused. Two names are the same if they differ only in case, in how an accent was typed, or in spaces at the end, so "Jose" isn't "José".
@@ -54,4 +56,4 @@
 - The order of a sheet's objects doesn't matter. Fields that a student adds are ignored, and a save drops them. `grade` and `play` also ignore the order of its sentences, and any that the exercise doesn't have.
 - A folder counts as a sheet that can't be read, and is called a folder.
 - `quiz` refuses a sheet that can't be read, has a bad name or a picture that couldn't be built, or has no sentences. It also refuses one with a sentence that's ambiguous, or names something that isn't among its objects.
-- `grade` goes by the name inside a sheet, since files get renamed when they're handed in. A sheet is started if anything is placed in it. The files that are left out are named in the order given.
+- `grade` goes by the name inside a sheet, since files get renamed when they're handed in. A sheet is started if anything is placed in it. The report lists the numbers of each student's wrong and unplaced sentences. The files that are left out are named in the order given, and a student's other sheets each with the file that counted.
